@@ -1,0 +1,16 @@
+# Notes
+
+## Open questions about the spec
+- **What if one record is larger than the size limit?** The spec wants parts limited in size, and also every record whole. Here the record wins: it gets a part to itself, and only such a part is ever over the limit. Refusing would leave a customer unable to close an export after one large edit.
+- **What does a part's checksum cover?** The manifest has to exist before any part is built. So the checksum is the SHA-256 of the part's header lines, each of which holds its record's SHA-256. That covers every byte, but isn't what `sha256sum` prints for the file.
+- **Does closing end the account?** Here it only fixes the export's second moment. The account stays in use, and the export can be fetched until it's dropped.
+- **Who are the customers?** The spec doesn't say how they sign in. Here the operator lists a token for each account when the server starts.
+
+## Rules that must always hold
+1. If I fetch a part twice, or resume it, I get the same bytes, whatever was edited in between.
+2. Every record that I had at the chosen moment is in exactly one part, whole.
+3. My parts plus the supplement are exactly my account at closing time.
+4. No part is larger than the limit that I chose, unless it's one record that can't fit.
+5. The manifest's counts, sizes and checksums match what I download.
+6. Nobody else can read or change my records or my exports.
+7. What the server has confirmed is still there after a crash.
