@@ -1,0 +1,71 @@
+// These tests run the real main on a simulated network, disk and clock.
+import server/scenarios { checkpoint, close, power_loss, send_sigterm, start, write_bytes }
+
+with scenarios
+
+fn with_server(scenario: fn()) {
+  scenarios.run(main, settings: ["--listen", "127.0.0.1:8090"], scenario)
+}
+
+// Sends text on the named connection, which stays open, and returns what arrives.
+fn send(connection: Str, text: Str) -> Text {
+  write_bytes(connection, text, 10s).bytes().utf8_lossy()
+}
+
+fn put(connection: Str, key: Str, body: Str) {
+  expect send(connection, "PUT {key} {body.size}\n{body}\n") == "OK\n"
+}
+
+test "a record reads back as it was last written, even after a power failure" {
+  with_server(() => {
+    put("before", "note", "first")
+    put("before", "note", "two\nlines")
+    put("before", "empty", "")
+
+    power_loss()
+    start([])
+    expect send("after", "GET note\nGET empty\nGET other\n")
+      == "OK 9\ntwo\nlines\nOK 0\n\nERR missing\n"
+  })
+}
+
+test "a malformed request closes the connection, and what follows it isn't run" {
+  with_server(() => {
+    for request in [
+      "HELLO",
+      "",
+      "GET",
+      "GET é",
+      "GET {"k".repeat(257)}",
+      "GET {"k".repeat(2_000)}",
+      "PUT note -1",
+      "PUT note 4194305",
+      "PUT note 99999999999999999999",
+      "PUT note 2\nlonger",
+    ] {
+      reply = write_bytes("stranger", "{request}\nPUT note 1\nx\n", 1s)
+      expect reply.bytes() == "ERR bad\n" and reply.is_closed()
+      close("stranger")
+    }
+
+    expect send("client", "GET note\n") == "ERR missing\n"
+  })
+}
+
+test "a body that's cut off isn't saved" {
+  with_server(() => {
+    expect send("writer", "PUT note 5\nhal") == ""
+    close("writer")
+    expect send("reader", "GET note\n") == "ERR missing\n"
+  })
+}
+
+test "a shutdown doesn't wait for an idle client" {
+  with_server(() => {
+    put("client", "note", "x")
+    since = checkpoint()
+    send_sigterm()
+    expect since.exit_codes() == [0]
+    expect checkpoint().at - since.at < 1000
+  })
+}

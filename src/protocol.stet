@@ -1,0 +1,14 @@
+// Parses a line into a request. README.md lists the commands.
+import ./records { BodySize, RecordKey }
+
+pub const max_line_size = 1_024
+
+pub type Request = put(key: RecordKey, size: BodySize) | get(key: RecordKey)
+
+pub fn parse(line: [u8]) -> Request? {
+  match (try line.utf8()).split(' ').list()[..] {
+    ["PUT", key, size] => :put(try RecordKey.of(key), try BodySize.of(try size.parse_digits(10)))
+    ["GET", key] => :get(try RecordKey.of(key))
+    else => none
+  }
+}

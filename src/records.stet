@@ -1,0 +1,13 @@
+// What a record is made of. The limits are part of the types, so they're checked once, where a
+// request is read.
+
+const max_key_size = 256
+pub const max_body_size = 4 << 20
+
+pub type RecordKey = Text where is_key(it)
+pub type BodySize = Int where 0 <= it <= max_body_size
+
+// A key has no spaces or control characters, so it can stand as a word in a line.
+fn is_key(text: Str) -> Bool {
+  1 <= text.size <= max_key_size and text.bytes.all(c => c is '!'..='~')
+}

@@ -1,0 +1,3 @@
+// Why a request was rejected. The client gets "ERR" and the case's name, and nothing has changed.
+pub type Rejection =
+  | missing  // There's no such record.

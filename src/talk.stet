@@ -1,0 +1,71 @@
+// Handles one connection. A write gets its reply only once it's on disk.
+import error
+import net
+import server/listener { Connection, EndReason }
+import server/rules
+import server/store
+import ./protocol { Request }
+import ./records { BodySize }
+import ./rejection { Rejection }
+import ./state { database }
+
+pub const options: listener.Options = listener.Options {
+  idle_timeout: 5m,
+  read_timeout: 30s,
+  request_read_timeout: 5m,
+  shutdown_timeout: 4s,
+}
+
+// The client sent something that isn't a request.
+type Malformed {}
+
+pub fn handle_connection(edit connection: Connection) {
+  loop {
+    connection.mark_idle()  // A shutdown doesn't wait for a connection that is between requests.
+    respond(edit connection, read_request(edit connection)) catch e {
+      match e {
+        Rejection(reason) => connection.send("ERR {reason.name}\n")
+        // What follows may be a record's body, which mustn't be run as commands.
+        Malformed(_) => return connection.send("ERR bad\n")
+        error.Error(failure) => {
+          Log.line("the store failed: {failure}")
+          return connection.send("ERR down\n")
+        }
+        EndReason(reason) => fail reason
+      }
+    }
+  }
+}
+
+// The listener calls this whenever a connection ends, unless handle_connection returned normally.
+pub fn send_goodbye(socket: net.Conn, reason: EndReason) {
+  match reason {
+    :too_long => _ = Net.write(socket, "ERR bad\n")
+    :full | :draining | :idle | :stopped(_) | :closed | :aborted => {}
+  }
+}
+
+fn read_request(edit connection: Connection) -> Request {
+  protocol.parse(connection.read_line(protocol.max_line_size)) else fail Malformed {}
+}
+
+// The line ending after a body catches a client that has miscounted.
+fn read_body(edit connection: Connection, size: BodySize) -> List<u8> {
+  body = connection.read_exact(size)
+  if not connection.read_line(protocol.max_line_size).is_empty() { fail Malformed {} }
+  body
+}
+
+fn respond(edit connection: Connection, request: Request) {
+  match request {
+    :put(key, size) => {
+      body = read_body(edit connection, size)
+      database.change(rules.no_caller(), (state, _) => state.put(key, body))
+      connection.send("OK\n")
+    }
+    :get(key) => {
+      body = store.read_state(database.state(), state => state.get(key))
+      connection.send(concat(["OK {body.size}\n", body, "\n"]))
+    }
+  }
+}
