@@ -4,12 +4,19 @@ import server/scenarios { checkpoint, close, power_loss, send_sigterm, start, wr
 with scenarios
 
 fn with_server(scenario: fn()) {
-  scenarios.run(main, settings: ["--listen", "127.0.0.1:8090"], scenario)
+  tokens = "TOKENS=ann:{token_of("ann")},anna:{token_of("anna")}"
+  scenarios.run(main, settings: ["--listen", "127.0.0.1:8090", tokens], scenario)
 }
+
+fn token_of(owner: Str) -> Text { "{owner}-0123456789abcdef" }
 
 // Sends text on the named connection, which stays open, and returns what arrives.
 fn send(connection: Str, text: Str) -> Text {
   write_bytes(connection, text, 10s).bytes().utf8_lossy()
+}
+
+fn sign_in(connection: Str, owner: Str = "ann") {
+  expect send(connection, "AUTH {token_of(owner)}\n") == "OK\n"
 }
 
 fn put(connection: Str, key: Str, body: Str) {
@@ -18,14 +25,37 @@ fn put(connection: Str, key: Str, body: Str) {
 
 test "a record reads back as it was last written, even after a power failure" {
   with_server(() => {
+    sign_in("before")
     put("before", "note", "first")
     put("before", "note", "two\nlines")
     put("before", "empty", "")
 
     power_loss()
     start([])
+    sign_in("after")
     expect send("after", "GET note\nGET empty\nGET other\n")
       == "OK 9\ntwo\nlines\nOK 0\n\nERR missing\n"
+  })
+}
+
+test "nothing is run without a valid token" {
+  with_server(() => {
+    for first_line in ["GET note", "AUTH", "AUTH ", "AUTH ann", "AUTH {token_of("bob")}"] {
+      reply = write_bytes("stranger", "{first_line}\nGET note\n", 1s)
+      expect reply.bytes() == "ERR denied\n" and reply.is_closed()
+      close("stranger")
+    }
+  })
+}
+
+test "each account has its own records" {
+  with_server(() => {
+    sign_in("ann", "ann")
+    sign_in("anna", "anna")
+    put("ann", "note", "mine")
+    expect send("anna", "GET note\n") == "ERR missing\n"
+    put("anna", "note", "hers")
+    expect send("ann", "GET note\n") == "OK 4\nmine\n"
   })
 }
 
@@ -43,25 +73,30 @@ test "a malformed request closes the connection, and what follows it isn't run" 
       "PUT note 99999999999999999999",
       "PUT note 2\nlonger",
     ] {
+      sign_in("stranger")
       reply = write_bytes("stranger", "{request}\nPUT note 1\nx\n", 1s)
       expect reply.bytes() == "ERR bad\n" and reply.is_closed()
       close("stranger")
     }
 
+    sign_in("client")
     expect send("client", "GET note\n") == "ERR missing\n"
   })
 }
 
 test "a body that's cut off isn't saved" {
   with_server(() => {
+    sign_in("writer")
     expect send("writer", "PUT note 5\nhal") == ""
     close("writer")
+    sign_in("reader")
     expect send("reader", "GET note\n") == "ERR missing\n"
   })
 }
 
 test "a shutdown doesn't wait for an idle client" {
   with_server(() => {
+    sign_in("client")
     put("client", "note", "x")
     since = checkpoint()
     send_sigterm()

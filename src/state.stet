@@ -6,7 +6,8 @@ import ./rejection { Rejection }
 
 data Body { bytes: List<u8> }
 
-pub type State { bodies: store.Table<RecordKey, Body, store.OnDisk> = store.Table() }
+// Every key begins with the name of the account that owns the row.
+pub type State { bodies: store.Table<(Text, RecordKey), Body, store.OnDisk> = store.Table() }
 
 pub State is store.Tables
 
@@ -16,8 +17,10 @@ pub State is saved_state.Stored {
   fn rules(_before: State, _after: State, edit _tx: saved_state.Tx) {}
 }
 
-pub fn State.put(edit self, key: RecordKey, bytes: [u8]) { @bodies.put(key, Body { bytes }) }
+pub fn State.put(edit self, owner: Str, key: RecordKey, bytes: [u8]) {
+  @bodies.put((owner, key), Body { bytes })
+}
 
-pub fn State.get(self, key: RecordKey) -> List<u8> {
-  @bodies.get(key)?.bytes else fail Rejection.missing
+pub fn State.get(self, owner: Str, key: RecordKey) -> List<u8> {
+  @bodies.get((owner, key))?.bytes else fail Rejection.missing
 }

@@ -1,6 +1,8 @@
 // Handles one connection. A write gets its reply only once it's on disk.
 import error
 import net
+import server/auth_throttle
+import server/config
 import server/listener { Connection, EndReason }
 import server/rules
 import server/store
@@ -19,10 +21,26 @@ pub const options: listener.Options = listener.Options {
 // The client sent something that isn't a request.
 type Malformed {}
 
-pub fn handle_connection(edit connection: Connection) {
+pub fn handle_connection(edit connection: Connection, tokens: config.Tokens) {
+  connection.mark_idle()
+  token = protocol.parse_sign_in(connection.read_line(protocol.max_line_size))
+    else return connection.send("ERR denied\n")
+
+  match auth_throttle.verify_token_text(connection.socket, token, tokens) {
+    :valid(owner) => {
+      connection.send("OK\n")
+      serve_account(edit connection, owner)
+    }
+    :invalid => connection.send("ERR denied\n")
+    :try_later => connection.send("ERR busy\n")
+  }
+}
+
+// No request names an account, so a client can only reach the one that it signed in to.
+fn serve_account(edit connection: Connection, owner: Str) {
   loop {
     connection.mark_idle()  // A shutdown doesn't wait for a connection that is between requests.
-    respond(edit connection, read_request(edit connection)) catch e {
+    respond(edit connection, owner, read_request(edit connection)) catch e {
       match e {
         Rejection(reason) => connection.send("ERR {reason.name}\n")
         // What follows may be a record's body, which mustn't be run as commands.
@@ -41,7 +59,8 @@ pub fn handle_connection(edit connection: Connection) {
 pub fn send_goodbye(socket: net.Conn, reason: EndReason) {
   match reason {
     :too_long => _ = Net.write(socket, "ERR bad\n")
-    :full | :draining | :idle | :stopped(_) | :closed | :aborted => {}
+    :full => _ = Net.write(socket, "ERR busy\n")
+    :draining | :idle | :stopped(_) | :closed | :aborted => {}
   }
 }
 
@@ -56,15 +75,15 @@ fn read_body(edit connection: Connection, size: BodySize) -> List<u8> {
   body
 }
 
-fn respond(edit connection: Connection, request: Request) {
+fn respond(edit connection: Connection, owner: Str, request: Request) {
   match request {
     :put(key, size) => {
       body = read_body(edit connection, size)
-      database.change(rules.no_caller(), (state, _) => state.put(key, body))
+      database.change(rules.no_caller(), (state, _) => state.put(owner, key, body))
       connection.send("OK\n")
     }
     :get(key) => {
-      body = store.read_state(database.state(), state => state.get(key))
+      body = store.read_state(database.state(), state => state.get(owner, key))
       connection.send(concat(["OK {body.size}\n", body, "\n"]))
     }
   }
