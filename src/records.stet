@@ -6,6 +6,7 @@ pub const max_body_size = 4 << 20
 
 pub type RecordKey = Text where is_key(it)
 pub type BodySize = Int where 0 <= it <= max_body_size
+pub type Checksum = [u8; 32]  // A SHA-256 digest.
 
 // A key has no spaces or control characters, so it can stand as a word in a line.
 fn is_key(text: Str) -> Bool {

@@ -1,0 +1,54 @@
+// The versions of one record, which let it be read as it stood at an earlier moment.
+//
+// A *revision* counts the writes to an account, so it names a moment exactly, whatever the clock
+// does. An export *pins* the revisions that it reads. A version that has been replaced is kept only
+// for as long as a pinned revision sees it.
+import server/store
+import ./records { BodySize, Checksum }
+
+pub type Revision = Int
+
+// What one PUT wrote, apart from the body itself. No two PUTs have the same revision.
+pub data Version { written: Revision, size: BodySize, checksum: Checksum }
+
+// A version, and the revision that replaced or deleted it.
+data Span { version: Version, ended: Revision? }
+
+fn Span.covers(self, revision: Revision) -> Bool {
+  @version.written <= revision and not (@ended is some(ended) and ended <= revision)
+}
+
+fn Span.is_needed(self, pins: [Revision]) -> Bool {
+  @ended is none or pins.any(pin => @covers(pin))
+}
+
+pub type History { spans: List<Span> = [] }
+
+pub History is store.Row, Equal
+
+pub fn History.new() -> History { History {} }
+
+// Returns none if the record didn't exist at that revision.
+pub fn History.at(self, revision: Revision) -> Version? {
+  @spans.first_where(span => span.covers(revision))?.version
+}
+
+pub fn History.versions(self) -> List<Version> { @spans.map(span => span.version) }
+
+pub fn History.put(edit self, version: Version) {
+  @delete(version.written)
+  @spans.push(Span { version, ended: none })
+}
+
+pub fn History.delete(edit self, now: Revision) {
+  for edit span in @spans {
+    if span.ended is none { span.ended = now }
+  }
+}
+
+// Forgets the old versions that no pin sees, and returns them.
+pub fn History.prune(edit self, pins: [Revision]) -> List<Version> {
+  forgotten = @spans.filter(span => not span.is_needed(pins)).map(span => span.version)
+  @spans.retain(span => span.is_needed(pins))
+  forgotten
+}

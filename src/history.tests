@@ -1,0 +1,43 @@
+fn version_at(written: Revision) -> Version { Version { written, size: 0, checksum: [0; 32] } }
+
+test "a version is seen from its own revision, up to the one that ends it" {
+  var history = History.new()
+  history.put(version_at(2))
+  history.put(version_at(4))
+  history.delete(5)
+  history.put(version_at(6))
+
+  seen = List.filled_by(8, revision => history.at(revision)?.written)
+  expect seen == [none, none, 2, 2, 4, none, 6, 6]
+}
+
+type Step = put | delete | write_another_record | pin | unpin
+
+test "pruning keeps the current version and the pinned ones, and no others" (steps: List<Step>) {
+  var history = History.new(), pins = List<Revision>()
+  var model: List<Version?> = [none]  // The record at every revision.
+  for step in steps {
+    next = model.size
+    match step {
+      :put => {
+        history.put(version_at(next))
+        model.push(version_at(next))
+      }
+      :delete => {
+        history.delete(next)
+        model.push(none)
+      }
+      :write_another_record => model.push(model[next - 1])
+      :pin => pins.push(next - 1)
+      :unpin => if not pins.is_empty() { _ = pins.remove(0) }
+    }
+
+    before = history.versions()
+    forgotten = history.prune(pins)
+    expect forgotten == before.filter(version => not history.versions().has(version))
+
+    needed = pins + [model.size - 1]
+    for revision in needed { expect history.at(revision) == model[revision] }
+    for version in history.versions() { expect needed.any(revision => model[revision] == version) }
+  }
+}
