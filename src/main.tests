@@ -29,6 +29,8 @@ test "a record reads back as it was last written, even after a power failure" {
     put("before", "note", "first")
     put("before", "note", "two\nlines")
     put("before", "empty", "")
+    put("before", "other", "gone")
+    expect send("before", "DELETE other\nDELETE other\n") == "OK\nERR missing\n"
 
     power_loss()
     start([])
@@ -53,7 +55,7 @@ test "each account has its own records" {
     sign_in("ann", "ann")
     sign_in("anna", "anna")
     put("ann", "note", "mine")
-    expect send("anna", "GET note\n") == "ERR missing\n"
+    expect send("anna", "GET note\nDELETE note\n") == "ERR missing\nERR missing\n"
     put("anna", "note", "hers")
     expect send("ann", "GET note\n") == "OK 4\nmine\n"
   })

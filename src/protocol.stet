@@ -3,7 +3,10 @@ import ./records { BodySize, RecordKey }
 
 pub const max_line_size = 1_024
 
-pub type Request = put(key: RecordKey, size: BodySize) | get(key: RecordKey)
+pub type Request =
+  | put(key: RecordKey, size: BodySize)
+  | get(key: RecordKey)
+  | delete(key: RecordKey)
 
 // Returns the token in a connection's first line.
 pub fn parse_sign_in(line: [u8]) -> Text? { Text(try (try line.utf8()).strip_prefix("AUTH ")) }
@@ -12,6 +15,7 @@ pub fn parse(line: [u8]) -> Request? {
   match (try line.utf8()).split(' ').list()[..] {
     ["PUT", key, size] => :put(try RecordKey.of(key), try BodySize.of(try size.parse_digits(10)))
     ["GET", key] => :get(try RecordKey.of(key))
+    ["DELETE", key] => :delete(try RecordKey.of(key))
     else => none
   }
 }

@@ -1,26 +1,102 @@
 // The stored data, and the rules that every change to it has to follow.
+import sha256
 import server/saved_state
 import server/store
+import ./history { History, Revision, Version }
 import ./records { RecordKey }
 import ./rejection { Rejection }
 
+// Quotas for each account.
+const max_records = 1_000_000
+const max_bytes = 16 << 30
+
+pub data Account {
+  revision: Revision = 0,  // At revision 0, every account is empty.
+  records: Int = 0,
+  bytes: Int = 0,
+}
+
 data Body { bytes: List<u8> }
 
-// Every key begins with the name of the account that owns the row.
-pub type State { bodies: store.Table<(Text, RecordKey), Body, store.OnDisk> = store.Table() }
+// Every key begins with the name of the account that owns the row. Bodies are kept apart from
+// histories, so that going through an account's records doesn't read them.
+pub type State {
+  accounts: store.Table<Text, Account> = store.Table(),
+  histories: store.Table<(Text, RecordKey), History, store.OnDisk> = store.Table(),
+  bodies: store.Table<(Text, Revision), Body, store.OnDisk> = store.Table(),
+}
 
 pub State is store.Tables
 
 pub const database = saved_state.Database<State>.new()
 
 pub State is saved_state.Stored {
-  fn rules(_before: State, _after: State, edit _tx: saved_state.Tx) {}
+  // This runs after every change, and nothing is saved if a rule is broken.
+  fn rules(before: State, after: State, edit tx: saved_state.Tx) {
+    bodies_are_fixed = after.bodies.all_changes(
+      before.bodies,
+      (_, old_body, new_body) => old_body is none or new_body is none,
+    )
+    tx.guard_rule("a version's body is never edited", bodies_are_fixed)
+  }
 }
 
-pub fn State.put(edit self, owner: Str, key: RecordKey, bytes: [u8]) {
-  @bodies.put((owner, key), Body { bytes })
+// ## Records
+
+pub fn State.account(self, owner: Str) -> Account { @accounts.get(owner) else Account {} }
+
+fn State.history_of(self, owner: Str, key: RecordKey) -> History {
+  @histories.get((owner, key)) else History.new()
+}
+
+pub fn State.body(self, owner: Str, version: Version) -> List<u8> {
+  @bodies.get((owner, version.written))?.bytes else panic("a version that's kept has a body")
 }
 
 pub fn State.get(self, owner: Str, key: RecordKey) -> List<u8> {
-  @bodies.get((owner, key))?.bytes else fail Rejection.missing
+  current = @history_of(owner, key).at(@account(owner).revision) else fail Rejection.missing
+  @body(owner, current)
+}
+
+pub fn State.put(edit self, owner: Str, key: RecordKey, bytes: [u8]) {
+  var account = @account(owner), past = @history_of(owner, key)
+  if past.at(account.revision) is some(replaced) { account.subtract(replaced) }
+  if account.records >= max_records or bytes.size > max_bytes - account.bytes {
+    fail Rejection.quota
+  }
+
+  account.revision += 1
+  account.records += 1
+  account.bytes += bytes.size
+  past.put(Version { written: account.revision, size: bytes.size, checksum: sha256.sha256(bytes) })
+
+  @accounts.put(owner, account)
+  @bodies.insert((owner, account.revision), Body { bytes })
+  @save_history(owner, key, past)
+}
+
+pub fn State.delete(edit self, owner: Str, key: RecordKey) {
+  var account = @account(owner), past = @history_of(owner, key)
+  account.subtract(past.at(account.revision) else fail Rejection.missing)
+  account.revision += 1
+  past.delete(account.revision)
+
+  @accounts.put(owner, account)
+  @save_history(owner, key, past)
+}
+
+fn Account.subtract(edit self, version: Version) {
+  @records -= 1
+  @bytes -= version.size
+}
+
+// Saves just the versions that are still needed, and removes the bodies of the others.
+fn State.save_history(edit self, owner: Str, key: RecordKey, take past: History) {
+  for version in past.prune([]) { @bodies.remove((owner, version.written)) }
+
+  if past.versions().is_empty() {
+    @histories.remove((owner, key))
+  } else {
+    @histories.put((owner, key), past)
+  }
 }

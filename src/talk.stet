@@ -86,5 +86,13 @@ fn respond(edit connection: Connection, owner: Str, request: Request) {
       body = store.read_state(database.state(), state => state.get(owner, key))
       connection.send(concat(["OK {body.size}\n", body, "\n"]))
     }
+    :delete(key) => {
+      database.change(rules.no_caller(), (state, tx) => {
+        tx.allow_when_full()
+        state.delete(owner, key)
+      })
+
+      connection.send("OK\n")
+    }
   }
 }

@@ -1,0 +1,49 @@
+test "a record that's replaced or deleted leaves nothing behind" {
+  var state = State {}
+  state.put("ann", "note", "first")
+  state.put("ann", "note", "second")
+  expect state.get("ann", "note") == "second"
+  expect state.account("ann") == Account { revision: 2, records: 1, bytes: 6 }
+  expect state.bodies.size() == 1
+
+  state.delete("ann", "note")
+  expect state.get("ann", "note") fails :missing
+  expect state.delete("ann", "note") fails :missing
+  expect state.account("ann") == Account { revision: 3, records: 0, bytes: 0 }
+  expect state.bodies.size() == 0 and state.histories.size() == 0
+}
+
+test "an account at its quota of records can still edit one" {
+  var state = State {}
+  state.accounts.put("ann", Account { records: 999_999 })
+  state.put("ann", "last", "x")
+  expect state.put("ann", "extra", "") fails :quota
+  state.put("ann", "last", "edited")
+  state.put("bob", "extra", "")
+}
+
+test "an account can fill its quota of bytes exactly" {
+  var state = State {}
+  state.accounts.put("ann", Account { bytes: (16 << 30) - 3 })
+  expect state.put("ann", "last", "four") fails :quota
+  state.put("ann", "last", "one")
+  state.put("ann", "last", "two")
+  expect state.put("ann", "last", "four") fails :quota
+  expect state.get("ann", "last") == "two"
+}
+
+// ## The rules. These tests break each one on purpose, which the commands never do.
+
+fn is_allowed(before: State, make_edit: fn(edit State) fails Rejection) -> Bool {
+  var after = copy before, tx = saved_state.fake_tx("", Moment.epoch())
+  make_edit(edit after)
+  saved_state.run_rules(before, after, edit tx)
+  tx.broken_rule is none
+}
+
+test "a body can't be edited" {
+  var before = State {}
+  before.put("ann", "note", "first")
+  expect is_allowed(before, state => state.put("ann", "note", "second"))
+  expect not is_allowed(before, state => state.bodies.put(("ann", 1), Body { bytes: [] }))
+}
