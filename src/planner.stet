@@ -1,0 +1,82 @@
+// Cuts a run of entries into parts, without reading any record's body. The entries may come in
+// batches, and a Planner can be saved between them.
+import sha256 { Sha256 }
+import server/store
+import ./entries { Entry }
+import ./records { Checksum, RecordKey }
+
+pub type PartLimit = Int where it >= 1  // In bytes.
+
+// Describes a part, which is the `count()` consecutive entries that begin at `first_key`.
+pub data Contents {
+  first_key: RecordKey,
+  size: Int = 0,
+  added: Int = 0,
+  edited: Int = 0,
+  deleted: Int = 0,
+}
+
+pub fn Contents.count(self) -> Int { @added + @edited + @deleted }
+
+fn Contents.add(edit self, entry: Entry) {
+  @size += entry.size()
+  match entry.change {
+    :added(_) => @added += 1
+    :edited(_) => @edited += 1
+    :deleted => @deleted += 1
+  }
+}
+
+// The checksum is of the header lines, which hold the checksums of the bodies.
+pub data Part { contents: Contents, checksum: Checksum }
+
+// The part that's being filled.
+data Draft { contents: Contents, saved_hash: [u8; 106] }
+
+fn Draft.new(first_key: RecordKey) -> Draft {
+  Draft { contents: Contents { first_key }, saved_hash: Sha256.new().save_state() }
+}
+
+fn Draft.hash(self) -> Sha256 {
+  Sha256.restore_state(@saved_hash) else panic("the hash was written by save_state")
+}
+
+fn Draft.add(edit self, entry: Entry) {
+  var hash = @hash()
+  hash.add(entry.header())
+  @saved_hash = hash.save_state()
+  @contents.add(entry)
+}
+
+pub type Planner { pub readonly limit: PartLimit, draft: Draft? = none }
+
+pub Planner is store.Row, Equal
+
+pub fn Planner.new(limit: PartLimit) -> Planner { Planner { limit } }
+
+// Returns the parts that these entries have filled. The last part stays open for the next batch.
+pub fn Planner.add_all(edit self, batch: [Entry]) -> List<Part> {
+  var parts = List<Part>()
+  for entry in batch {
+    if @add(entry) is some(part) { parts.push(part) }
+  }
+
+  parts
+}
+
+// Returns the open part if the entry doesn't fit in it, and begins another with that entry.
+fn Planner.add(edit self, entry: Entry) -> Part? {
+  is_full = @draft is some(open) and entry.size() > @limit - open.contents.size
+  filled = if is_full { @finish() } else { none }
+
+  var draft = @draft else Draft.new(entry.key)
+  draft.add(entry)
+  @draft = draft
+  filled
+}
+
+// Returns the open part, which is never empty.
+pub fn Planner.finish(edit self) -> Part? {
+  draft = try @draft.take()
+  Part { contents: draft.contents, checksum: draft.hash().digest() }
+}
