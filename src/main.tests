@@ -70,6 +70,7 @@ test "a malformed request closes the connection, and what follows it isn't run" 
       "GET é",
       "GET {"k".repeat(257)}",
       "GET {"k".repeat(2_000)}",
+      "EXPORT 0",
       "PUT note -1",
       "PUT note 4194305",
       "PUT note 99999999999999999999",
@@ -93,6 +94,21 @@ test "a body that's cut off isn't saved" {
     close("writer")
     sign_in("reader")
     expect send("reader", "GET note\n") == "ERR missing\n"
+  })
+}
+
+test "an export is listed after a power failure, and only to its owner" {
+  with_server(() => {
+    sign_in("before")
+    expect send("before", "EXPORTS\nEXPORT 100\n") == "OK 0\nOK 1\n"
+
+    power_loss()
+    start([])
+    sign_in("after")
+    listing = send("after", "EXPORTS\n")
+    expect listing.starts_with("OK 1\n1 open time=") and listing.ends_with(" limit=100\n")
+    sign_in("anna", "anna")
+    expect send("anna", "EXPORTS\n") == "OK 0\n"
   })
 }
 

@@ -2,6 +2,7 @@
 import sha256
 import server/saved_state
 import server/store
+import ./export { Export, ExportId }
 import ./history { History, Revision, Version }
 import ./records { RecordKey }
 import ./rejection { Rejection }
@@ -14,6 +15,7 @@ pub data Account {
   revision: Revision = 0,  // At revision 0, every account is empty.
   records: Int = 0,
   bytes: Int = 0,
+  last_export: ExportId = 0,
 }
 
 data Body { bytes: List<u8> }
@@ -24,15 +26,24 @@ pub type State {
   accounts: store.Table<Text, Account> = store.Table(),
   histories: store.Table<(Text, RecordKey), History, store.OnDisk> = store.Table(),
   bodies: store.Table<(Text, Revision), Body, store.OnDisk> = store.Table(),
+  pub exports: store.Table<(Text, ExportId), Export> = store.Table(),
 }
 
 pub State is store.Tables
 
 pub const database = saved_state.Database<State>.new()
 
+pub fn State.new() -> State { State {} }
+
 pub State is saved_state.Stored {
   // This runs after every change, and nothing is saved if a rule is broken.
   fn rules(before: State, after: State, edit tx: saved_state.Tx) {
+    past_is_fixed = after.histories.all_changes(before.histories, ((owner, _), was, now) => {
+      after.pins(owner).all(pin => was?.at(pin) == now?.at(pin))
+    })
+
+    tx.guard_rule("a record doesn't change at a revision that an export reads", past_is_fixed)
+
     bodies_are_fixed = after.bodies.all_changes(
       before.bodies,
       (_, old_body, new_body) => old_body is none or new_body is none,
@@ -92,11 +103,25 @@ fn Account.subtract(edit self, version: Version) {
 
 // Saves just the versions that are still needed, and removes the bodies of the others.
 fn State.save_history(edit self, owner: Str, key: RecordKey, take past: History) {
-  for version in past.prune([]) { @bodies.remove((owner, version.written)) }
+  for version in past.prune(@pins(owner)) { @bodies.remove((owner, version.written)) }
 
   if past.versions().is_empty() {
     @histories.remove((owner, key))
   } else {
     @histories.put((owner, key), past)
   }
+}
+
+// ## Exports
+
+// The revisions that the account's exports read.
+fn State.pins(self, owner: Str) -> List<Revision> {
+  @exports.all().under(owner).values().flat_map(export => export.pins())
+}
+
+pub fn State.new_export_id(edit self, owner: Str) -> ExportId {
+  var account = @account(owner)
+  account.last_export += 1
+  @accounts.put(owner, account)
+  account.last_export
 }

@@ -1,5 +1,7 @@
+import ./exporting
+
 test "a record that's replaced or deleted leaves nothing behind" {
-  var state = State {}
+  var state = State.new()
   state.put("ann", "note", "first")
   state.put("ann", "note", "second")
   expect state.get("ann", "note") == "second"
@@ -13,8 +15,21 @@ test "a record that's replaced or deleted leaves nothing behind" {
   expect state.bodies.size() == 0 and state.histories.size() == 0
 }
 
+test "an export keeps the versions of its moment, and no later ones" {
+  var state = State.new()
+  state.put("ann", "note", "first")
+  _ = exporting.begin(edit state, "ann", 100, Moment.epoch())
+  state.put("ann", "note", "second")
+  state.put("ann", "note", "third")
+  state.delete("ann", "note")
+
+  expect state.get("ann", "note") fails :missing
+  expect state.history_of("ann", "note").at(1) is some(kept) and state.body("ann", kept) == "first"
+  expect state.bodies.size() == 1
+}
+
 test "an account at its quota of records can still edit one" {
-  var state = State {}
+  var state = State.new()
   state.accounts.put("ann", Account { records: 999_999 })
   state.put("ann", "last", "x")
   expect state.put("ann", "extra", "") fails :quota
@@ -23,7 +38,7 @@ test "an account at its quota of records can still edit one" {
 }
 
 test "an account can fill its quota of bytes exactly" {
-  var state = State {}
+  var state = State.new()
   state.accounts.put("ann", Account { bytes: (16 << 30) - 3 })
   expect state.put("ann", "last", "four") fails :quota
   state.put("ann", "last", "one")
@@ -42,8 +57,19 @@ fn is_allowed(before: State, make_edit: fn(edit State) fails Rejection) -> Bool 
 }
 
 test "a body can't be edited" {
-  var before = State {}
+  var before = State.new()
   before.put("ann", "note", "first")
   expect is_allowed(before, state => state.put("ann", "note", "second"))
   expect not is_allowed(before, state => state.bodies.put(("ann", 1), Body { bytes: [] }))
+}
+
+test "a record can't be changed or added at an export's moment" {
+  var before = State.new()
+  before.put("ann", "note", "first")
+  _ = exporting.begin(edit before, "ann", 100, Moment.epoch())
+  past = before.history_of("ann", "note")
+
+  expect is_allowed(before, state => state.delete("ann", "note"))
+  expect not is_allowed(before, state => state.histories.remove(("ann", "note")))
+  expect not is_allowed(before, state => state.histories.put(("ann", "other"), past))
 }

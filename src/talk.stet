@@ -6,6 +6,7 @@ import server/config
 import server/listener { Connection, EndReason }
 import server/rules
 import server/store
+import ./exporting
 import ./protocol { Request }
 import ./records { BodySize }
 import ./rejection { Rejection }
@@ -94,5 +95,21 @@ fn respond(edit connection: Connection, owner: Str, request: Request) {
 
       connection.send("OK\n")
     }
+    :export(part_limit) => {
+      id = database.change(
+        rules.no_caller(),
+        (state, tx) => exporting.begin(edit state, owner, part_limit, tx.now),
+      )
+      connection.send("OK {id}\n")
+    }
+    :exports => {
+      lines = exporting.list(database.state(), owner)
+      connection.send("OK {lines.size}\n")
+      send_lines(edit connection, lines)
+    }
   }
+}
+
+fn send_lines(edit connection: Connection, lines: [Text]) {
+  connection.send(lines.map(line => "{line}\n").join(""))
 }
