@@ -1,6 +1,6 @@
 // The changes that take an export through its life.
-import ./export { Export, ExportId, Section }
-import ./planner { PartLimit }
+import ./export { Export, ExportId, Planning, Section }
+import ./planner { PartLimit, Planner }
 import ./rejection { Rejection }
 import ./state { State }
 
@@ -13,8 +13,35 @@ pub fn begin(edit state: State, owner: Str, part_limit: PartLimit, now: Moment) 
   account = state.account(owner)
   snapshot = Section { from: 0, to: account.revision, fixed_at: now, records: account.records }
   id = state.new_export_id(owner)
-  state.exports.insert((owner, id), Export { part_limit, snapshot })
+  planning = Planning { planner: Planner(part_limit), record_count: 0 }
+  state.exports.insert((owner, id), Export { part_limit, snapshot, planning })
   id
+}
+
+// Plans one more batch, if any is left. Its place is saved with its parts, so any client can carry
+// on from there, even after a crash.
+pub fn plan_batch(edit state: State, owner: Str, id: ExportId, batch_size: Int) {
+  var export = state.export(owner, id)
+  var planning = export.planning.take() else return
+  edit section = export.snapshot
+
+  batch = state.scan(owner, section, planning.next_key, batch_size)
+  var parts = planning.planner.add_all(batch.entries)
+  if batch.next_key is none and planning.planner.finish() is some(last) { parts.push(last) }
+
+  for part in parts {
+    planning.record_count += part.contents.added - part.contents.deleted
+    section.parts += 1
+    state.parts.insert((owner, id, section.parts), part)
+  }
+
+  if batch.next_key is some(next_key) {
+    export.planning = Planning { ..planning, next_key }
+  } else if planning.record_count != section.records {
+    panic("the parts don't add up to the account's count of records")
+  }
+
+  state.exports.put((owner, id), export)
 }
 
 pub fn list(state: State, owner: Str) -> List<Text> {

@@ -100,7 +100,7 @@ test "a body that's cut off isn't saved" {
 test "an export is listed after a power failure, and only to its owner" {
   with_server(() => {
     sign_in("before")
-    expect send("before", "EXPORTS\nEXPORT 100\n") == "OK 0\nOK 1\n"
+    expect send("before", "EXPORTS\nEXPORT 100\n") == "OK 0\nOK 1 0\n"
 
     power_loss()
     start([])

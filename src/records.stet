@@ -8,6 +8,8 @@ pub type RecordKey = Text where is_key(it)
 pub type BodySize = Int where 0 <= it <= max_body_size
 pub type Checksum = [u8; 32]  // A SHA-256 digest.
 
+pub const lowest_key: RecordKey = "!"
+
 // A key has no spaces or control characters, so it can stand as a word in a line.
 fn is_key(text: Str) -> Bool {
   1 <= text.size <= max_key_size and text.bytes.all(c => c is '!'..='~')

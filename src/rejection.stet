@@ -1,4 +1,4 @@
 // Why a request was rejected. The client gets "ERR" and the case's name, and nothing has changed.
 pub type Rejection =
-  | missing  // There's no such record.
+  | missing  // There's no such record, export or part.
   | quota    // The account would have too many records, bytes or exports.

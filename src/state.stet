@@ -2,14 +2,19 @@
 import sha256
 import server/saved_state
 import server/store
-import ./export { Export, ExportId }
+import ./entries { Entry }
+import ./export { Export, ExportId, PartNumber, Section }
 import ./history { History, Revision, Version }
+import ./planner { Part }
 import ./records { RecordKey }
 import ./rejection { Rejection }
 
 // Quotas for each account.
 const max_records = 1_000_000
 const max_bytes = 16 << 30
+
+// Long work goes through this many rows at a time, so that other clients get a turn.
+pub const usual_batch_size = 1_000
 
 pub data Account {
   revision: Revision = 0,  // At revision 0, every account is empty.
@@ -27,6 +32,7 @@ pub type State {
   histories: store.Table<(Text, RecordKey), History, store.OnDisk> = store.Table(),
   bodies: store.Table<(Text, Revision), Body, store.OnDisk> = store.Table(),
   pub exports: store.Table<(Text, ExportId), Export> = store.Table(),
+  pub parts: store.Table<(Text, ExportId, PartNumber), Part, store.OnDisk> = store.Table(),
 }
 
 pub State is store.Tables
@@ -49,6 +55,9 @@ pub State is saved_state.Stored {
       (_, old_body, new_body) => old_body is none or new_body is none,
     )
     tx.guard_rule("a version's body is never edited", bodies_are_fixed)
+
+    plans_are_fixed = after.parts.all_old_rows(before.parts, _ => false)
+    tx.guard_rule("a planned part is never changed", plans_are_fixed)
   }
 }
 
@@ -114,6 +123,10 @@ fn State.save_history(edit self, owner: Str, key: RecordKey, take past: History)
 
 // ## Exports
 
+pub fn State.export(self, owner: Str, id: ExportId) -> Export {
+  @exports.get((owner, id)) else fail Rejection.missing
+}
+
 // The revisions that the account's exports read.
 fn State.pins(self, owner: Str) -> List<Revision> {
   @exports.all().under(owner).values().flat_map(export => export.pins())
@@ -124,4 +137,25 @@ pub fn State.new_export_id(edit self, owner: Str) -> ExportId {
   account.last_export += 1
   @accounts.put(owner, account)
   account.last_export
+}
+
+// `next_key` is where the next batch starts, or none if this one reached the account's last record.
+pub data Batch { entries: List<Entry>, next_key: RecordKey? }
+
+// Returns a section's entries for up to `batch_size` records, in the order of their keys. Planning
+// and building both read the section this way.
+pub fn State.scan(self, owner: Str, section: Section, start: RecordKey, batch_size: Int) -> Batch {
+  var found = List<Entry>(), visited = 0
+  for row in @histories.all().under(owner).from((owner, start)) {
+    (_, key) = row.key()
+    if visited == batch_size { return Batch { entries: found, next_key: key } }
+    visited += 1
+
+    past = row.value()
+    if entries.change_between(past.at(section.from), past.at(section.to)) is some(change) {
+      found.push(Entry { key, change })
+    }
+  }
+
+  Batch { entries: found, next_key: none }
 }

@@ -73,3 +73,15 @@ test "a record can't be changed or added at an export's moment" {
   expect not is_allowed(before, state => state.histories.remove(("ann", "note")))
   expect not is_allowed(before, state => state.histories.put(("ann", "other"), past))
 }
+
+test "a planned part can't be changed or removed" {
+  var before = State.new()
+  before.put("ann", "note", "first")
+  id = exporting.begin(edit before, "ann", 100, Moment.epoch())
+  exporting.plan_batch(edit before, "ann", id, 10)
+
+  expect not is_allowed(before, state => state.parts.remove(("ann", id, 1)))
+  expect not is_allowed(before, state => {
+    _ = state.parts.update(("ann", id, 1), part => { part.contents.size += 1 })
+  })
+}

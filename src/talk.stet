@@ -6,11 +6,12 @@ import server/config
 import server/listener { Connection, EndReason }
 import server/rules
 import server/store
+import ./export { Export, ExportId }
 import ./exporting
 import ./protocol { Request }
 import ./records { BodySize }
 import ./rejection { Rejection }
-import ./state { database }
+import ./state { database, usual_batch_size }
 
 pub const options: listener.Options = listener.Options {
   idle_timeout: 5m,
@@ -100,13 +101,25 @@ fn respond(edit connection: Connection, owner: Str, request: Request) {
         rules.no_caller(),
         (state, tx) => exporting.begin(edit state, owner, part_limit, tx.now),
       )
-      connection.send("OK {id}\n")
+      connection.send("OK {id} {finish_planning(owner, id).part_count()}\n")
     }
     :exports => {
       lines = exporting.list(database.state(), owner)
       connection.send("OK {lines.size}\n")
       send_lines(edit connection, lines)
     }
+  }
+}
+
+// Each batch is a change of its own, so the account stays in use meanwhile.
+fn finish_planning(owner: Str, id: ExportId) -> Export {
+  loop {
+    export = database.state().export(owner, id)
+    if export.planning is none { return export }
+    database.change(
+      rules.no_caller(),
+      (state, _) => exporting.plan_batch(edit state, owner, id, usual_batch_size),
+    )
   }
 }
 
