@@ -1,3 +1,5 @@
+import ./helpers { plan }
+
 const now = Moment.epoch()
 
 test "an account can have eight exports, whatever other accounts have" {
@@ -6,12 +8,6 @@ test "an account can have eight exports, whatever other accounts have" {
   expect begin(edit state, "ann", 100, now) fails :quota
   expect begin(edit state, "anna", 50, now) == 1
   expect list(state, "anna") == ["1 open time=1970-01-01T00:00:00.000Z limit=50"]
-}
-
-fn plan(edit state: State, id: ExportId, batch_size: Int = 2) {
-  while state.export("ann", id).planning is not none {
-    plan_batch(edit state, "ann", id, batch_size)
-  }
 }
 
 // Describes each part by its first key and its counts.

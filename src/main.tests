@@ -1,5 +1,6 @@
 // These tests run the real main on a simulated network, disk and clock.
 import server/scenarios { checkpoint, close, power_loss, send_sigterm, start, write_bytes }
+import ./helpers { entry }
 
 with scenarios
 
@@ -109,6 +110,32 @@ test "an export is listed after a power failure, and only to its owner" {
     expect listing.starts_with("OK 1\n1 open time=") and listing.ends_with(" limit=100\n")
     sign_in("anna", "anna")
     expect send("anna", "EXPORTS\n") == "OK 0\n"
+  })
+}
+
+fn framed(bytes: Str) -> Text { "OK {bytes.size}\n{bytes}" }
+
+test "a part is the same after edits and a power failure, and can be resumed" {
+  with_server(() => {
+    sign_in("before")
+    for key in ["a", "b", "c"] { put("before", key, "old {key}") }
+    expect send("before", "EXPORT 160\n") == "OK 1 2\n"
+    first = entry("ADD", "a", "old a") + entry("ADD", "b", "old b")
+    expect send("before", "FETCH 1 1\n") == framed(first)
+    put("before", "b", "new")
+    expect send("before", "DELETE c\n") == "OK\n"
+
+    power_loss()
+    start([])
+    sign_in("after")
+    expect send("after", "FETCH 1 2\n") == framed(entry("ADD", "c", "old c"))
+    expect send("after", "FETCH 1 1\n") == framed(first)
+    expect send("after", "FETCH 1 1 100\n") == framed(first[100..])
+    expect send("after", "FETCH 1 1 158\nFETCH 1 1 159\n") == "OK 0\nERR offset\n"
+    expect send("after", "FETCH 1 3\nFETCH 2 1\n") == "ERR missing\nERR missing\n"
+
+    sign_in("anna", "anna")
+    expect send("anna", "FETCH 1 1\n") == "ERR missing\n"
   })
 }
 

@@ -1,4 +1,5 @@
 // Parses a line into a request. README.md lists the commands.
+import ./export { ExportId, PartNumber }
 import ./planner { PartLimit }
 import ./records { BodySize, RecordKey }
 
@@ -10,17 +11,23 @@ pub type Request =
   | delete(key: RecordKey)
   | export(part_limit: PartLimit)
   | exports
+  | fetch(id: ExportId, number: PartNumber, offset: Int)
 
 // Returns the token in a connection's first line.
 pub fn parse_sign_in(line: [u8]) -> Text? { Text(try (try line.utf8()).strip_prefix("AUTH ")) }
 
 pub fn parse(line: [u8]) -> Request? {
   match (try line.utf8()).split(' ').list()[..] {
-    ["PUT", key, size] => :put(try RecordKey.of(key), try BodySize.of(try size.parse_digits(10)))
+    ["PUT", key, size] => :put(try RecordKey.of(key), try BodySize.of(try parse_number(size)))
     ["GET", key] => :get(try RecordKey.of(key))
     ["DELETE", key] => :delete(try RecordKey.of(key))
-    ["EXPORT", limit] => :export(try PartLimit.of(try limit.parse_digits(10)))
+    ["EXPORT", limit] => :export(try PartLimit.of(try parse_number(limit)))
     ["EXPORTS"] => :exports
+    ["FETCH", id, part] => :fetch(try parse_number(id), try parse_number(part), 0)
+    ["FETCH", id, part, offset] =>
+      :fetch(try parse_number(id), try parse_number(part), try parse_number(offset))
     else => none
   }
 }
+
+fn parse_number(word: Str) -> Int? { word.parse_digits(10) }

@@ -73,9 +73,8 @@ pub fn State.body(self, owner: Str, version: Version) -> List<u8> {
   @bodies.get((owner, version.written))?.bytes else panic("a version that's kept has a body")
 }
 
-pub fn State.get(self, owner: Str, key: RecordKey) -> List<u8> {
-  current = @history_of(owner, key).at(@account(owner).revision) else fail Rejection.missing
-  @body(owner, current)
+pub fn State.current(self, owner: Str, key: RecordKey) -> Version {
+  @history_of(owner, key).at(@account(owner).revision) else fail Rejection.missing
 }
 
 pub fn State.put(edit self, owner: Str, key: RecordKey, bytes: [u8]) {
@@ -142,18 +141,30 @@ pub fn State.new_export_id(edit self, owner: Str) -> ExportId {
 // `next_key` is where the next batch starts, or none if this one reached the account's last record.
 pub data Batch { entries: List<Entry>, next_key: RecordKey? }
 
-// Returns a section's entries for up to `batch_size` records, in the order of their keys. Planning
-// and building both read the section this way.
-pub fn State.scan(self, owner: Str, section: Section, start: RecordKey, batch_size: Int) -> Batch {
-  var found = List<Entry>(), visited = 0
+// Returns a section's entries for up to `batch_size` records, in the order of their keys. It stops
+// sooner once they take `enough_bytes`. Planning and building both read the section this way.
+pub fn State.scan(
+  self,
+  owner: Str,
+  section: Section,
+  start: RecordKey,
+  batch_size: Int,
+  enough_bytes: Int = Int.max_value(),
+) -> Batch {
+  var found = List<Entry>(), visited = 0, bytes = 0
   for row in @histories.all().under(owner).from((owner, start)) {
     (_, key) = row.key()
-    if visited == batch_size { return Batch { entries: found, next_key: key } }
+    if visited == batch_size or bytes >= enough_bytes {
+      return Batch { entries: found, next_key: key }
+    }
+
     visited += 1
 
     past = row.value()
     if entries.change_between(past.at(section.from), past.at(section.to)) is some(change) {
-      found.push(Entry { key, change })
+      entry = Entry { key, change }
+      bytes += entry.size()
+      found.push(entry)
     }
   }
 

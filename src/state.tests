@@ -1,5 +1,7 @@
 import ./exporting
 
+fn State.get(self, owner: Str, key: RecordKey) -> List<u8> { @body(owner, @current(owner, key)) }
+
 test "a record that's replaced or deleted leaves nothing behind" {
   var state = State.new()
   state.put("ann", "note", "first")

@@ -6,12 +6,13 @@ import server/config
 import server/listener { Connection, EndReason }
 import server/rules
 import server/store
-import ./export { Export, ExportId }
+import ./download
+import ./export { Export, ExportId, PartNumber }
 import ./exporting
 import ./protocol { Request }
-import ./records { BodySize }
+import ./records { BodySize, RecordKey }
 import ./rejection { Rejection }
-import ./state { database, usual_batch_size }
+import ./state { database, State, usual_batch_size }
 
 pub const options: listener.Options = listener.Options {
   idle_timeout: 5m,
@@ -19,6 +20,9 @@ pub const options: listener.Options = listener.Options {
   request_read_timeout: 5m,
   shutdown_timeout: 4s,
 }
+
+// A large reply is copied this many times between the disk and the socket.
+const reply_copies = 4
 
 // The client sent something that isn't a request.
 type Malformed {}
@@ -84,10 +88,7 @@ fn respond(edit connection: Connection, owner: Str, request: Request) {
       database.change(rules.no_caller(), (state, _) => state.put(owner, key, body))
       connection.send("OK\n")
     }
-    :get(key) => {
-      body = store.read_state(database.state(), state => state.get(owner, key))
-      connection.send(concat(["OK {body.size}\n", body, "\n"]))
-    }
+    :get(key) => send_record(edit connection, owner, key)
     :delete(key) => {
       database.change(rules.no_caller(), (state, tx) => {
         tx.allow_when_full()
@@ -108,6 +109,7 @@ fn respond(edit connection: Connection, owner: Str, request: Request) {
       connection.send("OK {lines.size}\n")
       send_lines(edit connection, lines)
     }
+    :fetch(id, number, offset) => send_part(edit connection, owner, id, number, offset)
   }
 }
 
@@ -120,6 +122,48 @@ fn finish_planning(owner: Str, id: ExportId) -> Export {
       rules.no_caller(),
       (state, _) => exporting.plan_batch(edit state, owner, id, usual_batch_size),
     )
+  }
+}
+
+fn send_record(edit connection: Connection, owner: Str, key: RecordKey) {
+  saved = database.state()  // Both reads use this one, since a write may come between them.
+  version = store.read_state(copy saved, state => state.current(owner, key))
+  connection.reserve_memory(reply_copies * version.size)
+  body = store.read_state(saved, state => state.body(owner, version))
+  connection.send(concat(["OK {body.size}\n", body, "\n"]))
+}
+
+fn send_part(
+  edit connection: Connection,
+  owner: Str,
+  id: ExportId,
+  number: PartNumber,
+  offset: Int,
+) {
+  if number > database.state().export(owner, id).part_count() { _ = finish_planning(owner, id) }
+  var transfer =
+    store.read_state(database.state(), state => download.start(state, owner, id, number, offset))
+
+  connection.send("OK {transfer.remaining()}\n")
+  while transfer.remaining() > 0 {
+    connection.reserve_memory(reply_copies * transfer.max_piece_size())
+    (piece, advanced) = read_mid_reply(state => {
+      var next = copy transfer
+      bytes = next.next_piece(state, usual_batch_size)
+      (bytes, next)
+    })
+
+    transfer = advanced
+    connection.send(piece)
+  }
+}
+
+// Once a reply has begun, the client would take an error line for data. So a failure here resets
+// the connection.
+fn read_mid_reply<T: Copy + Owned>(read_rows: fn(State) -> T fails Rejection) -> T {
+  store.read_state(database.state(), state => read_rows(state)) catch e {
+    if e is error.Error(failure) { Log.line("the store failed: {failure}") }
+    fail EndReason.aborted
   }
 }
 

@@ -1,0 +1,32 @@
+// Runs the long jobs to their end as talk.stet does, but on a plain State and in tiny batches.
+import codec
+import sha256
+import ./download
+import ./export { ExportId, PartNumber }
+import ./exporting
+import ./state { State }
+
+pub fn plan(edit state: State, id: ExportId, batch_size: Int = 2) {
+  while state.export("ann", id).planning is not none {
+    exporting.plan_batch(edit state, "ann", id, batch_size)
+  }
+}
+
+pub fn planned_export(edit state: State, part_limit: Int) -> ExportId {
+  id = exporting.begin(edit state, "ann", part_limit, Moment.epoch())
+  plan(edit state, id)
+  id
+}
+
+pub fn fetch(state: State, id: ExportId, number: PartNumber, offset: Int = 0) -> Text {
+  var transfer = download.start(state, "ann", id, number, offset), bytes = List<u8>()
+  promised = transfer.remaining()
+  while transfer.remaining() > 0 { bytes.append(transfer.next_piece(state, 2)) }
+  expect bytes.size == promised
+  bytes.utf8_lossy()
+}
+
+// An entry as README.md describes it.
+pub fn entry(verb: Str, key: Str, body: Str) -> Text {
+  "{verb} {key} {body.size} {codec.hex(sha256.sha256(body))}\n{body}\n"
+}
