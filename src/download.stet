@@ -24,7 +24,7 @@ pub type Download {
 
 pub fn start(state: State, owner: Str, id: ExportId, number: PartNumber, offset: Int) -> Download {
   section = state.export(owner, id).snapshot
-  part = state.parts.get((owner, id, number)) else fail Rejection.missing
+  part = state.part(owner, id, number)
   if not (0 <= offset <= part.contents.size) { fail Rejection.offset }
   Download { owner, id, section, part, offset, next_key: part.contents.first_key }
 }

@@ -30,3 +30,10 @@ pub fn fetch(state: State, id: ExportId, number: PartNumber, offset: Int = 0) ->
 pub fn entry(verb: Str, key: Str, body: Str) -> Text {
   "{verb} {key} {body.size} {codec.hex(sha256.sha256(body))}\n{body}\n"
 }
+
+// A part's checksum as README.md describes it. No body in the tests has a line that looks like a
+// header.
+pub fn checksum(part: Str) -> Text {
+  headers = part.lines().filter(line => line.cut(' ').0 is "ADD" | "EDIT" | "DELETE")
+  codec.hex(sha256.sha256(headers.map(line => "{line}\n").join("")))
+}

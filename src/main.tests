@@ -1,6 +1,6 @@
 // These tests run the real main on a simulated network, disk and clock.
 import server/scenarios { checkpoint, close, power_loss, send_sigterm, start, write_bytes }
-import ./helpers { entry }
+import ./helpers { checksum, entry }
 
 with scenarios
 
@@ -136,6 +136,34 @@ test "a part is the same after edits and a power failure, and can be resumed" {
 
     sign_in("anna", "anna")
     expect send("anna", "FETCH 1 1\n") == "ERR missing\n"
+  })
+}
+
+// Returns the lines of a listing, without their times.
+fn listing(connection: Str, request: Str) -> List<Text> {
+  reply = send(connection, request)
+  lines = reply.lines()
+  expect lines[0] == "OK {lines.size - 1}"
+  lines[1..].map(line => line.words().filter(word => not word.starts_with("time=")).join(" "))
+}
+
+test "the manifest has each part's size, counts and checksum" {
+  with_server(() => {
+    sign_in("ann")
+    for key in ["a", "b", "c"] { put("ann", key, "old {key}") }
+    expect send("ann", "EXPORT 160\n") == "OK 1 2\n"
+    put("ann", "d", "late")
+
+    first = entry("ADD", "a", "old a") + entry("ADD", "b", "old b")
+    expect listing("ann", "MANIFEST 1\n") == [
+      "snapshot records=3 parts=2",
+      "part 1 bytes=158 added=2 edited=0 deleted=0 checksum={checksum(first)}",
+      "part 2 bytes=79 added=1 edited=0 deleted=0 checksum={checksum(entry("ADD", "c", "old c"))}",
+    ]
+
+    sign_in("anna", "anna")
+    expect send("anna", "MANIFEST 1\nEXPORT 1\n") == "ERR missing\nOK 1 0\n"
+    expect listing("anna", "MANIFEST 1\n") == ["snapshot records=0 parts=0"]
   })
 }
 

@@ -11,6 +11,7 @@ pub type Request =
   | delete(key: RecordKey)
   | export(part_limit: PartLimit)
   | exports
+  | manifest(id: ExportId)
   | fetch(id: ExportId, number: PartNumber, offset: Int)
 
 // Returns the token in a connection's first line.
@@ -23,6 +24,7 @@ pub fn parse(line: [u8]) -> Request? {
     ["DELETE", key] => :delete(try RecordKey.of(key))
     ["EXPORT", limit] => :export(try PartLimit.of(try parse_number(limit)))
     ["EXPORTS"] => :exports
+    ["MANIFEST", id] => :manifest(try parse_number(id))
     ["FETCH", id, part] => :fetch(try parse_number(id), try parse_number(part), 0)
     ["FETCH", id, part, offset] =>
       :fetch(try parse_number(id), try parse_number(part), try parse_number(offset))

@@ -126,6 +126,10 @@ pub fn State.export(self, owner: Str, id: ExportId) -> Export {
   @exports.get((owner, id)) else fail Rejection.missing
 }
 
+pub fn State.part(self, owner: Str, id: ExportId, number: PartNumber) -> Part {
+  @parts.get((owner, id, number)) else fail Rejection.missing
+}
+
 // The revisions that the account's exports read.
 fn State.pins(self, owner: Str) -> List<Revision> {
   @exports.all().under(owner).values().flat_map(export => export.pins())

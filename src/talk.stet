@@ -9,6 +9,7 @@ import server/store
 import ./download
 import ./export { Export, ExportId, PartNumber }
 import ./exporting
+import ./manifest
 import ./protocol { Request }
 import ./records { BodySize, RecordKey }
 import ./rejection { Rejection }
@@ -109,6 +110,7 @@ fn respond(edit connection: Connection, owner: Str, request: Request) {
       connection.send("OK {lines.size}\n")
       send_lines(edit connection, lines)
     }
+    :manifest(id) => send_manifest(edit connection, owner, id)
     :fetch(id, number, offset) => send_part(edit connection, owner, id, number, offset)
   }
 }
@@ -131,6 +133,27 @@ fn send_record(edit connection: Connection, owner: Str, key: RecordKey) {
   connection.reserve_memory(reply_copies * version.size)
   body = store.read_state(saved, state => state.body(owner, version))
   connection.send(concat(["OK {body.size}\n", body, "\n"]))
+}
+
+fn send_manifest(edit connection: Connection, owner: Str, id: ExportId) {
+  export = finish_planning(owner, id)
+  connection.send("OK {1 + export.part_count()}\n")
+  send_lines(edit connection, [manifest.section_line("snapshot", export.snapshot)])
+  send_part_lines(edit connection, owner, id, 1, export.snapshot.parts)
+}
+
+fn send_part_lines(
+  edit connection: Connection,
+  owner: Str,
+  id: ExportId,
+  first: PartNumber,
+  last: PartNumber,
+) {
+  for from in first..=last by usual_batch_size {
+    through = min(from + usual_batch_size - 1, last)
+    lines = read_mid_reply(state => manifest.part_lines(state, owner, id, from, through))
+    send_lines(edit connection, lines)
+  }
 }
 
 fn send_part(
