@@ -23,7 +23,7 @@ pub type Download {
 }
 
 pub fn start(state: State, owner: Str, id: ExportId, number: PartNumber, offset: Int) -> Download {
-  section = state.export(owner, id).snapshot
+  section = state.export(owner, id).section_of(number)
   part = state.part(owner, id, number)
   if not (0 <= offset <= part.contents.size) { fail Rejection.offset }
   Download { owner, id, section, part, offset, next_key: part.contents.first_key }

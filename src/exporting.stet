@@ -1,8 +1,9 @@
 // The changes that take an export through its life.
 import ./export { Export, ExportId, Planning, Section }
+import ./history { Revision }
 import ./planner { PartLimit, Planner }
 import ./rejection { Rejection }
-import ./state { State }
+import ./state { Account, State }
 
 const max_exports = 8  // For each account.
 
@@ -10,12 +11,30 @@ const max_exports = 8  // For each account.
 pub fn begin(edit state: State, owner: Str, part_limit: PartLimit, now: Moment) -> ExportId {
   if state.exports.count_under(owner) >= max_exports { fail Rejection.quota }
 
-  account = state.account(owner)
-  snapshot = Section { from: 0, to: account.revision, fixed_at: now, records: account.records }
+  snapshot = section_since(0, state.account(owner), now)
   id = state.new_export_id(owner)
   planning = Planning { planner: Planner(part_limit), record_count: 0 }
   state.exports.insert((owner, id), Export { part_limit, snapshot, planning })
   id
+}
+
+// Fixes the closing time. Only the first call does anything, so a client can safely ask again.
+pub fn close(edit state: State, owner: Str, id: ExportId, now: Moment) {
+  var export = state.export(owner, id)
+  if export.supplement is not none { return }
+  if export.planning is not none { panic("the snapshot is planned before it's closed") }
+
+  export.supplement = section_since(export.snapshot.to, state.account(owner), now)
+  export.planning = Planning {
+    planner: Planner(export.part_limit),
+    record_count: export.snapshot.records,
+  }
+
+  state.exports.put((owner, id), export)
+}
+
+fn section_since(from: Revision, account: Account, now: Moment) -> Section {
+  Section { from, to: account.revision, fixed_at: now, records: account.records }
 }
 
 // Plans one more batch, if any is left. Its place is saved with its parts, so any client can carry
@@ -23,7 +42,7 @@ pub fn begin(edit state: State, owner: Str, part_limit: PartLimit, now: Moment) 
 pub fn plan_batch(edit state: State, owner: Str, id: ExportId, batch_size: Int) {
   var export = state.export(owner, id)
   var planning = export.planning.take() else return
-  edit section = export.snapshot
+  section = export.latest_section()
 
   batch = state.scan(owner, section, planning.next_key, batch_size)
   var parts = planning.planner.add_all(batch.entries)
@@ -31,8 +50,8 @@ pub fn plan_batch(edit state: State, owner: Str, id: ExportId, batch_size: Int) 
 
   for part in parts {
     planning.record_count += part.contents.added - part.contents.deleted
-    section.parts += 1
-    state.parts.insert((owner, id, section.parts), part)
+    export.latest_section().parts += 1
+    state.parts.insert((owner, id, export.part_count()), part)
   }
 
   if batch.next_key is some(next_key) {
@@ -46,6 +65,7 @@ pub fn plan_batch(edit state: State, owner: Str, id: ExportId, batch_size: Int) 
 
 pub fn list(state: State, owner: Str) -> List<Text> {
   state.exports.all().under(owner).to_list().map((((_, id), export)) => {
-    "{id} open time={export.snapshot.fixed_at} limit={export.part_limit}"
+    status = if export.supplement is none { "open" } else { "closed" }
+    "{id} {status} time={export.snapshot.fixed_at} limit={export.part_limit}"
   })
 }

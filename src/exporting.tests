@@ -1,4 +1,4 @@
-import ./helpers { plan }
+import ./helpers { entry, fetch, plan, planned_export }
 
 const now = Moment.epoch()
 
@@ -40,4 +40,40 @@ test "an empty account has no parts" {
   state.put("ann", "late", "x")
   plan(edit state, id)
   expect outline(state, id).is_empty()
+}
+
+test "the supplement has each record's net change, up to closing time" {
+  var state = State.new()
+  for key in ["deleted", "edited", "recreated", "untouched"] { state.put("ann", key, "old") }
+  id = planned_export(edit state, 1_000)
+
+  for key in ["deleted", "recreated"] { state.delete("ann", key) }
+  for key in ["added", "edited", "fleeting"] { state.put("ann", key, "draft") }
+  for key in ["added", "edited", "recreated"] { state.put("ann", key, "new") }
+  state.delete("ann", "fleeting")
+  close(edit state, "ann", id, now)
+
+  for key in ["deleted", "late", "untouched"] { state.put("ann", key, "too late") }
+  state.delete("ann", "added")
+  plan(edit state, id)
+  close(edit state, "ann", id, now)
+
+  expect outline(state, id) == ["deleted +4 ~0 -0", "added +1 ~2 -1"]
+  expect fetch(state, id, 2)
+    == entry("ADD", "added", "new")
+      + "DELETE deleted\n"
+      + entry("EDIT", "edited", "new")
+      + entry("EDIT", "recreated", "new")
+}
+
+test "a supplement is empty if nothing changed, and is cut into parts if it's large" {
+  var state = State.new()
+  (quiet, busy) = (planned_export(edit state, 150), planned_export(edit state, 150))
+  close(edit state, "ann", quiet, now)
+  for key in ["a", "b", "c"] { state.put("ann", key, "x") }
+  close(edit state, "ann", busy, now)
+
+  for id in [quiet, busy] { plan(edit state, id) }
+  expect outline(state, quiet).is_empty()
+  expect outline(state, busy) == ["a +2 ~0 -0", "c +1 ~0 -0"]
 }

@@ -167,6 +167,31 @@ test "the manifest has each part's size, counts and checksum" {
   })
 }
 
+test "closing adds the supplement to the manifest, and closing again changes nothing" {
+  with_server(() => {
+    sign_in("ann")
+    for key in ["a", "b"] { put("ann", key, "old") }
+    expect send("ann", "EXPORT 1000\nDELETE a\n") == "OK 1 1\nOK\n"
+    put("ann", "b", "new")
+    sign_in("anna", "anna")
+    expect send("anna", "CLOSE 1\n") == "ERR missing\n"
+    expect send("ann", "FETCH 1 2\nCLOSE 1\n") == "ERR missing\nOK 1\n"
+    put("ann", "b", "too late")
+    expect send("ann", "CLOSE 1\n") == "OK 1\n"
+
+    snapshot = entry("ADD", "a", "old") + entry("ADD", "b", "old")
+    supplement = "DELETE a\n" + entry("EDIT", "b", "new")
+    expect send("ann", "FETCH 1 2\nFETCH 1 1\n") == framed(supplement) + framed(snapshot)
+    expect listing("ann", "EXPORTS\n") == ["1 closed limit=1000"]
+    expect listing("ann", "MANIFEST 1\n") == [
+      "snapshot records=2 parts=1",
+      "part 1 bytes=154 added=2 edited=0 deleted=0 checksum={checksum(snapshot)}",
+      "supplement records=1 parts=1",
+      "part 2 bytes=87 added=0 edited=1 deleted=1 checksum={checksum(supplement)}",
+    ]
+  })
+}
+
 test "a shutdown doesn't wait for an idle client" {
   with_server(() => {
     sign_in("client")

@@ -112,6 +112,15 @@ fn respond(edit connection: Connection, owner: Str, request: Request) {
     }
     :manifest(id) => send_manifest(edit connection, owner, id)
     :fetch(id, number, offset) => send_part(edit connection, owner, id, number, offset)
+    :close(id) => {
+      _ = finish_planning(owner, id)
+      database.change(
+        rules.no_caller(),
+        (state, tx) => exporting.close(edit state, owner, id, tx.now),
+      )
+      supplement = finish_planning(owner, id).latest_section()
+      connection.send("OK {supplement.parts}\n")
+    }
   }
 }
 
@@ -137,9 +146,15 @@ fn send_record(edit connection: Connection, owner: Str, key: RecordKey) {
 
 fn send_manifest(edit connection: Connection, owner: Str, id: ExportId) {
   export = finish_planning(owner, id)
-  connection.send("OK {1 + export.part_count()}\n")
+  section_count = if export.supplement is none { 1 } else { 2 }
+  connection.send("OK {section_count + export.part_count()}\n")
+
   send_lines(edit connection, [manifest.section_line("snapshot", export.snapshot)])
   send_part_lines(edit connection, owner, id, 1, export.snapshot.parts)
+  if export.supplement is some(supplement) {
+    send_lines(edit connection, [manifest.section_line("supplement", supplement)])
+    send_part_lines(edit connection, owner, id, export.snapshot.parts + 1, export.part_count())
+  }
 }
 
 fn send_part_lines(
