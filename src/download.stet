@@ -41,6 +41,8 @@ pub fn Download.max_piece_size(self) -> Int {
 pub fn Download.next_piece(edit self, state: State, batch_size: Int) -> List<u8> {
   require @remaining() > 0
 
+  // Once it's dropped, nothing keeps the versions that are read here.
+  _ = state.export(@owner, @id)
   start_key = @next_key else panic("the account has fewer entries than were planned")
   piece_end = max(@offset, @position) + min(@remaining(), piece_size)
   batch = state.scan(@owner, @section, start_key, batch_size, enough_bytes: piece_end - @position)

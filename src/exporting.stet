@@ -5,11 +5,13 @@ import ./planner { PartLimit, Planner }
 import ./rejection { Rejection }
 import ./state { Account, State }
 
-const max_exports = 8  // For each account.
+const max_exports = 8  // For each account. A dropped one still counts while it holds old versions.
 
 // Fixes the moment. This copies nothing, so it's as quick for a large account as for a small one.
 pub fn begin(edit state: State, owner: Str, part_limit: PartLimit, now: Moment) -> ExportId {
-  if state.exports.count_under(owner) >= max_exports { fail Rejection.quota }
+  held = state.exports.count_under(owner)
+  if held >= max_exports { fail Rejection.quota }
+  if held + state.sweeps.count_under(owner) >= max_exports { fail Rejection.busy }
 
   snapshot = section_since(0, state.account(owner), now)
   id = state.new_export_id(owner)

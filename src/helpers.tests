@@ -5,6 +5,7 @@ import ./download
 import ./export { ExportId, PartNumber }
 import ./exporting
 import ./state { State }
+import ./sweeping
 
 pub fn plan(edit state: State, id: ExportId, batch_size: Int = 2) {
   while state.export("ann", id).planning is not none {
@@ -16,6 +17,12 @@ pub fn planned_export(edit state: State, part_limit: Int) -> ExportId {
   id = exporting.begin(edit state, "ann", part_limit, Moment.epoch())
   plan(edit state, id)
   id
+}
+
+pub fn sweep_all(edit state: State) {
+  while state.sweeps.all().keys().first() is some((owner, id)) {
+    sweeping.sweep_batch(edit state, owner, id, 2)
+  }
 }
 
 pub fn fetch(state: State, id: ExportId, number: PartNumber, offset: Int = 0) -> Text {

@@ -10,6 +10,7 @@ import server/listener
 import server/saved_state
 import server/saved_state_disk
 import ./state { database }
+import ./sweeping
 import ./talk
 
 data Options is cli.Cli {
@@ -25,6 +26,7 @@ fn run_listener(address: net.Address, tokens: config.Tokens) {
     port => Console.line("listening on {address.line_with_port(port)}"),
     connection => talk.handle_connection(edit connection, tokens),
     talk.send_goodbye,
+    background: sweeping.run,
   )
   if not has_listened { tasks.quit(1) }
 }

@@ -1,5 +1,5 @@
 // These tests run the real main on a simulated network, disk and clock.
-import server/scenarios { checkpoint, close, power_loss, send_sigterm, start, write_bytes }
+import server/scenarios { checkpoint, close, power_loss, send_sigterm, start, write_bytes, wait }
 import ./helpers { checksum, entry }
 
 with scenarios
@@ -189,6 +189,45 @@ test "closing adds the supplement to the manifest, and closing again changes not
       "supplement records=1 parts=1",
       "part 2 bytes=87 added=0 edited=1 deleted=1 checksum={checksum(supplement)}",
     ]
+  })
+}
+
+test "a dropped export is gone, and is swept in the background to make room for another" {
+  with_server(() => {
+    sign_in("ann")
+    put("ann", "a", "old")
+    for id in 1..=8 { expect send("ann", "EXPORT 1\n") == "OK {id} 1\n" }
+    expect send("ann", "EXPORT 1\n") == "ERR quota\n"
+    sign_in("anna", "anna")
+    expect send("anna", "DROP 1\n") == "ERR missing\n"
+
+    expect send("ann", "DROP 1\n") == "OK\n"
+    for request in ["FETCH 1 1", "MANIFEST 1", "CLOSE 1", "DROP 1"] {
+      expect send("ann", "{request}\n") == "ERR missing\n"
+    }
+
+    wait(2s)  // Background jobs notice new work within this time.
+    expect send("ann", "EXPORT 1\n") == "OK 9 1\n"
+  })
+}
+
+test "a download that's dropped partway is cut off, with no error line among its bytes" {
+  with_server(() => {
+    body = "x".repeat(300_000)
+    sign_in("ann")
+    for key in ["a", "b", "c"] { put("ann", key, body) }
+    expect send("ann", "EXPORT 1000000\n") == "OK 1 1\n"
+    whole = framed(["a", "b", "c"].map(key => entry("ADD", key, body)).join(""))
+
+    sign_in("slow")
+    beginning = write_bytes("slow", "FETCH 1 1\n", 0s)
+    wait(1s)  // The server sends until the client's buffer is full.
+    expect send("ann", "DROP 1\n") == "OK\n"
+    rest = write_bytes("slow", "", 10s)
+
+    received = beginning.bytes() + rest.bytes()
+    expect rest.is_closed() and 300_000 < received.size < whole.size
+    expect whole.bytes.starts_with(received)
   })
 }
 

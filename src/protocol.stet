@@ -14,6 +14,7 @@ pub type Request =
   | manifest(id: ExportId)
   | fetch(id: ExportId, number: PartNumber, offset: Int)
   | close(id: ExportId)
+  | drop(id: ExportId)
 
 // Returns the token in a connection's first line.
 pub fn parse_sign_in(line: [u8]) -> Text? { Text(try (try line.utf8()).strip_prefix("AUTH ")) }
@@ -30,6 +31,7 @@ pub fn parse(line: [u8]) -> Request? {
     ["FETCH", id, part, offset] =>
       :fetch(try parse_number(id), try parse_number(part), try parse_number(offset))
     ["CLOSE", id] => :close(try parse_number(id))
+    ["DROP", id] => :drop(try parse_number(id))
     else => none
   }
 }

@@ -3,3 +3,4 @@ pub type Rejection =
   | missing  // There's no such record, export or part.
   | quota    // The account would have too many records, bytes or exports.
   | offset   // The offset is past the end of the part.
+  | busy     // There will be room for another export once the dropped ones have been swept.

@@ -8,6 +8,7 @@ import ./history { History, Revision, Version }
 import ./planner { Part }
 import ./records { RecordKey }
 import ./rejection { Rejection }
+import ./sweeping { Sweep, SweepIndexes }
 
 // Quotas for each account.
 const max_records = 1_000_000
@@ -15,6 +16,9 @@ const max_bytes = 16 << 30
 
 // Long work goes through this many rows at a time, so that other clients get a turn.
 pub const usual_batch_size = 1_000
+
+// For each batch, since the rules read the bodies that it removes.
+const max_pruned_bytes = 8 << 20
 
 pub data Account {
   revision: Revision = 0,  // At revision 0, every account is empty.
@@ -29,10 +33,11 @@ data Body { bytes: List<u8> }
 // histories, so that going through an account's records doesn't read them.
 pub type State {
   accounts: store.Table<Text, Account> = store.Table(),
-  histories: store.Table<(Text, RecordKey), History, store.OnDisk> = store.Table(),
-  bodies: store.Table<(Text, Revision), Body, store.OnDisk> = store.Table(),
+  pub readonly histories: store.Table<(Text, RecordKey), History, store.OnDisk> = store.Table(),
+  pub readonly bodies: store.Table<(Text, Revision), Body, store.OnDisk> = store.Table(),
   pub exports: store.Table<(Text, ExportId), Export> = store.Table(),
   pub parts: store.Table<(Text, ExportId, PartNumber), Part, store.OnDisk> = store.Table(),
+  pub sweeps: store.Table<(Text, ExportId), Sweep, store.InMemory, SweepIndexes> = store.Table(),
 }
 
 pub State is store.Tables
@@ -56,8 +61,11 @@ pub State is saved_state.Stored {
     )
     tx.guard_rule("a version's body is never edited", bodies_are_fixed)
 
-    plans_are_fixed = after.parts.all_old_rows(before.parts, _ => false)
-    tx.guard_rule("a planned part is never changed", plans_are_fixed)
+    plans_are_fixed = after.parts.all_changes(before.parts, ((owner, id, _), was, _) => {
+      was is none or not after.exports.has((owner, id))
+    })
+
+    tx.guard_rule("a planned part doesn't change until its export is dropped", plans_are_fixed)
   }
 }
 
@@ -120,6 +128,24 @@ fn State.save_history(edit self, owner: Str, key: RecordKey, take past: History)
   }
 }
 
+// Removes the versions that are no longer needed from a batch of records. Returns the key at which
+// the next batch starts, or none if this one reached the account's last record.
+pub fn State.prune(edit self, owner: Str, start: RecordKey, batch_size: Int) -> RecordKey? {
+  pins = @pins(owner)
+  rows = @histories.all().under(owner).from((owner, start)).limit(batch_size + 1).to_list()
+  var pruned_bytes = 0
+  for visited, ((_, key), past) in rows {
+    if visited == batch_size or pruned_bytes >= max_pruned_bytes { return key }
+
+    var pruned = copy past
+    forgotten = pruned.prune(pins)
+    pruned_bytes += forgotten.sum(version => Int(version.size))
+    if not forgotten.is_empty() { @save_history(owner, key, past) }
+  }
+
+  none
+}
+
 // ## Exports
 
 pub fn State.export(self, owner: Str, id: ExportId) -> Export {
@@ -127,6 +153,7 @@ pub fn State.export(self, owner: Str, id: ExportId) -> Export {
 }
 
 pub fn State.part(self, owner: Str, id: ExportId, number: PartNumber) -> Part {
+  _ = @export(owner, id)  // A dropped export's parts stay in the table until they're swept.
   @parts.get((owner, id, number)) else fail Rejection.missing
 }
 

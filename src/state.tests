@@ -30,6 +30,18 @@ test "an export keeps the versions of its moment, and no later ones" {
   expect state.bodies.size() == 1
 }
 
+test "a batch of pruning stops early if the versions are large" {
+  var state = State.new()
+  for key in ["a", "b", "c"] { state.put("ann", key, List.filled(4 << 20, u8(0))) }
+  id = exporting.begin(edit state, "ann", 100, Moment.epoch())
+  for key in ["a", "b", "c"] { state.delete("ann", key) }
+  state.exports.remove(("ann", id))
+
+  expect state.prune("ann", "a", 10) == "c"
+  expect state.prune("ann", "c", 10) is none
+  expect state.bodies.size() == 0
+}
+
 test "an account at its quota of records can still edit one" {
   var state = State.new()
   state.accounts.put("ann", Account { records: 999_999 })
@@ -76,7 +88,7 @@ test "a record can't be changed or added at an export's moment" {
   expect not is_allowed(before, state => state.histories.put(("ann", "other"), past))
 }
 
-test "a planned part can't be changed or removed" {
+test "a planned part can't be changed or removed while its export is there" {
   var before = State.new()
   before.put("ann", "note", "first")
   id = exporting.begin(edit before, "ann", 100, Moment.epoch())

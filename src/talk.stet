@@ -14,6 +14,7 @@ import ./protocol { Request }
 import ./records { BodySize, RecordKey }
 import ./rejection { Rejection }
 import ./state { database, State, usual_batch_size }
+import ./sweeping
 
 pub const options: listener.Options = listener.Options {
   idle_timeout: 5m,
@@ -120,6 +121,14 @@ fn respond(edit connection: Connection, owner: Str, request: Request) {
       )
       supplement = finish_planning(owner, id).latest_section()
       connection.send("OK {supplement.parts}\n")
+    }
+    :drop(id) => {
+      database.change(rules.no_caller(), (state, tx) => {
+        tx.allow_when_full()
+        sweeping.drop_export(edit state, owner, id)
+      })
+
+      connection.send("OK\n")
     }
   }
 }

@@ -1,0 +1,54 @@
+// Dropping an export. It's gone for clients at once, and a background sweep then removes its plan
+// and the old versions that only it needed.
+import server/jobs
+import server/store
+import ./export { ExportId }
+import ./records { RecordKey }
+import ./state { database, State, usual_batch_size }
+
+pub data Sweep {
+  next_key: RecordKey? = records.lowest_key,  // None once every record has been pruned.
+  batches_done: Int = 0,
+}
+
+pub data SweepIndexes { due: store.Due }
+
+pub SweepIndexes is store.Indexes<(Text, ExportId), Sweep> {
+  // Every sweep is overdue, whatever the clock says, and the one that has had fewest turns is next.
+  fn add_keys(edit self, _id: (Text, ExportId), sweep: Sweep) {
+    @due.add(Moment.from_ms(sweep.batches_done))
+  }
+}
+
+pub fn drop_export(edit state: State, owner: Str, id: ExportId) {
+  _ = state.export(owner, id)
+  state.exports.remove((owner, id))
+  state.sweeps.insert((owner, id), Sweep {})
+}
+
+pub fn sweep_batch(edit state: State, owner: Str, id: ExportId, batch_size: Int) {
+  var sweep = state.sweeps.get((owner, id)) else panic("a sweep that's due is there")
+  if sweep.next_key is some(start) { sweep.next_key = state.prune(owner, start, batch_size) }
+  for key in state.parts.all().under((owner, id)).limit(batch_size).keys() {
+    state.parts.remove(key)
+  }
+
+  if sweep.next_key is none and state.parts.all().under((owner, id)).limit(1).count() == 0 {
+    state.sweeps.remove((owner, id))
+  } else {
+    sweep.batches_done += 1
+    state.sweeps.put((owner, id), sweep)
+  }
+}
+
+// Goes on until the server stops.
+pub fn run() {
+  jobs.when_due(
+    database,
+    state => state.sweeps.times(it => it.due),
+    (state, tx, (owner, id)) => {
+      tx.allow_when_full()
+      sweep_batch(edit state, owner, id, usual_batch_size)
+    },
+  )
+}

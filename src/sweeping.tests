@@ -1,0 +1,34 @@
+import ./exporting
+import ./helpers { entry, fetch, planned_export, sweep_all }
+
+test "a sweep removes what only the dropped export needed" {
+  var state = State.new()
+  for key in ["a", "b", "c", "d", "e"] { state.put("ann", key, "first") }
+  dropped = planned_export(edit state, 1)
+  state.put("ann", "a", "second")
+  for key in ["c", "d", "e"] { state.delete("ann", key) }
+  kept = planned_export(edit state, 1_000)
+  state.delete("ann", "a")
+  state.put("ann", "b", "third")
+  expect state.bodies.size() == 7
+
+  drop_export(edit state, "ann", dropped)
+  expect fetch(state, dropped, 1) fails :missing
+  expect drop_export(edit state, "ann", dropped) fails :missing
+  sweep_all(edit state)
+  expect fetch(state, kept, 1) == entry("ADD", "a", "second") + entry("ADD", "b", "first")
+  expect (state.bodies.size(), state.histories.size(), state.parts.size()) == (3, 2, 1)
+
+  drop_export(edit state, "ann", kept)
+  sweep_all(edit state)
+  expect (state.bodies.size(), state.histories.size(), state.parts.size()) == (1, 1, 0)
+}
+
+test "a dropped export keeps its place in the quota until it's swept, and its ID for good" {
+  var state = State.new()
+  for _ in 0..8 { _ = planned_export(edit state, 100) }
+  drop_export(edit state, "ann", 8)
+  expect exporting.begin(edit state, "ann", 100, Moment.epoch()) fails :busy
+  sweep_all(edit state)
+  expect planned_export(edit state, 100) == 9
+}
