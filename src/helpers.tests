@@ -44,3 +44,28 @@ pub fn checksum(part: Str) -> Text {
   headers = part.lines().filter(line => line.cut(' ').0 is "ADD" | "EDIT" | "DELETE")
   codec.hex(sha256.sha256(headers.map(line => "{line}\n").join("")))
 }
+
+// Applies a part to a customer's copy, as README.md says a client should. Returns how many entries
+// it had. It fails the test if one is cut off, has a wrong checksum or doesn't suit the copy.
+pub fn apply(edit copied: Map<Text, Text>, part: Str) -> Int {
+  var at = 0, count = 0
+  while at < part.size {
+    header = part[at..].cut('\n').0
+    at += header.size + 1
+    count += 1
+    match header.split(' ').list()[..] {
+      ["DELETE", key] => expect copied.swap_remove(key) is not none
+      [verb, key, size, digest] => {
+        body = part[at..at + (size.to_int() else panic("no size"))]
+        at += body.size + 1
+        expect part[at - 1] == '\n' and digest == codec.hex(sha256.sha256(body))
+        expect verb == if copied.has(key) { "EDIT" } else { "ADD" }
+        copied[key] = body
+      }
+      else => panic("not a header")
+    }
+  }
+
+  expect at == part.size
+  count
+}

@@ -1,0 +1,126 @@
+// Compares the store with a model that simply copies the whole account at each moment. Planning and
+// sweeping advance a batch at a time among the writes, as they do when several clients are at work.
+import sim
+import ./exporting
+import ./helpers { apply, checksum, fetch, plan, sweep_all }
+import ./manifest
+import ./state { State }
+import ./sweeping
+
+type Records = Map<Text, Text>
+
+data ModelExport {
+  id: Int,
+  limit: Int,
+  at_moment: Records,
+  at_closing: Records? = none,
+  fetched: List<Text> = [],  // What each part was the first time.
+}
+
+type World { state: State, records: Records = Map(), exports: List<ModelExport> = [] }
+
+const keys: List<Text> = ["!", "a", "ab", "b", "c", "~"]
+
+fn World.take_random_step(edit self, step: Int) {
+  key = keys[Sim.below(keys.size)]
+  match Sim.below(12) {
+    0..=3 => {
+      body = "{step}\n".repeat(Sim.below(4) * 15)
+      @state.put("ann", key, body)
+      @records[key] = body
+    }
+    4 | 5 => if @records.swap_remove(key) is not none { @state.delete("ann", key) }
+    6 => @state.put(["an", "anna"][Sim.below(2)], key, "someone else's")
+    7 => if @exports.size + @state.sweeps.size() < 8 {
+      limit = [1, 75, 160, 300, 10_000][Sim.below(5)]
+      id = exporting.begin(edit @state, "ann", limit, Moment.epoch())
+      @exports.push(ModelExport { id, limit, at_moment: @records })
+    }
+    8 => for (owner, id) in @state.sweeps.all().keys() {
+      sweeping.sweep_batch(edit @state, owner, id, 2)
+    }
+    else => if not @exports.is_empty() { @advance_export(Sim.below(@exports.size)) }
+  }
+}
+
+fn World.advance_export(edit self, index: Int) {
+  id = @exports[index].id
+  match Sim.below(6) {
+    0 => {
+      sweeping.drop_export(edit @state, "ann", id)
+      _ = @exports.remove(index)
+    }
+    1 => @close(index)
+    else => exporting.plan_batch(edit @state, "ann", id, 1 + Sim.below(4))
+  }
+}
+
+fn World.close(edit self, index: Int) {
+  edit export = @exports[index]
+  plan(edit @state, export.id)
+  exporting.close(edit @state, "ann", export.id, Moment.epoch())
+  if export.at_closing is none { export.at_closing = @records }
+}
+
+// Fetches every part that has been planned, and checks it against the rules in NOTES.md.
+fn ModelExport.check(edit self, state: State) {
+  saved = state.export("ann", @id)
+  var copied = Records()
+  for number in 1..=saved.part_count() {
+    part = fetch(state, @id, number)
+    if number > @fetched.size { @fetched.push(part) }
+    expect part == @fetched[number - 1]
+    offset = Sim.below(part.size + 1)
+    expect fetch(state, @id, number, offset) == part[offset..]
+
+    entry_count = apply(edit copied, part)
+    expect entry_count == 1 or (entry_count > 1 and part.size <= @limit)
+    expect manifest.part_lines(state, "ann", @id, number, number) == [manifest_line(number, part)]
+    if number <= saved.snapshot.parts { expect count(part, "ADD") == entry_count }
+    if number == saved.snapshot.parts and saved.supplement is not none {
+      expect copied == @at_moment
+    }
+  }
+
+  expect saved.snapshot.records == @at_moment.size
+  expect saved.supplement?.records == @at_closing?.size
+  if saved.planning is none { expect copied == (@at_closing else @at_moment) }
+}
+
+fn count(part: Str, verb: Str) -> Int { part.lines().count(line => line.starts_with("{verb} ")) }
+
+fn manifest_line(number: Int, part: Str) -> Text {
+  counts = "added={count(part, "ADD")} edited={count(part, "EDIT")} deleted={count(part, "DELETE")}"
+  "part {number} bytes={part.size} {counts} checksum={checksum(part)}"
+}
+
+fn World.check(edit self) {
+  for edit export in @exports { export.check(@state) }
+}
+
+test "every export agrees with plain copies of the account, whatever happens around it" {
+  simulate(() => {
+    var world = World { state: State.new() }
+    for step in 0..80 {
+      world.take_random_step(step)
+      world.check()
+    }
+
+    for index in 0..world.exports.size {
+      world.close(index)
+      plan(edit world.state, world.exports[index].id)
+    }
+
+    world.check()
+
+    // Once every export is dropped and swept, only the current records are left.
+    for export in world.exports { sweeping.drop_export(edit world.state, "ann", export.id) }
+    sweep_all(edit world.state)
+    expect world.state.bodies.count_under("ann") == world.records.size
+    expect world.state.histories.count_under("ann") == world.records.size
+    expect world.state.parts.size() == 0
+    for key, body in world.records {
+      expect world.state.body("ann", world.state.current("ann", key)) == body
+    }
+  })
+}
