@@ -1,6 +1,9 @@
 // These tests run the real main on a simulated network, disk and clock.
-import server/scenarios { checkpoint, close, power_loss, send_sigterm, start, write_bytes, wait }
-import ./helpers { checksum, entry }
+import tasks
+import server/scenarios {
+  checkpoint, close, power_loss, send_sigterm, set_disk_fault, start, write_bytes, wait,
+}
+import ./helpers { apply, checksum, entry }
 
 with scenarios
 
@@ -239,5 +242,131 @@ test "a shutdown doesn't wait for an idle client" {
     send_sigterm()
     expect since.exit_codes() == [0]
     expect checkpoint().at - since.at < 1000
+  })
+}
+
+// ## Races and faults
+
+// Downloads every part in the manifest, and returns the records that they add up to.
+fn restore(connection: Str, id: Int) -> Map<Text, Text> {
+  var copied = Map<Text, Text>()
+  for line in listing(connection, "MANIFEST {id}\n") {
+    ["part", number, ..] = line.words().list()[..] else continue
+    reply = send(connection, "FETCH {id} {number}\n")
+    part = reply.cut('\n').1 else panic("no reply")
+    expect line.contains(" bytes={part.size} ") and line.ends_with(checksum(part))
+    _ = apply(edit copied, part)
+  }
+
+  copied
+}
+
+fn records(pairs: [(Text, Text)]) -> Map<Text, Text> { Map.of_pairs(pairs) }
+
+// The account after each of these writes, in turn.
+const racing_writes = "PUT a 3\nnew\nDELETE b\nPUT c 3\nnew\n"
+
+fn racing_moments() -> List<Map<Text, Text>> {
+  [
+    records([("a", "old"), ("b", "old")]),
+    records([("a", "new"), ("b", "old")]),
+    records([("a", "new")]),
+    records([("a", "new"), ("c", "new")]),
+  ]
+}
+
+test "an export that races with writes holds one real moment, and the supplement has the rest" {
+  with_server(() => {
+    for client in ["writer", "exporter"] { sign_in(client) }
+    for key in ["a", "b"] { put("writer", key, "old") }
+    (written, exported) = simulate(
+      only: [],
+      () => tasks.all(() => send("writer", racing_writes), () => send("exporter", "EXPORT 1\n")),
+    )
+
+    expect written == "OK\nOK\nOK\n" and exported.starts_with("OK 1 ")
+    expect racing_moments().has(restore("exporter", 1))
+    expect send("exporter", "CLOSE 1\n").starts_with("OK ")
+    expect restore("exporter", 1) == racing_moments()[3]
+  })
+}
+
+test "clients that close and fetch during writes all get the same export" {
+  with_server(() => {
+    for client in ["writer", "first", "second"] { sign_in(client) }
+    for key in ["a", "b"] { put("writer", key, "old") }
+    expect send("first", "EXPORT 1\n") == "OK 1 2\n"
+    replies = simulate(only: [], () => tasks.map(["writer", "first", "second"], client => {
+      send(
+        client,
+        if client == "writer" { racing_writes } else { "CLOSE 1\nFETCH 1 2\nMANIFEST 1\n" },
+      )
+    }))
+
+    expect replies[1] == replies[2] and replies[1].contains(framed(entry("ADD", "b", "old")))
+    expect racing_moments().has(restore("first", 1))
+  })
+}
+
+// Each of these runs many times, with a crash, a power loss, a full disk or a failed sync at each
+// write in turn.
+test "whatever fails, a confirmed write is kept, and no write reaches an export" {
+  with_server(() => {
+    sign_in("writer")
+    for key in ["a", "b"] { put("writer", key, "old") }
+    expect send("writer", "EXPORT 1\n") == "OK 1 2\n"
+    confirmed = simulate(() => send("writer", racing_writes)).count("OK\n")
+
+    sign_in("reader")
+    expect restore("reader", 1) == racing_moments()[0]
+    expect send("reader", "CLOSE 1\n").starts_with("OK ")
+    expect racing_moments()[confirmed..].has(restore("reader", 1))
+  })
+}
+
+test "whatever fails, an export that was begun can be finished" {
+  with_server(() => {
+    sign_in("before")
+    for key in ["a", "b"] { put("before", key, "old") }
+    reply = simulate(() => send("before", "EXPORT 1\n"))
+
+    sign_in("after")
+    if listing("after", "EXPORTS\n").is_empty() {
+      expect not reply.starts_with("OK")
+      expect send("after", "EXPORT 1\n") == "OK 1 2\n"
+    }
+
+    expect send("after", racing_writes) == "OK\nOK\nOK\n"
+    expect send("after", "FETCH 1 2\n") == framed(entry("ADD", "b", "old"))
+    expect restore("after", 1) == racing_moments()[0]
+  })
+}
+
+test "whatever fails, closing can be repeated, and a sweep spares other exports" {
+  with_server(() => {
+    sign_in("before")
+    for key in ["a", "b"] { put("before", key, "old") }
+    expect send("before", "EXPORT 1\nEXPORT 1\n{racing_writes}") == "OK 1 2\nOK 2 2\nOK\nOK\nOK\n"
+    simulate(() => {
+      _ = send("before", "DROP 1\nCLOSE 2\n")
+      wait(2s)
+    })
+
+    sign_in("after")
+    expect send("after", "CLOSE 2\n") == "OK 3\n"
+    expect restore("after", 2) == racing_moments()[3]
+  })
+}
+
+test "parts can still be fetched while the disk is full" {
+  with_server(() => {
+    for client in ["writer", "reader"] { sign_in(client) }
+    for key in ["a", "b"] { put("writer", key, "old") }
+    expect send("writer", "EXPORT 1\n") == "OK 1 2\n"
+
+    set_disk_fault(:full)
+    expect send("writer", racing_writes) == "ERR down\n"
+    expect restore("reader", 1) == racing_moments()[0]
+    expect send("reader", "GET a\n") == "OK 3\nold\n"
   })
 }
