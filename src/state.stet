@@ -27,14 +27,20 @@ pub data Account {
   last_export: ExportId = 0,
 }
 
-data Body { bytes: List<u8> }
+// A body is saved in chunks, since the store holds up everything else while it writes a large row.
+const chunk_size = 512 << 10
+
+data Chunk { bytes: List<u8> }
+
+// The last chunk is never full, so even an empty body has one.
+fn chunk_count(version: Version) -> Int { version.size / chunk_size + 1 }
 
 // Every key begins with the name of the account that owns the row. Bodies are kept apart from
 // histories, so that going through an account's records doesn't read them.
 pub type State {
   accounts: store.Table<Text, Account> = store.Table(),
   pub readonly histories: store.Table<(Text, RecordKey), History, store.OnDisk> = store.Table(),
-  pub readonly bodies: store.Table<(Text, Revision), Body, store.OnDisk> = store.Table(),
+  pub readonly bodies: store.Table<(Text, Revision, Int), Chunk, store.OnDisk> = store.Table(),
   pub exports: store.Table<(Text, ExportId), Export> = store.Table(),
   pub parts: store.Table<(Text, ExportId, PartNumber), Part, store.OnDisk> = store.Table(),
   pub sweeps: store.Table<(Text, ExportId), Sweep, store.InMemory, SweepIndexes> = store.Table(),
@@ -55,10 +61,8 @@ pub State is saved_state.Stored {
 
     tx.guard_rule("a record doesn't change at a revision that an export reads", past_is_fixed)
 
-    bodies_are_fixed = after.bodies.all_changes(
-      before.bodies,
-      (_, old_body, new_body) => old_body is none or new_body is none,
-    )
+    bodies_are_fixed =
+      after.bodies.all_changes(before.bodies, (_, was, now) => was is none or now is none)
     tx.guard_rule("a version's body is never edited", bodies_are_fixed)
 
     plans_are_fixed = after.parts.all_changes(before.parts, ((owner, id, _), was, _) => {
@@ -78,7 +82,26 @@ fn State.history_of(self, owner: Str, key: RecordKey) -> History {
 }
 
 pub fn State.body(self, owner: Str, version: Version) -> List<u8> {
-  @bodies.get((owner, version.written))?.bytes else panic("a version that's kept has a body")
+  var bytes = List<u8>()
+  bytes.reserve(version.size)
+  for index in 0..chunk_count(version) {
+    chunk =
+      @bodies.get((owner, version.written, index)) else panic("a version that's kept has a body")
+    bytes.extend(chunk.bytes)
+  }
+
+  bytes
+}
+
+fn State.save_body(edit self, owner: Str, version: Version, bytes: [u8]) {
+  for index in 0..chunk_count(version) {
+    chunk = Chunk { bytes: bytes[index * chunk_size..].first_items(chunk_size) }
+    @bodies.insert((owner, version.written, index), chunk)
+  }
+}
+
+fn State.remove_body(edit self, owner: Str, version: Version) {
+  for index in 0..chunk_count(version) { @bodies.remove((owner, version.written, index)) }
 }
 
 pub fn State.current(self, owner: Str, key: RecordKey) -> Version {
@@ -95,10 +118,11 @@ pub fn State.put(edit self, owner: Str, key: RecordKey, bytes: [u8]) {
   account.revision += 1
   account.records += 1
   account.bytes += bytes.size
-  past.put(Version { written: account.revision, size: bytes.size, checksum: sha256.sha256(bytes) })
+  version = Version { written: account.revision, size: bytes.size, checksum: sha256.sha256(bytes) }
+  past.put(version)
 
   @accounts.put(owner, account)
-  @bodies.insert((owner, account.revision), Body { bytes })
+  @save_body(owner, version, bytes)
   @save_history(owner, key, past)
 }
 
@@ -119,7 +143,7 @@ fn Account.subtract(edit self, version: Version) {
 
 // Saves just the versions that are still needed, and removes the bodies of the others.
 fn State.save_history(edit self, owner: Str, key: RecordKey, take past: History) {
-  for version in past.prune(@pins(owner)) { @bodies.remove((owner, version.written)) }
+  for version in past.prune(@pins(owner)) { @remove_body(owner, version) }
 
   if past.versions().is_empty() {
     @histories.remove((owner, key))

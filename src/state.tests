@@ -17,6 +17,16 @@ test "a record that's replaced or deleted leaves nothing behind" {
   expect state.bodies.size() == 0 and state.histories.size() == 0
 }
 
+test "a body reads back whole wherever its last chunk ends, and all of its chunks are removed" {
+  size = each(0, chunk_size - 1, chunk_size, chunk_size + 1, 2 * chunk_size)
+  body = List.filled_by(size, i => u8(i % 251))
+  var state = State.new()
+  state.put("ann", "photo", body)
+  expect state.get("ann", "photo") == body
+  state.delete("ann", "photo")
+  expect state.bodies.size() == 0
+}
+
 test "an export keeps the versions of its moment, and no later ones" {
   var state = State.new()
   state.put("ann", "note", "first")
@@ -74,7 +84,7 @@ test "a body can't be edited" {
   var before = State.new()
   before.put("ann", "note", "first")
   expect is_allowed(before, state => state.put("ann", "note", "second"))
-  expect not is_allowed(before, state => state.bodies.put(("ann", 1), Body { bytes: [] }))
+  expect not is_allowed(before, state => state.bodies.put(("ann", 1, 0), Chunk { bytes: [] }))
 }
 
 test "a record can't be changed or added at an export's moment" {
