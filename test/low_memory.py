@@ -1,0 +1,42 @@
+#!/usr/bin/env python3
+"""Many slow clients fetch a large part from a server that's short of memory. Some are cut off, but
+whatever one has received must be the start of the part, or it couldn't resume."""
+import os
+import socket
+import time
+
+from export import MAX_BODY, Client, start_server, write_all
+
+
+def read_to_end(client):
+    received = bytearray()
+    try:
+        while chunk := client.socket.recv(1 << 20):
+            received += chunk
+    except ConnectionResetError:
+        pass
+    return received
+
+
+os.environ["STET_MEMORY"] = "128M"
+server = start_server()
+try:
+    write_all({}, ["a", "b", "c", "d"], MAX_BODY, clients=1)
+    Client().ask("EXPORT 1000000000")
+    part = Client().fetch(1, 1)
+    whole = f"OK {len(part)}\n".encode() + part
+
+    # A client that has closed its sending side is turned away as soon as it has to wait for memory.
+    clients = [Client() for _ in range(60)]
+    for client in clients:
+        client.socket.sendall(b"FETCH 1 1\n")
+        client.socket.shutdown(socket.SHUT_WR)
+    time.sleep(1)
+
+    replies = [read_to_end(client) for client in clients]
+    assert any(reply != whole for reply in replies), "memory was never short"
+    for reply in replies:
+        assert reply == b"ERR busy\n" or whole.startswith(reply), reply[-40:]
+    assert Client().fetch(1, 1) == part
+finally:
+    server.kill()
