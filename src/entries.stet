@@ -12,6 +12,14 @@ pub data Entry { key: RecordKey, change: Change }
 
 // Returns none if there's nothing to tell the customer.
 pub fn change_between(before: Version?, after: Version?) -> Change? {
+  // **Changes are exact.** Applied to the earlier version, the change gives the later one.
+  claim match result {
+    none => after == before
+    some(:added(version)) => before is none and after == version
+    some(:edited(version)) => before is not none and before != after and after == version
+    some(:deleted) => before is not none and after is none
+  }
+
   if before == after { return none }
   version = after else return :deleted
   if before is none { :added(version) } else { :edited(version) }

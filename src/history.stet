@@ -35,12 +35,32 @@ pub fn History.at(self, revision: Revision) -> Version? {
 
 pub fn History.versions(self) -> List<Version> { @spans.map(span => span.version) }
 
+// Whether nothing in the history happened after this revision.
+pub spec fn History.ends_by(self, revision: Revision) -> Bool {
+  every span in @spans {
+    span.version.written <= revision and (span.ended else revision) <= revision
+  }
+}
+
 pub fn History.put(edit self, version: Version) {
+  // **The past is fixed.** A write changes nothing at an earlier revision.
+  claim every earlier: Revision {
+    if earlier < version.written { @at(earlier) == (old self).at(earlier) }
+  }
+
+  claim if (old self).ends_by(version.written) { @at(version.written) == version }
+
   @delete(version.written)
   @spans.push(Span { version, ended: none })
 }
 
 pub fn History.delete(edit self, now: Revision) {
+  claim every earlier: Revision {
+    if earlier < now { @at(earlier) == (old self).at(earlier) }
+  }
+
+  claim if (old self).ends_by(now) { @at(now) is none }
+
   for edit span in @spans {
     if span.ended is none { span.ended = now }
   }
@@ -48,6 +68,12 @@ pub fn History.delete(edit self, now: Revision) {
 
 // Forgets the old versions that no pin sees, and returns them.
 pub fn History.prune(edit self, pins: [Revision]) -> List<Version> {
+  // **Pinned versions stay.** So does the current one.
+  claim every pin in pins { @at(pin) == (old self).at(pin) }
+  claim every now: Revision {
+    if (old self).ends_by(now) { @at(now) == (old self).at(now) }
+  }
+
   forgotten = @spans.filter(span => not span.is_needed(pins)).map(span => span.version)
   @spans.retain(span => span.is_needed(pins))
   forgotten

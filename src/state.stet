@@ -75,6 +75,23 @@ pub State is saved_state.Stored {
 
 // ## Records
 
+// A record as it stood at a revision.
+spec fn State.record_at(self, owner: Str, key: RecordKey, revision: Revision) -> Version? {
+  if @histories.row((owner, key)) is some(past) { past.at(revision) } else { none }
+}
+
+// **Exports don't move.** The record is as it was in `earlier`, at each export's moment and closing
+// time. Those are revisions that the account has already reached.
+spec fn State.keeps_exported(self, earlier: State, owner: Str, key: RecordKey) -> Bool {
+  every id: ExportId, revision: Revision {
+    if earlier.exports.row((owner, id)) is some(export)
+        and (revision == export.snapshot.to or revision == export.supplement?.to)
+        and revision <= earlier.account(owner).revision {
+      @record_at(owner, key, revision) == earlier.record_at(owner, key, revision)
+    }
+  }
+}
+
 pub fn State.account(self, owner: Str) -> Account { @accounts.get(owner) else Account {} }
 
 fn State.history_of(self, owner: Str, key: RecordKey) -> History {
@@ -109,6 +126,9 @@ pub fn State.current(self, owner: Str, key: RecordKey) -> Version {
 }
 
 pub fn State.put(edit self, owner: Str, key: RecordKey, bytes: [u8]) {
+  claim @keeps_exported(old self, owner, key)
+  claim @histories.differs_only_at(old @histories, (owner, key))
+
   var account = @account(owner), past = @history_of(owner, key)
   if past.at(account.revision) is some(replaced) { account.subtract(replaced) }
   if account.records >= max_records or bytes.size > max_bytes - account.bytes {
@@ -127,6 +147,9 @@ pub fn State.put(edit self, owner: Str, key: RecordKey, bytes: [u8]) {
 }
 
 pub fn State.delete(edit self, owner: Str, key: RecordKey) {
+  claim @keeps_exported(old self, owner, key)
+  claim @histories.differs_only_at(old @histories, (owner, key))
+
   var account = @account(owner), past = @history_of(owner, key)
   account.subtract(past.at(account.revision) else fail Rejection.missing)
   account.revision += 1
@@ -143,6 +166,9 @@ fn Account.subtract(edit self, version: Version) {
 
 // Saves just the versions that are still needed, and removes the bodies of the others.
 fn State.save_history(edit self, owner: Str, key: RecordKey, take past: History) {
+  claim @histories.differs_only_at(old @histories, (owner, key))
+  claim every pin in old @pins(owner) { @record_at(owner, key, pin) == (old past).at(pin) }
+
   for version in past.prune(@pins(owner)) { @remove_body(owner, version) }
 
   if past.versions().is_empty() {
@@ -183,6 +209,13 @@ pub fn State.part(self, owner: Str, id: ExportId, number: PartNumber) -> Part {
 
 // The revisions that the account's exports read.
 fn State.pins(self, owner: Str) -> List<Revision> {
+  claim every id: ExportId {
+    if @exports.row((owner, id)) is some(export) {
+      result.has(export.snapshot.to)
+        and (if export.supplement is some(closed) { result.has(closed.to) } else { true })
+    }
+  }
+
   @exports.all().under(owner).values().flat_map(export => export.pins())
 }
 
