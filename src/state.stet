@@ -181,10 +181,19 @@ fn State.save_history(edit self, owner: Str, key: RecordKey, take past: History)
 // Removes the versions that are no longer needed from a batch of records. Returns the key at which
 // the next batch starts, or none if this one reached the account's last record.
 pub fn State.prune(edit self, owner: Str, start: RecordKey, batch_size: Int) -> RecordKey? {
+  claim every key: RecordKey { @keeps_exported(old self, owner, key) }
+
   pins = @pins(owner)
   rows = @histories.all().under(owner).from((owner, start)).limit(batch_size + 1).to_list()
   var pruned_bytes = 0
   for visited, ((_, key), past) in rows {
+    invariant identical(@exports, old @exports)
+    invariant every other: RecordKey {
+      every pin in pins {
+        @record_at(owner, other, pin) == (old self).record_at(owner, other, pin)
+      }
+    }
+
     if visited == batch_size or pruned_bytes >= max_pruned_bytes { return key }
 
     var pruned = copy past
