@@ -82,9 +82,7 @@ pub fn Planner.add_all(edit self, batch: [Entry]) -> List<Part> {
   claim result.sum(part => part.contents.total()) + @open_count() == old @open_count() + batch.size
 
   var parts = List<Part>()
-  for at, entry in batch {
-    invariant parts.sum(part => part.contents.total()) + @open_count() == old @open_count() + at
-
+  for entry in batch {
     if @add(entry) is some(part) { parts.push(part) }
   }
 

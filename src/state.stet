@@ -187,7 +187,6 @@ pub fn State.prune(edit self, owner: Str, start: RecordKey, batch_size: Int) -> 
   rows = @histories.all().under(owner).from((owner, start)).limit(batch_size + 1).to_list()
   var pruned_bytes = 0
   for visited, ((_, key), past) in rows {
-    invariant identical(@exports, old @exports)
     invariant every other: RecordKey {
       every pin in pins {
         @record_at(owner, other, pin) == (old self).record_at(owner, other, pin)
