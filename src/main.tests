@@ -296,6 +296,7 @@ test "clients that close and fetch during writes all get the same export" {
     for client in ["writer", "first", "second"] { sign_in(client) }
     for key in ["a", "b"] { put("writer", key, "old") }
     expect send("first", "EXPORT 1\n") == "OK 1 2\n"
+    if each(false, true) { set_disk_fault(:slow(1s)) }  // One sees a CLOSE that isn't synced yet.
     replies = simulate(only: [], () => tasks.map(["writer", "first", "second"], client => {
       send(
         client,

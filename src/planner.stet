@@ -7,7 +7,7 @@ import ./records { Checksum, RecordKey }
 
 pub type PartLimit = Int where it >= 1  // In bytes.
 
-// Describes a part, which is the `count()` consecutive entries that begin at `first_key`.
+// Describes a part, which is a run of consecutive entries that begins at `first_key`.
 pub data Contents {
   first_key: RecordKey,
   size: Int = 0,
@@ -15,8 +15,6 @@ pub data Contents {
   edited: Int = 0,
   deleted: Int = 0,
 }
-
-pub fn Contents.count(self) -> Int { @added + @edited + @deleted }
 
 spec fn Contents.total(self) -> Int { @added + @edited + @deleted }
 

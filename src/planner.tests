@@ -35,7 +35,7 @@ test "the parts describe every entry once, however the entries are batched" (
   run = List.filled_by(changes.size, i => Entry { key: "key-{i}", change: changes[i] })
   var at = 0
   for part in plan(run, limit, Int(batch_size) + 1) {
-    inside = run[at..at + part.contents.count()]
+    inside = run[at..at + part.contents.added + part.contents.edited + part.contents.deleted]
     at += inside.size
     expect part.contents == Contents {
       first_key: inside[0].key,
