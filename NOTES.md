@@ -14,3 +14,15 @@
 5. The manifest's counts, sizes and checksums match what I download.
 6. Nobody else can read or change my records or my exports.
 7. What the server has confirmed is still there after a crash.
+
+## Other rules
+- An export never expires. It keeps its old versions, including those of deleted records, until it's dropped. They don't count toward the account's quota.
+- Only the first `CLOSE` fixes the closing time. Later ones give the same reply, and later edits need a new export.
+- The supplement has each record's net change. One that was added and then deleted isn't in it. One that was written again with the same bytes, or deleted and then added, is an `EDIT`.
+- An empty account has no parts, and nor does an empty supplement.
+- Export IDs count from 1 in each account, and aren't used again after a `DROP`.
+- A dropped export counts toward the eight until it has been swept, which usually takes seconds. Meanwhile `EXPORT` may get `ERR busy`.
+- `DROP` cuts off any download of that export.
+- If planning is interrupted, the moment stays fixed, and the next request that needs the plan finishes it.
+- The manifest's times come from the server's clock, and are only labels. What's in an export depends on the order of the writes.
+- A connection is closed after five idle minutes. A request may take five minutes to arrive, with no pause over 30 seconds.
