@@ -44,3 +44,21 @@ pub fn Export.part_count(self) -> Int { @snapshot.parts + (@supplement?.parts el
 pub fn Export.section_of(self, number: PartNumber) -> Section {
   if number <= @snapshot.parts { @snapshot } else { @latest_section() }
 }
+
+// Whether this is the earlier export, with at most some more of it planned or its closing time
+// fixed. Whatever a client may have been told about it is still true.
+pub fn Export.continues(self, earlier: Export) -> Bool {
+  if self == earlier { return true }
+  is_planning = earlier.planning is not none
+  @part_limit == earlier.part_limit and match (earlier.supplement, @supplement) {
+    (none, none) => is_planning and @snapshot.continues(earlier.snapshot)
+    (none, some(now)) =>
+      not is_planning and @snapshot == earlier.snapshot and now.from == @snapshot.to
+    (some(was), some(now)) => is_planning and @snapshot == earlier.snapshot and now.continues(was)
+    (some(_), none) => false
+  }
+}
+
+fn Section.continues(self, earlier: Section) -> Bool {
+  self == Section { ..earlier, parts: @parts } and @parts >= earlier.parts
+}

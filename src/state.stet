@@ -1,4 +1,6 @@
-// The stored data, and the rules that every change to it has to follow.
+// The stored data. state_rules.stet has the rules that every change to it has to follow.
+part state_rules
+
 import sha256
 import server/saved_state
 import server/store
@@ -51,27 +53,6 @@ pub State is store.Tables
 pub const database = saved_state.Database<State>.new()
 
 pub fn State.new() -> State { State {} }
-
-pub State is saved_state.Stored {
-  // This runs after every change, and nothing is saved if a rule is broken.
-  fn rules(before: State, after: State, edit tx: saved_state.Tx) {
-    past_is_fixed = after.histories.all_changes(before.histories, ((owner, _), was, now) => {
-      after.pins(owner).all(pin => was?.at(pin) == now?.at(pin))
-    })
-
-    tx.guard_rule("a record doesn't change at a revision that an export reads", past_is_fixed)
-
-    bodies_are_fixed =
-      after.bodies.all_changes(before.bodies, (_, was, now) => was is none or now is none)
-    tx.guard_rule("a version's body is never edited", bodies_are_fixed)
-
-    plans_are_fixed = after.parts.all_changes(before.parts, ((owner, id, _), was, _) => {
-      was is none or not after.exports.has((owner, id))
-    })
-
-    tx.guard_rule("a planned part doesn't change until its export is dropped", plans_are_fixed)
-  }
-}
 
 // ## Records
 

@@ -109,3 +109,75 @@ test "a planned part can't be changed or removed while its export is there" {
     _ = state.parts.update(("ann", id, 1), part => { part.contents.size += 1 })
   })
 }
+
+test "an account's counts of writes and exports can't go back" {
+  var before = State.new()
+  before.put("ann", "note", "first")
+  _ = exporting.begin(edit before, "ann", 100, Moment.epoch())
+  account = before.account("ann")
+
+  expect not is_allowed(before, state => state.accounts.remove("ann"))
+  for wrong in [Account { ..account, revision: 0 }, Account { ..account, last_export: 0 }] {
+    expect not is_allowed(before, state => state.accounts.put("ann", wrong))
+  }
+}
+
+type Stage = begun | planned | closing | closed
+
+// Ann's export 1 is of revision 1, and her account is at revision 2.
+fn export_at(stage: Stage) -> State {
+  var state = State.new()
+  state.put("ann", "note", "first")
+  id = exporting.begin(edit state, "ann", 100, Moment.epoch())
+  state.put("ann", "note", "second")
+  if stage is not :begun { exporting.plan_batch(edit state, "ann", id, 10) }
+  if stage is :closing | :closed { exporting.close(edit state, "ann", id, Moment.epoch()) }
+  if stage is :closed { exporting.plan_batch(edit state, "ann", id, 10) }
+  state
+}
+
+fn may_edit_export(stage: Stage, make_edit: fn(edit Export)) -> Bool {
+  is_allowed(export_at(stage), state => {
+    _ = state.exports.update(("ann", 1), export => make_edit(edit export))
+  })
+}
+
+test "an export's moments, times, limit and counts of records can't be changed" {
+  stage = each(Stage.all)
+  expect not may_edit_export(stage, export => { export.part_limit += 1 })
+  expect not may_edit_export(stage, export => { export.snapshot.to += 1 })
+  expect not may_edit_export(stage, export => { export.latest_section().from += 1 })
+  expect not may_edit_export(stage, export => { export.latest_section().to += 1 })
+  expect not may_edit_export(stage, export => { export.latest_section().fixed_at += 1s })
+  expect not may_edit_export(stage, export => { export.latest_section().records += 1 })
+  expect may_edit_export(stage, export => { export.supplement = none })
+    == (stage is :begun | :planned)
+}
+
+test "a section only gains parts, and only while it's being planned" {
+  stage = each(Stage.all)
+  expect may_edit_export(stage, export => { export.snapshot.parts += 1 }) == (stage is :begun)
+  expect may_edit_export(stage, export => { export.latest_section().parts += 1 })
+    == (stage is :begun | :closing)
+  expect not may_edit_export(stage, export => { export.latest_section().parts -= 1 })
+}
+
+test "a supplement runs from a planned snapshot's moment to the present" {
+  (stage, from, to) = (each(Stage.begun, :planned), each(0..=2), each(1..=3))
+  supplement = Section { from, to, fixed_at: Moment.epoch(), records: 1 }
+  expect may_edit_export(stage, export => { export.supplement = supplement })
+    == (stage is :planned and from == 1 and to == 2)
+}
+
+test "a new export is of the present, and has a new ID" {
+  var before = export_at(:begun), export = before.export("ann", 1)
+  before.exports.remove(("ann", 1))
+  id = each(1..=3)
+  export.snapshot.to = each(1..=3)
+  is_saved = is_allowed(before, state => {
+    _ = state.new_export_id("ann")
+    state.exports.insert(("ann", id), export)
+  })
+
+  expect is_saved == (id == 2 and export.snapshot.to == 2)
+}

@@ -1,0 +1,58 @@
+// The rules that every change has to follow, whichever request or job makes it.
+part of state
+
+pub State is saved_state.Stored {
+  // This runs after every change, and nothing is saved if a rule is broken.
+  fn rules(before: State, after: State, edit tx: saved_state.Tx) {
+    counts_go_on = after.accounts.all_changes(before.accounts, (_, was, now) => {
+      (now else Account {}).continues(was else Account {})
+    })
+
+    kept_counts = tx.keeps_rule("the counts of writes and exports never go back", counts_go_on)
+    proved require kept_counts
+
+    exports_are_fixed = after.exports.all_changes(before.exports, (_, was, now) => {
+      if was is some(earlier) and now is some(export) { export.continues(earlier) } else { true }
+    })
+
+    kept_exports = tx.keeps_rule("an export keeps its moments and its counts", exports_are_fixed)
+    proved require kept_exports
+
+    moments_are_current = after.exports.all_changes(before.exports, ((owner, _), was, now) => {
+      export = now else return true
+      revision = after.account(owner).revision
+      (was is not none or export.snapshot.to == revision)
+        and (was?.supplement is not none or (export.supplement?.to else revision) == revision)
+    })
+
+    kept_moments = tx.keeps_rule("an export begins and closes in the present", moments_are_current)
+    proved require kept_moments
+
+    ids_are_new = after.exports.all_changes(before.exports, ((owner, id), was, _) => {
+      was is not none or before.account(owner).last_export < id <= after.account(owner).last_export
+    })
+
+    kept_ids = tx.keeps_rule("an export's ID is never used again", ids_are_new)
+    proved require kept_ids
+
+    past_is_fixed = after.histories.all_changes(before.histories, ((owner, _), was, now) => {
+      after.pins(owner).all(pin => was?.at(pin) == now?.at(pin))
+    })
+
+    tx.guard_rule("a record doesn't change at a revision that an export reads", past_is_fixed)
+
+    bodies_are_fixed =
+      after.bodies.all_changes(before.bodies, (_, was, now) => was is none or now is none)
+    tx.guard_rule("a version's body is never edited", bodies_are_fixed)
+
+    plans_are_fixed = after.parts.all_changes(before.parts, ((owner, id, _), was, _) => {
+      was is none or not after.exports.has((owner, id))
+    })
+
+    tx.guard_rule("a planned part doesn't change until its export is dropped", plans_are_fixed)
+  }
+}
+
+fn Account.continues(self, earlier: Account) -> Bool {
+  @revision >= earlier.revision and @last_export >= earlier.last_export
+}
