@@ -87,6 +87,25 @@ test "a body can't be edited" {
   expect not is_allowed(before, state => state.bodies.put(("ann", 1, 0), Chunk { bytes: [] }))
 }
 
+test "a body can't be removed while an export or the account still reads it" {
+  var before = State.new()
+  for owner in ["ann", "bob"] { before.put(owner, "note", "first") }
+  _ = exporting.begin(edit before, "ann", 100, Moment.epoch())
+  before.put("ann", "note", "second")
+
+  for written in [1, 2] {
+    expect not is_allowed(before, state => state.bodies.remove(("ann", written, 0)))
+  }
+
+  // Forgetting a later version, or another account's of the same revision, is no excuse.
+  owner = each("ann", "bob")
+  expect is_allowed(before, state => state.delete(owner, "note"))
+  expect not is_allowed(before, state => {
+    state.delete(owner, "note")
+    state.bodies.remove(("ann", 1, 0))
+  })
+}
+
 test "a record can't be changed or added at an export's moment" {
   var before = State.new()
   before.put("ann", "note", "first")

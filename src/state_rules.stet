@@ -41,9 +41,12 @@ pub State is saved_state.Stored {
 
     tx.guard_rule("a record doesn't change at a revision that an export reads", past_is_fixed)
 
-    bodies_are_fixed =
-      after.bodies.all_changes(before.bodies, (_, was, now) => was is none or now is none)
-    tx.guard_rule("a version's body is never edited", bodies_are_fixed)
+    forgotten = forgotten_versions(before, after)
+    bodies_are_kept = after.bodies.all_changes(before.bodies, ((owner, written, _), was, now) => {
+      was is none or (now is none and forgotten.has((owner, written)))
+    })
+
+    tx.guard_rule("a body is never edited, and is only removed with its version", bodies_are_kept)
 
     plans_are_fixed = after.parts.all_changes(before.parts, ((owner, id, _), was, _) => {
       was is none or not after.exports.has((owner, id))
@@ -55,4 +58,19 @@ pub State is saved_state.Stored {
 
 fn Account.continues(self, earlier: Account) -> Bool {
   @revision >= earlier.revision and @last_export >= earlier.last_export
+}
+
+// The versions that a change took out of their histories, each as its owner and its revision.
+fn forgotten_versions(before: State, after: State) -> Set<(Text, Revision)> {
+  var forgotten = Set<(Text, Revision)>()
+  _ = after.histories.all_changes(before.histories, ((owner, _), was, now) => {
+    kept = now?.versions() else []
+    for version in was?.versions() else [] {
+      if not kept.has(version) { forgotten.add((owner, version.written)) }
+    }
+
+    true
+  })
+
+  forgotten
 }
