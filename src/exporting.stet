@@ -9,6 +9,8 @@ const max_exports = 8  // For each account. A dropped one still counts while it 
 
 // Fixes the moment. This copies nothing, so it's as quick for a large account as for a small one.
 pub fn begin(edit state: State, owner: Str, part_limit: PartLimit, now: Moment) -> ExportId {
+  claim state.changes_only(old state, owner)
+
   held = state.exports.count_under(owner)
   if held >= max_exports { fail Rejection.quota }
   if held + state.sweeps.count_under(owner) >= max_exports { fail Rejection.busy }
@@ -22,6 +24,8 @@ pub fn begin(edit state: State, owner: Str, part_limit: PartLimit, now: Moment) 
 
 // Fixes the closing time. Only the first call does anything, so a client can safely ask again.
 pub fn close(edit state: State, owner: Str, id: ExportId, now: Moment) {
+  claim state.changes_only(old state, owner)
+
   var export = state.export(owner, id)
   if export.supplement is not none { return }
   if export.planning is not none { panic("the snapshot is planned before it's closed") }
@@ -42,6 +46,8 @@ fn section_since(from: Revision, account: Account, now: Moment) -> Section {
 // Plans one more batch, if any is left. Its place is saved with its parts, so any client can carry
 // on from there, even after a crash.
 pub fn plan_batch(edit state: State, owner: Str, id: ExportId, batch_size: Int) {
+  claim state.changes_only(old state, owner)
+
   var export = state.export(owner, id)
   var planning = export.planning.take() else return
   section = export.latest_section()

@@ -1,5 +1,5 @@
 // The stored data. state_rules.stet has the rules that every change to it has to follow.
-part state_rules
+part state_rules, state_spec
 
 import sha256
 import server/saved_state
@@ -56,23 +56,6 @@ pub fn State.new() -> State { State {} }
 
 // ## Records
 
-// A record as it stood at a revision.
-spec fn State.record_at(self, owner: Str, key: RecordKey, revision: Revision) -> Version? {
-  if @histories.row((owner, key)) is some(past) { past.at(revision) } else { none }
-}
-
-// **Exports don't move.** The record is as it was in `earlier`, at each export's moment and closing
-// time. Those are revisions that the account has already reached.
-spec fn State.keeps_exported(self, earlier: State, owner: Str, key: RecordKey) -> Bool {
-  every id: ExportId, revision: Revision {
-    if earlier.exports.row((owner, id)) is some(export)
-        and (revision == export.snapshot.to or revision == export.supplement?.to)
-        and revision <= earlier.account(owner).revision {
-      @record_at(owner, key, revision) == earlier.record_at(owner, key, revision)
-    }
-  }
-}
-
 pub fn State.account(self, owner: Str) -> Account { @accounts.get(owner) else Account {} }
 
 fn State.history_of(self, owner: Str, key: RecordKey) -> History {
@@ -92,6 +75,8 @@ pub fn State.body(self, owner: Str, version: Version) -> List<u8> {
 }
 
 fn State.save_body(edit self, owner: Str, version: Version, bytes: [u8]) {
+  claim @changes_only(old self, owner)
+
   for index in 0..chunk_count(version) {
     chunk = Chunk { bytes: bytes[index * chunk_size..].first_items(chunk_size) }
     @bodies.insert((owner, version.written, index), chunk)
@@ -99,6 +84,8 @@ fn State.save_body(edit self, owner: Str, version: Version, bytes: [u8]) {
 }
 
 fn State.remove_body(edit self, owner: Str, version: Version) {
+  claim @changes_only(old self, owner)
+
   for index in 0..chunk_count(version) { @bodies.remove((owner, version.written, index)) }
 }
 
@@ -107,6 +94,7 @@ pub fn State.current(self, owner: Str, key: RecordKey) -> Version {
 }
 
 pub fn State.put(edit self, owner: Str, key: RecordKey, bytes: [u8]) {
+  claim @changes_only(old self, owner)
   claim @keeps_exported(old self, owner, key)
   claim @histories.differs_only_at(old @histories, (owner, key))
 
@@ -128,6 +116,7 @@ pub fn State.put(edit self, owner: Str, key: RecordKey, bytes: [u8]) {
 }
 
 pub fn State.delete(edit self, owner: Str, key: RecordKey) {
+  claim @changes_only(old self, owner)
   claim @keeps_exported(old self, owner, key)
   claim @histories.differs_only_at(old @histories, (owner, key))
 
@@ -147,6 +136,7 @@ fn Account.subtract(edit self, version: Version) {
 
 // Saves just the versions that are still needed, and removes the bodies of the others.
 fn State.save_history(edit self, owner: Str, key: RecordKey, take past: History) {
+  claim @changes_only(old self, owner)
   claim @histories.differs_only_at(old @histories, (owner, key))
   claim every pin in old @pins(owner) { @record_at(owner, key, pin) == (old past).at(pin) }
 
@@ -162,6 +152,7 @@ fn State.save_history(edit self, owner: Str, key: RecordKey, take past: History)
 // Removes the versions that are no longer needed from a batch of records. Returns the key at which
 // the next batch starts, or none if this one reached the account's last record.
 pub fn State.prune(edit self, owner: Str, start: RecordKey, batch_size: Int) -> RecordKey? {
+  claim @changes_only(old self, owner)
   claim every key: RecordKey { @keeps_exported(old self, owner, key) }
 
   pins = @pins(owner)

@@ -53,6 +53,11 @@ pub State is saved_state.Stored {
     })
 
     tx.guard_rule("a planned part doesn't change until its export is dropped", plans_are_fixed)
+
+    // These are only proved, and cost nothing as the server runs.
+    if not tx.skips_proof {
+      proved require any owner: Text { after.changes_only(before, owner) }
+    }
   }
 }
 

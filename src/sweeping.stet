@@ -21,12 +21,16 @@ pub SweepIndexes is store.Indexes<(Text, ExportId), Sweep> {
 }
 
 pub fn drop_export(edit state: State, owner: Str, id: ExportId) {
+  claim state.changes_only(old state, owner)
+
   _ = state.export(owner, id)
   state.exports.remove((owner, id))
   state.sweeps.insert((owner, id), Sweep {})
 }
 
 pub fn sweep_batch(edit state: State, owner: Str, id: ExportId, batch_size: Int) {
+  claim state.changes_only(old state, owner)
+
   var sweep = state.sweeps.get((owner, id)) else panic("a sweep that's due is there")
   if sweep.next_key is some(start) { sweep.next_key = state.prune(owner, start, batch_size) }
   for key in state.parts.all().under((owner, id)).limit(batch_size).keys() {

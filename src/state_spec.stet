@@ -1,0 +1,58 @@
+// The terms in which claims describe the stored data. None of this runs.
+part of state
+
+// ## Accounts
+
+// Whether the account has the same rows in both states, in every table.
+pub spec fn State.has_same_account(self, other: State, owner: Str) -> Bool {
+  @accounts.row(owner) == other.accounts.row(owner)
+    and @has_same_histories(other, owner)
+    and (every written: Revision { @has_same_chunks(other, owner, written) })
+    and (every id: ExportId { @exports.row((owner, id)) == other.exports.row((owner, id)) })
+    and (every id: ExportId { @has_same_parts(other, owner, id) })
+    and (every id: ExportId { @sweeps.row((owner, id)) == other.sweeps.row((owner, id)) })
+}
+
+spec fn State.has_same_histories(self, other: State, owner: Str) -> Bool {
+  every key: RecordKey {
+    identical(@histories.row((owner, key)), other.histories.row((owner, key)))
+  }
+}
+
+spec fn State.has_same_chunks(self, other: State, owner: Str, written: Revision) -> Bool {
+  every index: Int {
+    identical(@bodies.row((owner, written, index)), other.bodies.row((owner, written, index)))
+  }
+}
+
+pub spec fn State.has_same_parts(self, other: State, owner: Str, id: ExportId) -> Bool {
+  every number: PartNumber {
+    identical(@parts.row((owner, id, number)), other.parts.row((owner, id, number)))
+  }
+}
+
+// **Accounts are apart.** Nothing of anyone else's has changed since `earlier`.
+pub spec fn State.changes_only(self, earlier: State, owner: Str) -> Bool {
+  every other: Text {
+    if other != owner { @has_same_account(earlier, other) }
+  }
+}
+
+// ## Records
+
+// A record as it stood at a revision.
+spec fn State.record_at(self, owner: Str, key: RecordKey, revision: Revision) -> Version? {
+  if @histories.row((owner, key)) is some(past) { past.at(revision) } else { none }
+}
+
+// **Exports don't move.** The record is as it was in `earlier`, at each export's moment and closing
+// time. Those are revisions that the account has already reached.
+spec fn State.keeps_exported(self, earlier: State, owner: Str, key: RecordKey) -> Bool {
+  every id: ExportId, revision: Revision {
+    if earlier.exports.row((owner, id)) is some(export)
+        and (revision == export.snapshot.to or revision == export.supplement?.to)
+        and revision <= earlier.account(owner).revision {
+      @record_at(owner, key, revision) == earlier.record_at(owner, key, revision)
+    }
+  }
+}
