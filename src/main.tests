@@ -8,8 +8,8 @@ import ./helpers { apply, checksum, entry }
 with scenarios
 
 fn with_server(scenario: fn()) {
-  tokens = "TOKENS=ann:{token_of("ann")},anna:{token_of("anna")}"
-  scenarios.run(main, settings: ["--listen", "127.0.0.1:8090", tokens], scenario)
+  tokens = ["an", "ann", "anna"].map(owner => "{owner}:{token_of(owner)}").join(",")
+  scenarios.run(main, settings: ["--listen", "127.0.0.1:8090", "TOKENS={tokens}"], scenario)
 }
 
 fn token_of(owner: Str) -> Text { "{owner}-0123456789abcdef" }
@@ -243,6 +243,86 @@ test "a shutdown doesn't wait for an idle client" {
     expect since.exit_codes() == [0]
     expect checkpoint().at - since.at < 1000
   })
+}
+
+// ## Privacy
+
+type Few = Int where 1 <= it <= 2  // So that different accounts often use the same keys and IDs.
+
+type Action =
+  | put(key: Few, copies: Few)
+  | delete(key: Few)
+  | export(hundreds: Few)
+  | close(id: Few)
+  | drop(id: Few)
+  | use_up_exports
+
+data Turn { own: Action, neighbors: Action }
+type Turns = List<Turn> where it.size <= 8
+
+// Each of these functions uses the connection that has the account's name.
+fn act(owner: Str, action: Action, word: Str) -> Text {
+  reply = send(owner, match action {
+    :put(key, copies) => "PUT {key} {copies * word.size}\n{word.repeat(copies)}\n"
+    :delete(key) => "DELETE {key}\n"
+    :export(hundreds) => "EXPORT {hundreds}00\n"
+    :close(id) => "CLOSE {id}\n"
+    :drop(id) => "DROP {id}\n"
+    :use_up_exports => "EXPORT 1\n".repeat(9)
+  })
+
+  if action is :drop(_) { wait(2s) }  // for the sweep
+  reply
+}
+
+// The replies to every request that only reads, without their times.
+fn look_around(owner: Str) -> Text {
+  var requests = "EXPORTS\n"
+  for few in 1..=2 {
+    requests.add("GET {few}\nMANIFEST {few}\nFETCH {few} 1 80\n")
+    for number in 1..=4 { requests.add("FETCH {few} {number}\n") }
+  }
+
+  send(owner, requests).words().filter(word => not word.starts_with("time=")).join(" ")
+}
+
+// Plays the same actions in two accounts. The first has the server to itself, and the second has
+// other accounts' rows on both sides of its own.
+fn expect_neighbors_are_unseen(turns: [Turn]) {
+  with_server(() => {
+    sign_in("an", "an")
+    alone = turns.map(turn => (act("an", turn.own, "mine"), look_around("an")))
+
+    for owner in ["ann", "anna"] { sign_in(owner, owner) }
+    for at, turn in turns {
+      expect act("anna", turn.neighbors, "secret") != ""
+      expect (act("ann", turn.own, "mine"), look_around("ann")) == alone[at]
+    }
+
+    if alone.last() is some((_, seen)) { expect look_around("an") == seen }
+  })
+}
+
+test "no reply depends on what other accounts do" (turns: Turns) {
+  expect_neighbors_are_unseen(turns)
+}
+
+test "no reply in an export's life depends on how far a neighbor's has got" {
+  life: List<Action> = [
+    :put(1, 1),
+    :put(2, 2),
+    :export(1),
+    :delete(1),
+    :close(1),
+    :use_up_exports,
+    :drop(1),
+    :delete(1),
+  ]
+
+  lead = each(0, 2, 5, 7)
+  expect_neighbors_are_unseen(List.filled_by(life.size, at => {
+    Turn { own: life[at], neighbors: life[(at + lead) % life.size] }
+  }))
 }
 
 // ## Races and faults

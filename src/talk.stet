@@ -5,6 +5,7 @@ import server/auth_throttle
 import server/config
 import server/listener { Connection, EndReason }
 import server/rules
+import server/saved_state
 import server/store
 import ./download
 import ./export { Export, ExportId, PartNumber }
@@ -30,6 +31,13 @@ const reply_copies = 4
 type Malformed {}
 
 pub fn handle_connection(edit connection: Connection, tokens: config.Tokens) {
+  // A connection is only served as the account whose token it gave.
+  claim before serve_account(_, served) {
+    any auth_throttle.verify_token_text(_, _, _) returned :valid(verified) { verified == served }
+  }
+
+  claim never uses saved_state.Store except [serve_account]
+
   connection.mark_idle()
   token = protocol.parse_sign_in(connection.read_line(protocol.max_line_size))
     else return connection.send("ERR denied\n")
@@ -46,6 +54,17 @@ pub fn handle_connection(edit connection: Connection, tokens: config.Tokens) {
 
 // No request names an account, so a client can only reach the one that it signed in to.
 fn serve_account(edit connection: Connection, owner: Str) {
+  claim before State.put(owner: named) { named == owner }
+  claim before State.delete(owner: named) { named == owner }
+  claim before State.current(owner: named) { named == owner }
+  claim before exporting.begin(owner: named) { named == owner }
+  claim before exporting.close(owner: named) { named == owner }
+  claim before exporting.plan_batch(owner: named) { named == owner }
+  claim before exporting.list(owner: named) { named == owner }
+  claim before sweeping.drop_export(owner: named) { named == owner }
+  claim before manifest.part_lines(owner: named) { named == owner }
+  claim before download.start(owner: named) { named == owner }
+
   loop {
     connection.mark_idle()  // A shutdown doesn't wait for a connection that is between requests.
     respond(edit connection, owner, read_request(edit connection)) catch e {
