@@ -42,6 +42,14 @@ pub spec fn History.ends_by(self, revision: Revision) -> Bool {
   }
 }
 
+// Whether writes up to this revision could have left such a history.
+pub spec fn History.is_valid(self, now: Revision) -> Bool {
+  @ends_by(now) and every i in 0..@spans.size {
+    @spans[i].version.written >= 1
+      and every j in 0..i { @spans[j].version.written < @spans[i].version.written }
+  }
+}
+
 pub fn History.put(edit self, version: Version) {
   // **The past is fixed.** A write changes nothing at an earlier revision.
   claim every earlier: Revision {
@@ -49,6 +57,9 @@ pub fn History.put(edit self, version: Version) {
   }
 
   claim if (old self).ends_by(version.written) { @at(version.written) == version }
+  claim every now: Revision {
+    if (old self).is_valid(now) and 0 <= now < version.written { @is_valid(version.written) }
+  }
 
   @delete(version.written)
   @spans.push(Span { version, ended: none })
@@ -60,6 +71,9 @@ pub fn History.delete(edit self, now: Revision) {
   }
 
   claim if (old self).ends_by(now) { @at(now) is none }
+  claim if (old self).is_valid(now) { @is_valid(now) }
+  claim @spans.size == old @spans.size
+  claim every i in 0..@spans.size { @spans[i].version == (old @spans)[i].version }
 
   for edit span in @spans {
     if span.ended is none { span.ended = now }
@@ -72,6 +86,10 @@ pub fn History.prune(edit self, pins: [Revision]) -> List<Version> {
   claim every pin in pins { @at(pin) == (old self).at(pin) }
   claim every now: Revision {
     if (old self).ends_by(now) { @at(now) == (old self).at(now) }
+  }
+
+  claim every now: Revision {
+    if (old self).is_valid(now) { @is_valid(now) }
   }
 
   forgotten = @spans.filter(span => not span.is_needed(pins)).map(span => span.version)

@@ -90,10 +90,34 @@ fn State.remove_body(edit self, owner: Str, version: Version) {
 }
 
 pub fn State.current(self, owner: Str, key: RecordKey) -> Version {
+  claim if @record_now(owner, key) is some(version) {
+    succeeds and result == version
+  } else {
+    fails
+  }
+
   @history_of(owner, key).at(@account(owner).revision) else fail Rejection.missing
 }
 
 pub fn State.put(edit self, owner: Str, key: RecordKey, bytes: [u8]) {
+  // **A write takes effect,** unless it would take the account over a quota.
+  spec previous = (old self).record_now(owner, key)
+  claim fails
+    == ((old self).account(owner).records + (if previous is none { 1 } else { 0 }) > 1_000_000
+      or (old self).account(owner).bytes - (previous?.size else 0) + bytes.size > (16 << 30))
+  claim if fails { identical(self, old self) }
+  claim if succeeds and (old self).is_valid(owner) {
+    @record_now(owner, key) is some(saved)
+      and saved.written > (old self).account(owner).revision
+      and saved.size == bytes.size
+      and saved.checksum == sha256.sha256_of(bytes)
+  }
+
+  claim if (old self).is_valid(owner) {
+    @is_valid(owner)
+      and every other: RecordKey { other == key or @keeps_current(old self, owner, other) }
+  }
+
   claim @changes_only(old self, owner)
   claim @keeps_exported(old self, owner, key)
   claim @histories.differs_only_at(old @histories, (owner, key))
@@ -116,6 +140,16 @@ pub fn State.put(edit self, owner: Str, key: RecordKey, bytes: [u8]) {
 }
 
 pub fn State.delete(edit self, owner: Str, key: RecordKey) {
+  // **A deletion takes effect,** if there's such a record.
+  claim fails == ((old self).record_now(owner, key) is none)
+  claim if fails { identical(self, old self) }
+  claim if (old self).is_valid(owner) { @record_now(owner, key) is none }
+
+  claim if (old self).is_valid(owner) {
+    @is_valid(owner)
+      and every other: RecordKey { other == key or @keeps_current(old self, owner, other) }
+  }
+
   claim @changes_only(old self, owner)
   claim @keeps_exported(old self, owner, key)
   claim @histories.differs_only_at(old @histories, (owner, key))
@@ -139,6 +173,15 @@ fn State.save_history(edit self, owner: Str, key: RecordKey, take past: History)
   claim @changes_only(old self, owner)
   claim @histories.differs_only_at(old @histories, (owner, key))
   claim every pin in old @pins(owner) { @record_at(owner, key, pin) == (old past).at(pin) }
+  claim identical(self, State { ..old self, histories: @histories, bodies: @bodies })
+  claim if (old past).is_valid(@account(owner).revision) {
+    @record_now(owner, key) == (old past).at(@account(owner).revision)
+      and if @histories.row((owner, key)) is some(saved) {
+        saved.is_valid(@account(owner).revision)
+      } else {
+        true
+      }
+  }
 
   for version in past.prune(@pins(owner)) { @remove_body(owner, version) }
 
@@ -152,6 +195,12 @@ fn State.save_history(edit self, owner: Str, key: RecordKey, take past: History)
 // Removes the versions that are no longer needed from a batch of records. Returns the key at which
 // the next batch starts, or none if this one reached the account's last record.
 pub fn State.prune(edit self, owner: Str, start: RecordKey, batch_size: Int) -> RecordKey? {
+  // **A sweep keeps the current records.**
+  claim if (old self).is_valid(owner) {
+    @is_valid(owner) and every key: RecordKey { @keeps_current(old self, owner, key) }
+  }
+
+  claim identical(self, State { ..old self, histories: @histories, bodies: @bodies })
   claim @changes_only(old self, owner)
   claim every key: RecordKey { @keeps_exported(old self, owner, key) }
 
@@ -159,6 +208,10 @@ pub fn State.prune(edit self, owner: Str, start: RecordKey, batch_size: Int) -> 
   rows = @histories.all().under(owner).from((owner, start)).limit(batch_size + 1).to_list()
   var pruned_bytes = 0
   for visited, ((_, key), past) in rows {
+    invariant if (old self).is_valid(owner) {
+      @is_valid(owner) and every other: RecordKey { @keeps_current(old self, owner, other) }
+    }
+
     invariant every other: RecordKey {
       every pin in pins {
         @record_at(owner, other, pin) == (old self).record_at(owner, other, pin)

@@ -56,3 +56,25 @@ spec fn State.keeps_exported(self, earlier: State, owner: Str, key: RecordKey) -
     }
   }
 }
+
+pub spec fn State.record_now(self, owner: Str, key: RecordKey) -> Version? {
+  @record_at(owner, key, @account(owner).revision)
+}
+
+// Whether the record is now what it was in `earlier`.
+pub spec fn State.keeps_current(self, earlier: State, owner: Str, key: RecordKey) -> Bool {
+  @record_now(owner, key) == earlier.record_now(owner, key)
+}
+
+// ## Valid states
+
+pub spec fn State.has_valid_histories(self, owner: Str) -> Bool {
+  @account(owner).revision >= 0 and every key: RecordKey {
+    if @histories.row((owner, key)) is some(past) { past.is_valid(@account(owner).revision) }
+  }
+}
+
+// What's true of an account in every state that the server can reach.
+pub spec fn State.is_valid(self, owner: Str) -> Bool { @has_valid_histories(owner) }
+
+pub proof fn new_state_is_valid(owner: Str) { claim State {}.is_valid(owner) }
