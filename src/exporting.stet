@@ -3,13 +3,13 @@ import ./export { Export, ExportId, Planning, Section }
 import ./history { Revision }
 import ./planner { PartLimit, Planner }
 import ./rejection { Rejection }
-import ./state { Account, State }
+import ./state { same_rows_give_same_records, Account, State }
 
 const max_exports = 8  // For each account. A dropped one still counts while it holds old versions.
 
 // Fixes the moment. This copies nothing, so it's as quick for a large account as for a small one.
 pub fn begin(edit state: State, owner: Str, part_limit: PartLimit, now: Moment) -> ExportId {
-  claim state.changes_only(old state, owner)
+  claim state.follows(old state, owner) by { same_rows_give_same_records(state, old state, owner) }
 
   held = state.exports.count_under(owner)
   if held >= max_exports { fail Rejection.quota }
@@ -24,7 +24,7 @@ pub fn begin(edit state: State, owner: Str, part_limit: PartLimit, now: Moment) 
 
 // Fixes the closing time. Only the first call does anything, so a client can safely ask again.
 pub fn close(edit state: State, owner: Str, id: ExportId, now: Moment) {
-  claim state.changes_only(old state, owner)
+  claim state.follows(old state, owner) by { same_rows_give_same_records(state, old state, owner) }
 
   var export = state.export(owner, id)
   if export.supplement is not none { return }
@@ -46,7 +46,7 @@ fn section_since(from: Revision, account: Account, now: Moment) -> Section {
 // Plans one more batch, if any is left. Its place is saved with its parts, so any client can carry
 // on from there, even after a crash.
 pub fn plan_batch(edit state: State, owner: Str, id: ExportId, batch_size: Int) {
-  claim state.changes_only(old state, owner)
+  claim state.follows(old state, owner) by { same_rows_give_same_records(state, old state, owner) }
 
   var export = state.export(owner, id)
   var planning = export.planning.take() else return

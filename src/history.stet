@@ -30,6 +30,8 @@ pub fn History.new() -> History { History {} }
 
 // Returns none if the record didn't exist at that revision.
 pub fn History.at(self, revision: Revision) -> Version? {
+  claim if result is some(version) { @holds(version) and version.written <= revision }
+
   @spans.first_where(span => span.covers(revision))?.version
 }
 
@@ -40,6 +42,11 @@ pub spec fn History.ends_by(self, revision: Revision) -> Bool {
   every span in @spans {
     span.version.written <= revision and (span.ended else revision) <= revision
   }
+}
+
+pub spec fn History.holds(self, version: Version) -> Bool {
+  opaque
+  any span in @spans { span.version == version }
 }
 
 // Whether writes up to this revision could have left such a history.
@@ -61,6 +68,10 @@ pub fn History.put(edit self, version: Version) {
     if (old self).is_valid(now) and 0 <= now < version.written { @is_valid(version.written) }
   }
 
+  claim every other: Version {
+    @holds(other) == (other == version or (old self).holds(other))
+  }
+
   @delete(version.written)
   @spans.push(Span { version, ended: none })
 }
@@ -72,6 +83,7 @@ pub fn History.delete(edit self, now: Revision) {
 
   claim if (old self).ends_by(now) { @at(now) is none }
   claim if (old self).is_valid(now) { @is_valid(now) }
+  claim every version: Version { @holds(version) == (old self).holds(version) }
   claim @spans.size == old @spans.size
   claim every i in 0..@spans.size { @spans[i].version == (old @spans)[i].version }
 
@@ -90,6 +102,19 @@ pub fn History.prune(edit self, pins: [Revision]) -> List<Version> {
 
   claim every now: Revision {
     if (old self).is_valid(now) { @is_valid(now) }
+  }
+
+  claim every version: Version {
+    if @holds(version) { (old self).holds(version) }
+  }
+
+  claim every version in result { (old self).holds(version) }
+
+  // Bodies are filed by revision, so removing the forgotten ones spares those that are kept.
+  claim every now: Revision, kept: Version {
+    if (old self).is_valid(now) and @holds(kept) {
+      every version in result { version.written != kept.written }
+    }
   }
 
   forgotten = @spans.filter(span => not span.is_needed(pins)).map(span => span.version)

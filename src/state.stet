@@ -1,5 +1,5 @@
 // The stored data. state_rules.stet has the rules that every change to it has to follow.
-part state_rules, state_spec
+part state_rules, state_spec, state_lemmas
 
 import sha256
 import server/saved_state
@@ -63,9 +63,13 @@ fn State.history_of(self, owner: Str, key: RecordKey) -> History {
 }
 
 pub fn State.body(self, owner: Str, version: Version) -> List<u8> {
+  claim @stored_body(owner, version) == result
+
   var bytes = List<u8>()
   bytes.reserve(version.size)
   for index in 0..chunk_count(version) {
+    invariant joined_chunks(@bodies, owner, version.written, index) == bytes
+
     chunk =
       @bodies.get((owner, version.written, index)) else panic("a version that's kept has a body")
     bytes.extend(chunk.bytes)
@@ -75,15 +79,31 @@ pub fn State.body(self, owner: Str, version: Version) -> List<u8> {
 }
 
 fn State.save_body(edit self, owner: Str, version: Version, bytes: [u8]) {
+  claim if bytes.size == version.size { @stored_body(owner, version) == bytes }
+  claim identical(self, State { ..old self, bodies: @bodies })
+  claim every written: Revision {
+    written == version.written or @has_same_chunks(old self, owner, written)
+  }
+
   claim @changes_only(old self, owner)
 
   for index in 0..chunk_count(version) {
+    invariant joined_chunks(@bodies, owner, version.written, index)
+      == bytes.first_items(index * chunk_size)
+
+    spec earlier = @bodies
     chunk = Chunk { bytes: bytes[index * chunk_size..].first_items(chunk_size) }
     @bodies.insert((owner, version.written, index), chunk)
+    proof same_chunks_join_alike(@bodies, earlier, owner, version.written, index)
   }
 }
 
 fn State.remove_body(edit self, owner: Str, version: Version) {
+  claim identical(self, State { ..old self, bodies: @bodies })
+  claim every written: Revision {
+    written == version.written or @has_same_chunks(old self, owner, written)
+  }
+
   claim @changes_only(old self, owner)
 
   for index in 0..chunk_count(version) { @bodies.remove((owner, version.written, index)) }
@@ -106,15 +126,17 @@ pub fn State.put(edit self, owner: Str, key: RecordKey, bytes: [u8]) {
     == ((old self).account(owner).records + (if previous is none { 1 } else { 0 }) > 1_000_000
       or (old self).account(owner).bytes - (previous?.size else 0) + bytes.size > (16 << 30))
   claim if fails { identical(self, old self) }
-  claim if succeeds and (old self).is_valid(owner) {
+  claim if succeeds and (old self).has_valid_records(owner) {
     @record_now(owner, key) is some(saved)
       and saved.written > (old self).account(owner).revision
       and saved.size == bytes.size
       and saved.checksum == sha256.sha256_of(bytes)
+      and @stored_body(owner, saved) == bytes
   }
 
-  claim if (old self).is_valid(owner) {
-    @is_valid(owner)
+  claim if (old self).has_valid_records(owner) {
+    @has_valid_records(owner)
+      and @keeps_bodies(old self, owner)
       and every other: RecordKey { other == key or @keeps_current(old self, owner, other) }
   }
 
@@ -136,17 +158,25 @@ pub fn State.put(edit self, owner: Str, key: RecordKey, bytes: [u8]) {
 
   @accounts.put(owner, account)
   @save_body(owner, version, bytes)
+  spec ready = self
+  spec unpruned = past
   @save_history(owner, key, past)
+  prove if (old self).has_valid_records(owner) {
+    @has_valid_bodies(owner) and @keeps_bodies(old self, owner)
+  } by {
+    saving_keeps_bodies(self, ready, old self, owner, key, unpruned)
+  }
 }
 
 pub fn State.delete(edit self, owner: Str, key: RecordKey) {
   // **A deletion takes effect,** if there's such a record.
   claim fails == ((old self).record_now(owner, key) is none)
   claim if fails { identical(self, old self) }
-  claim if (old self).is_valid(owner) { @record_now(owner, key) is none }
+  claim if (old self).has_valid_records(owner) { @record_now(owner, key) is none }
 
-  claim if (old self).is_valid(owner) {
-    @is_valid(owner)
+  claim if (old self).has_valid_records(owner) {
+    @has_valid_records(owner)
+      and @keeps_bodies(old self, owner)
       and every other: RecordKey { other == key or @keeps_current(old self, owner, other) }
   }
 
@@ -160,7 +190,14 @@ pub fn State.delete(edit self, owner: Str, key: RecordKey) {
   past.delete(account.revision)
 
   @accounts.put(owner, account)
+  spec ready = self
+  spec unpruned = past
   @save_history(owner, key, past)
+  prove if (old self).has_valid_records(owner) {
+    @has_valid_bodies(owner) and @keeps_bodies(old self, owner)
+  } by {
+    saving_keeps_bodies(self, ready, old self, owner, key, unpruned)
+  }
 }
 
 fn Account.subtract(edit self, version: Version) {
@@ -183,7 +220,23 @@ fn State.save_history(edit self, owner: Str, key: RecordKey, take past: History)
       }
   }
 
-  for version in past.prune(@pins(owner)) { @remove_body(owner, version) }
+  claim every version: Version {
+    if @holds(owner, key, version) { (old past).holds(version) }
+  }
+
+  claim if (old past).is_valid(@account(owner).revision) {
+    @keeps_some(old self, owner, key, old past)
+  }
+
+  forgotten = past.prune(@pins(owner))
+  for version in forgotten {
+    invariant every written: Revision {
+      @has_same_chunks(old self, owner, written)
+        or any gone in forgotten { gone.written == written }
+    }
+
+    @remove_body(owner, version)
+  }
 
   if past.versions().is_empty() {
     @histories.remove((owner, key))
@@ -196,8 +249,10 @@ fn State.save_history(edit self, owner: Str, key: RecordKey, take past: History)
 // the next batch starts, or none if this one reached the account's last record.
 pub fn State.prune(edit self, owner: Str, start: RecordKey, batch_size: Int) -> RecordKey? {
   // **A sweep keeps the current records.**
-  claim if (old self).is_valid(owner) {
-    @is_valid(owner) and every key: RecordKey { @keeps_current(old self, owner, key) }
+  claim if (old self).has_valid_records(owner) {
+    @has_valid_records(owner)
+      and @keeps_bodies(old self, owner)
+      and every key: RecordKey { @keeps_current(old self, owner, key) }
   }
 
   claim identical(self, State { ..old self, histories: @histories, bodies: @bodies })
@@ -208,8 +263,18 @@ pub fn State.prune(edit self, owner: Str, start: RecordKey, batch_size: Int) -> 
   rows = @histories.all().under(owner).from((owner, start)).limit(batch_size + 1).to_list()
   var pruned_bytes = 0
   for visited, ((_, key), past) in rows {
-    invariant if (old self).is_valid(owner) {
-      @is_valid(owner) and every other: RecordKey { @keeps_current(old self, owner, other) }
+    invariant every other: RecordKey, version: Version {
+      if @holds(owner, other, version) { (old self).holds(owner, other, version) }
+    }
+
+    invariant every i in visited..rows.size {
+      identical(@histories.row(rows[i].0), some(rows[i].1))
+    }
+
+    invariant if (old self).has_valid_records(owner) {
+      @has_valid_records(owner)
+        and @keeps_bodies(old self, owner)
+        and every other: RecordKey { @keeps_current(old self, owner, other) }
     }
 
     invariant every other: RecordKey {
@@ -223,7 +288,15 @@ pub fn State.prune(edit self, owner: Str, start: RecordKey, batch_size: Int) -> 
     var pruned = copy past
     forgotten = pruned.prune(pins)
     pruned_bytes += forgotten.sum(version => Int(version.size))
-    if not forgotten.is_empty() { @save_history(owner, key, past) }
+    if forgotten.is_empty() { continue }
+
+    spec ready = self
+    @save_history(owner, key, past)
+    prove if ready.has_valid_records(owner) {
+      @has_valid_bodies(owner) and @keeps_bodies(ready, owner)
+    } by {
+      saving_keeps_bodies(self, ready, ready, owner, key, past)
+    }
   }
 
   none

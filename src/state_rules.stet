@@ -56,10 +56,7 @@ pub State is saved_state.Stored {
 
     // These are only proved, and cost nothing as the server runs.
     if not tx.skips_proof {
-      proved require any owner: Text { after.changes_only(before, owner) }
-      proved require every owner: Text {
-        if before.is_valid(owner) { after.is_valid(owner) }
-      }
+      proved require any owner: Text { after.follows(before, owner) }
     }
   }
 }

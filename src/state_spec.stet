@@ -66,6 +66,43 @@ pub spec fn State.keeps_current(self, earlier: State, owner: Str, key: RecordKey
   @record_now(owner, key) == earlier.record_now(owner, key)
 }
 
+// ## Bodies
+
+type Bodies = store.Table<(Text, Revision, Int), Chunk, store.OnDisk>
+
+// The first `count` chunks that a PUT saved, joined together, or none if one is missing.
+spec fn joined_chunks(bodies: Bodies, owner: Str, written: Revision, count: Int) -> List<u8>? {
+  if count <= 0 { return [] }
+  chunk = try bodies.row((owner, written, try Int.of(count - 1)))
+  (try joined_chunks(bodies, owner, written, count - 1)) + chunk.bytes
+}
+
+pub spec fn State.stored_body(self, owner: Str, version: Version) -> List<u8>? {
+  opaque
+  joined_chunks(@bodies, owner, version.written, chunk_count(version))
+}
+
+// Whether the version's whole body is there, with the size and checksum that the version gives.
+pub spec fn State.has_body(self, owner: Str, version: Version) -> Bool {
+  @stored_body(owner, version) is some(bytes)
+    and bytes.size == version.size
+    and sha256.sha256_of(bytes) == version.checksum
+}
+
+pub spec fn State.holds(self, owner: Str, key: RecordKey, version: Version) -> Bool {
+  @histories.row((owner, key)) is some(past) and past.holds(version)
+}
+
+// **Bodies stay.** Each version that's still held has the body that it had in `earlier`.
+pub spec fn State.keeps_bodies(self, earlier: State, owner: Str) -> Bool {
+  opaque
+  every key: RecordKey, version: Version {
+    if @holds(owner, key, version) and earlier.holds(owner, key, version) {
+      @stored_body(owner, version) == earlier.stored_body(owner, version)
+    }
+  }
+}
+
 // ## Valid states
 
 pub spec fn State.has_valid_histories(self, owner: Str) -> Bool {
@@ -74,7 +111,29 @@ pub spec fn State.has_valid_histories(self, owner: Str) -> Bool {
   }
 }
 
+// Every version has its body, and no two records share one.
+pub spec fn State.has_valid_bodies(self, owner: Str) -> Bool {
+  opaque
+  (every key: RecordKey, version: Version {
+    if @holds(owner, key, version) { @has_body(owner, version) }
+  })
+    and every key: RecordKey, version: Version, other_key: RecordKey, other: Version {
+      if @holds(owner, key, version) and @holds(owner, other_key, other) and key != other_key {
+        version.written != other.written
+      }
+    }
+}
+
+pub spec fn State.has_valid_records(self, owner: Str) -> Bool {
+  @has_valid_histories(owner) and @has_valid_bodies(owner)
+}
+
 // What's true of an account in every state that the server can reach.
-pub spec fn State.is_valid(self, owner: Str) -> Bool { @has_valid_histories(owner) }
+pub spec fn State.is_valid(self, owner: Str) -> Bool { @has_valid_records(owner) }
 
 pub proof fn new_state_is_valid(owner: Str) { claim State {}.is_valid(owner) }
+
+// What every change has to prove, for the account that it's made for.
+pub spec fn State.follows(self, earlier: State, owner: Str) -> Bool {
+  @changes_only(earlier, owner) and (not earlier.is_valid(owner) or @is_valid(owner))
+}

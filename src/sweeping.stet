@@ -4,7 +4,7 @@ import server/jobs
 import server/store
 import ./export { ExportId }
 import ./records { RecordKey }
-import ./state { database, State, usual_batch_size }
+import ./state { same_rows_give_same_records, database, State, usual_batch_size }
 
 pub data Sweep {
   next_key: RecordKey? = records.lowest_key,  // None once every record has been pruned.
@@ -21,7 +21,7 @@ pub SweepIndexes is store.Indexes<(Text, ExportId), Sweep> {
 }
 
 pub fn drop_export(edit state: State, owner: Str, id: ExportId) {
-  claim state.changes_only(old state, owner)
+  claim state.follows(old state, owner) by { same_rows_give_same_records(state, old state, owner) }
 
   _ = state.export(owner, id)
   state.exports.remove((owner, id))
@@ -29,10 +29,11 @@ pub fn drop_export(edit state: State, owner: Str, id: ExportId) {
 }
 
 pub fn sweep_batch(edit state: State, owner: Str, id: ExportId, batch_size: Int) {
-  claim state.changes_only(old state, owner)
+  claim state.follows(old state, owner)
 
   var sweep = state.sweeps.get((owner, id)) else panic("a sweep that's due is there")
   if sweep.next_key is some(start) { sweep.next_key = state.prune(owner, start, batch_size) }
+  spec pruned = state
   for key in state.parts.all().under((owner, id)).limit(batch_size).keys() {
     state.parts.remove(key)
   }
@@ -43,6 +44,8 @@ pub fn sweep_batch(edit state: State, owner: Str, id: ExportId, batch_size: Int)
     sweep.batches_done += 1
     state.sweeps.put((owner, id), sweep)
   }
+
+  proof same_rows_give_same_records(state, pruned, owner)
 }
 
 // Goes on until the server stops.

@@ -1,0 +1,121 @@
+// Lemmas for the claims about the stored data.
+part of state
+
+proof fn same_chunks_join_alike(a: Bodies, b: Bodies, owner: Str, written: Revision, count: Int) {
+  require every index: Int {
+    if index < count {
+      identical(a.row((owner, written, index)), b.row((owner, written, index)))
+    }
+  }
+
+  claim joined_chunks(a, owner, written, count) == joined_chunks(b, owner, written, count)
+
+  if count > 0 { same_chunks_join_alike(a, b, owner, written, count - 1) }
+}
+
+proof fn same_chunks_give_same_bodies(a: State, b: State, owner: Str) {
+  claim every version: Version {
+    if a.has_same_chunks(b, owner, version.written) {
+      a.stored_body(owner, version) == b.stored_body(owner, version)
+    }
+  } by {
+    same_chunks_join_alike(a.bodies, b.bodies, owner, version.written, chunk_count(version))
+  }
+}
+
+pub proof fn same_rows_give_same_records(after: State, before: State, owner: Str) {
+  require after.account(owner).revision == before.account(owner).revision
+  require after.has_same_histories(before, owner)
+  require every written: Revision { after.has_same_chunks(before, owner, written) }
+
+  claim if before.has_valid_records(owner) { after.has_valid_records(owner) }
+  claim after.keeps_bodies(before, owner)
+
+  same_chunks_give_same_bodies(after, before, owner)
+}
+
+// Whether each version that's held now is either an old one with its old body, or a new one of
+// this record, with a whole body.
+spec fn State.rewrites(self, earlier: State, owner: Str, key: RecordKey) -> Bool {
+  every held_key: RecordKey, version: Version {
+    if @holds(owner, held_key, version) {
+      if earlier.holds(owner, held_key, version) {
+        @stored_body(owner, version) == earlier.stored_body(owner, version)
+      } else {
+        held_key == key
+          and version.written > earlier.account(owner).revision
+          and @has_body(owner, version)
+      }
+    }
+  }
+}
+
+proof fn held_versions_are_past(state: State, owner: Str) {
+  require state.has_valid_histories(owner)
+  claim every key: RecordKey, version: Version {
+    if state.holds(owner, key, version) { 1 <= version.written <= state.account(owner).revision }
+  }
+}
+
+proof fn rewriting_keeps_bodies(after: State, before: State, owner: Str, key: RecordKey) {
+  require before.has_valid_records(owner), after.rewrites(before, owner, key)
+  claim after.has_valid_bodies(owner) and after.keeps_bodies(before, owner)
+
+  held_versions_are_past(before, owner)
+}
+
+// Whether the record now holds some of the versions in `past`, and only the others' bodies went.
+spec fn State.keeps_some(self, earlier: State, owner: Str, key: RecordKey, past: History) -> Bool {
+  opaque
+  (every other: RecordKey {
+    other == key or identical(@histories.row((owner, other)), earlier.histories.row((owner, other)))
+  })
+    and (every version: Version {
+      if @holds(owner, key, version) {
+        past.holds(version) and @has_same_chunks(earlier, owner, version.written)
+      }
+    })
+    and every written: Revision {
+      @has_same_chunks(earlier, owner, written)
+        or any own: Version { past.holds(own) and own.written == written }
+    }
+}
+
+// A write takes the account from `before` to `ready` by saving any new body, and on to `after` by
+// saving `past` as the record's history.
+proof fn saving_keeps_bodies(
+  after: State,
+  ready: State,
+  before: State,
+  owner: Str,
+  key: RecordKey,
+  past: History,
+) {
+  require before.has_valid_records(owner), after.keeps_some(ready, owner, key, past)
+  require identical(ready.histories, before.histories)
+  require every written: Revision {
+    written > before.account(owner).revision or ready.has_same_chunks(before, owner, written)
+  }
+
+  require every version: Version {
+    if past.holds(version) and not before.holds(owner, key, version) {
+      version.written > before.account(owner).revision and ready.has_body(owner, version)
+    }
+  }
+
+  claim after.has_valid_bodies(owner) and after.keeps_bodies(before, owner)
+
+  held_versions_are_past(before, owner)
+  prove every other: RecordKey, version: Version {
+    if after.holds(owner, other, version) and other != key {
+      before.holds(owner, other, version) and after.has_same_chunks(ready, owner, version.written)
+    }
+  }
+
+  prove after.rewrites(before, owner, key) by {
+    same_chunks_give_same_bodies(after, ready, owner)
+    same_chunks_give_same_bodies(ready, before, owner)
+  }
+
+  rewriting_keeps_bodies(after, before, owner, key)
+}
