@@ -34,6 +34,8 @@ pub fn Entry.version(self) -> Version? {
 }
 
 pub fn Entry.header(self) -> Text {
+  claim result.bytes == @header_line()
+
   match @change {
     :added(version) => "ADD {@key} {version.size} {codec.hex(version.checksum)}\n"
     :edited(version) => "EDIT {@key} {version.size} {codec.hex(version.checksum)}\n"
@@ -43,5 +45,91 @@ pub fn Entry.header(self) -> Text {
 
 // How many bytes the entry takes in a part.
 pub fn Entry.size(self) -> Int {
+  claim result == @byte_count()
+
   @header().size + if @version() is some(version) { version.size + 1 } else { 0 }
+}
+
+// ## Terms for claims
+
+// The header as README.md gives it.
+pub spec fn Entry.header_line(self) -> List<u8> {
+  opaque
+
+  claim result.size > 0
+
+  match @change {
+    :added(version) => "ADD ".bytes + @key.bytes + size_and_checksum(version) + ['\n']
+    :edited(version) => "EDIT ".bytes + @key.bytes + size_and_checksum(version) + ['\n']
+    :deleted => "DELETE ".bytes + @key.bytes + ['\n']
+  }
+}
+
+spec fn size_and_checksum(version: Version) -> List<u8> {
+  " ".bytes + signed_decimal(version.size) + " ".bytes + codec.hex_of(version.checksum)
+}
+
+pub spec fn Entry.byte_count(self) -> Int {
+  opaque
+
+  claim result > 0
+
+  @header_line().size + if @version() is some(version) { version.size + 1 } else { 0 }
+}
+
+pub spec fn total_size(run: [Entry]) -> Int { run.sum(entry => entry.byte_count()) }
+
+// No key comes twice in such a run.
+pub spec fn is_in_key_order(run: [Entry]) -> Bool {
+  every i in 0..run.size {
+    every j in 0..i { run[j].key < run[i].key }
+  }
+}
+
+// The index that an entry with this key has, or would have, in a run that's in key order.
+pub spec fn index_of(run: [Entry], key: RecordKey) -> Int {
+  opaque
+
+  claim 0 <= result <= run.size
+  claim if is_in_key_order(run) {
+    every i in 0..run.size { (i < result) == (run[i].key < key) }
+  }
+
+  run.find_where(entry => entry.key >= key) else run.size
+}
+
+// How many entries are done when a job is to go on at `next_key`, which is none at the end.
+pub spec fn count_done(run: [Entry], next_key: RecordKey?) -> Int {
+  if next_key is some(key) { index_of(run, key) } else { run.size }
+}
+
+pub spec fn is_between(key: RecordKey, start: RecordKey, end: RecordKey?) -> Bool {
+  key >= start and if end is some(limit) { key < limit } else { true }
+}
+
+pub proof fn same_entries_are_one_run(a: [Entry], b: [Entry]) {
+  require is_in_key_order(a), is_in_key_order(b)
+  require every entry in a {
+    any other in b { identical(other, entry) }
+  }
+
+  require every entry in b {
+    any other in a { identical(other, entry) }
+  }
+
+  claim identical(a, b)
+
+  same_members_sorted(a, b, (first, second) => first.key < second.key)
+}
+
+pub proof fn keys_between_are_a_slice(all: [Entry], start: RecordKey, end: RecordKey?) {
+  require is_in_key_order(all), if end is some(limit) { limit >= start } else { true }
+  claim index_of(all, start) <= count_done(all, end)
+  claim every i in 0..all.size {
+    is_between(all[i].key, start, end) == (index_of(all, start) <= i < count_done(all, end))
+  }
+
+  if end is some(limit) and index_of(all, limit) < all.size {
+    prove all[index_of(all, limit)].key >= start
+  }
 }

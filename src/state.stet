@@ -4,7 +4,7 @@ part state_rules, state_spec, state_lemmas
 import sha256
 import server/saved_state
 import server/store
-import ./entries { Entry }
+import ./entries { Change, count_done, Entry, index_of, is_between, is_in_key_order, total_size }
 import ./export { Export, ExportId, PartNumber, Section }
 import ./history { History, Revision, Version }
 import ./planner { Part }
@@ -345,9 +345,51 @@ pub fn State.scan(
   batch_size: Int,
   enough_bytes: Int = Int.max_value(),
 ) -> Batch {
+  // **No record is skipped or repeated.** A batch is the section's entries from `start` to where
+  // the next batch starts.
+  spec all = @entries_between(owner, section.from, section.to)
+  claim index_of(all, start) <= count_done(all, result.next_key)
+      and identical(
+        result.entries,
+        all[index_of(all, start)..count_done(all, result.next_key)],
+      ) by {
+    batch_is_a_slice(self, owner, section, start, result)
+  }
+
+  claim if result.entries.size > 0 {
+    total_size(result.entries[..result.entries.size - 1]) < enough_bytes
+  }
+
+  claim if batch_size > 0 and enough_bytes > 0 and result.next_key is some(next) { next > start }
+
   var found = List<Entry>(), visited = 0, bytes = 0
   for row in @histories.all().under(owner).from((owner, start)) {
+    invariant is_in_key_order(found)
+    invariant every entry in found {
+      entry.key >= start and @change_of(owner, entry.key, section.from, section.to) == entry.change
+    }
+
+    invariant every later: RecordKey {
+      if _rest.rows_left().has((owner, later)) {
+        every entry in found { entry.key < later }
+      }
+    }
+
+    invariant every later: RecordKey {
+      if _rest.rows_left().has((owner, later)) { visited == 0 or later > start }
+    }
+
+    invariant every other: RecordKey {
+      if other >= start and @change_of(owner, other, section.from, section.to) is not none {
+        _rest.rows_left().has((owner, other)) or any entry in found { entry.key == other }
+      }
+    }
+
+    invariant bytes == total_size(found) and 0 <= found.size <= visited
+    invariant if found.size > 0 { total_size(found[..found.size - 1]) < enough_bytes }
+
     (_, key) = row.key()
+    prove key >= start
     if visited == batch_size or bytes >= enough_bytes {
       return Batch { entries: found, next_key: key }
     }

@@ -119,3 +119,65 @@ proof fn saving_keeps_bodies(
 
   rewriting_keeps_bodies(after, before, owner, key)
 }
+
+// ## Sections
+
+proof fn rows_give_their_entries(
+  state: State,
+  owner: Str,
+  from: Revision,
+  to: Revision,
+  rows: [((Text, RecordKey), History)],
+) {
+  require every i in 0..rows.size {
+    every j in 0..i { rows[j].0 < rows[i].0 }
+  }
+
+  spec run = state.entries_of_rows(owner, from, to, rows)
+  claim every entry in run {
+    state.change_of(owner, entry.key, from, to) == entry.change
+      and any row in rows { row.0.0 == owner and row.0.1 == entry.key }
+  }
+
+  claim is_in_key_order(run)
+  claim every row in rows {
+    if row.0.0 == owner and state.change_of(owner, row.0.1, from, to) is not none {
+      any entry in run { entry.key == row.0.1 }
+    }
+  }
+
+  if rows.size > 0 {
+    rows_give_their_entries(state, owner, from, to, rows[..rows.size - 1])
+  }
+}
+
+pub proof fn entries_are_complete(state: State, owner: Str, from: Revision, to: Revision) {
+  claim state.is_listed_by(owner, from, to, state.entries_between(owner, from, to))
+
+  rows_give_their_entries(state, owner, from, to, state.histories.entries())
+}
+
+proof fn batch_is_a_slice(
+  state: State,
+  owner: Str,
+  section: Section,
+  start: RecordKey,
+  batch: Batch,
+) {
+  require state.is_listed_in_part_by(owner, section, start, batch)
+
+  spec all = state.entries_between(owner, section.from, section.to)
+  claim index_of(all, start) <= count_done(all, batch.next_key)
+    and identical(batch.entries, all[index_of(all, start)..count_done(all, batch.next_key)])
+
+  entries_are_complete(state, owner, section.from, section.to)
+  entries.keys_between_are_a_slice(all, start, batch.next_key)
+  spec first = index_of(all, start)
+  spec slice = all[first..count_done(all, batch.next_key)]
+  prove every i in first..count_done(all, batch.next_key) { identical(slice[i - first], all[i]) }
+  prove every entry in batch.entries {
+    any other in all { identical(other, entry) }
+  }
+
+  entries.same_entries_are_one_run(batch.entries, slice)
+}

@@ -103,6 +103,81 @@ pub spec fn State.keeps_bodies(self, earlier: State, owner: Str) -> Bool {
   }
 }
 
+// ## Sections
+
+pub spec fn State.change_of(
+  self,
+  owner: Str,
+  key: RecordKey,
+  from: Revision,
+  to: Revision,
+) -> Change? {
+  opaque
+
+  claim if result is not none { @histories.row((owner, key)) is not none }
+
+  entries.change_between(@record_at(owner, key, from), @record_at(owner, key, to))
+}
+
+// Whether the run has one entry for each record that differs between two revisions, and no others.
+pub spec fn State.is_listed_by(
+  self,
+  owner: Str,
+  from: Revision,
+  to: Revision,
+  run: [Entry],
+) -> Bool {
+  is_in_key_order(run)
+    and (every entry in run { @change_of(owner, entry.key, from, to) == entry.change })
+    and every key: RecordKey {
+      @change_of(owner, key, from, to) is none or any entry in run { entry.key == key }
+    }
+}
+
+// The same for just the keys from `start` up to where the next batch starts.
+spec fn State.is_listed_in_part_by(
+  self,
+  owner: Str,
+  section: Section,
+  start: RecordKey,
+  batch: Batch,
+) -> Bool {
+  is_in_key_order(batch.entries)
+    and (if batch.next_key is some(next) { next >= start } else { true })
+    and (every entry in batch.entries {
+      is_between(entry.key, start, batch.next_key)
+        and @change_of(owner, entry.key, section.from, section.to) == entry.change
+    })
+    and every key: RecordKey {
+      if is_between(key, start, batch.next_key)
+          and @change_of(owner, key, section.from, section.to) is not none {
+        any entry in batch.entries { entry.key == key }
+      }
+    }
+}
+
+// All the entries of a section. `entries_are_complete` proves that they list it.
+pub spec fn State.entries_between(self, owner: Str, from: Revision, to: Revision) -> List<Entry> {
+  opaque
+  @entries_of_rows(owner, from, to, @histories.entries())
+}
+
+spec fn State.entries_of_rows(
+  self,
+  owner: Str,
+  from: Revision,
+  to: Revision,
+  rows: [((Text, RecordKey), History)],
+) -> List<Entry> {
+  ((row_owner, key), _) = rows.last() else return []
+  earlier = @entries_of_rows(owner, from, to, rows[..rows.size - 1])
+  if row_owner == owner and @change_of(owner, key, from, to) is some(change) {
+    earlier + [Entry { key, change }]
+  } else {
+    earlier
+  }
+}
+
 // ## Valid states
 
 pub spec fn State.has_valid_histories(self, owner: Str) -> Bool {
