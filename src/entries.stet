@@ -79,6 +79,8 @@ pub spec fn Entry.byte_count(self) -> Int {
 
 pub spec fn total_size(run: [Entry]) -> Int { run.sum(entry => entry.byte_count()) }
 
+pub spec fn header_lines(run: [Entry]) -> List<u8> { run.flat_map(entry => entry.header_line()) }
+
 // No key comes twice in such a run.
 pub spec fn is_in_key_order(run: [Entry]) -> Bool {
   every i in 0..run.size {
@@ -132,4 +134,11 @@ pub proof fn keys_between_are_a_slice(all: [Entry], start: RecordKey, end: Recor
   if end is some(limit) and index_of(all, limit) < all.size {
     prove all[index_of(all, limit)].key >= start
   }
+}
+
+pub proof fn key_gives_index(all: [Entry], at: Int) {
+  require is_in_key_order(all), 0 <= at < all.size
+  claim index_of(all, all[at].key) == at
+
+  if at > 0 { prove all[at - 1].key < all[at].key }
 }

@@ -51,10 +51,13 @@ pub fn plan_batch(edit state: State, owner: Str, id: ExportId, batch_size: Int) 
   var export = state.export(owner, id)
   var planning = export.planning.take() else return
   section = export.latest_section()
+  spec all = state.entries_between(owner, section.from, section.to)
 
   batch = state.scan(owner, section, planning.next_key, batch_size)
-  var parts = planning.planner.add_all(batch.entries)
-  if batch.next_key is none and planning.planner.finish() is some(last) { parts.push(last) }
+  var parts = planning.planner.add_all(batch.entries, proof_only(all))
+  if batch.next_key is none and planning.planner.finish(proof_only(all)) is some(last) {
+    parts.push(last)
+  }
 
   for part in parts {
     planning.record_count += part.contents.added - part.contents.deleted

@@ -2,8 +2,8 @@ import ./entries { Change }
 
 fn plan(run: [Entry], limit: PartLimit, batch_size: Int = 1_000) -> List<Part> {
   var planner = Planner(limit), parts = List<Part>()
-  for batch in run.chunks(batch_size) { parts.append(planner.add_all(batch)) }
-  if planner.finish() is some(last) { parts.push(last) }
+  for batch in run.chunks(batch_size) { parts.append(planner.add_all(batch, proof_only(run))) }
+  if planner.finish(proof_only(run)) is some(last) { parts.push(last) }
   parts
 }
 
