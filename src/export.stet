@@ -62,3 +62,11 @@ pub fn Export.continues(self, earlier: Export) -> Bool {
 fn Section.continues(self, earlier: Section) -> Bool {
   self == Section { ..earlier, parts: @parts } and @parts >= earlier.parts
 }
+
+// Whether its sections run from the empty account to at most this revision, with no gap.
+pub spec fn Export.ends_by(self, revision: Revision) -> Bool {
+  @snapshot.from == 0 and @snapshot.to <= revision and match @supplement {
+    some(supplement) => supplement.from == @snapshot.to and supplement.to <= revision
+    none => true
+  }
+}

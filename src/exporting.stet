@@ -1,15 +1,17 @@
 // The changes that take an export through its life.
-import ./export { Export, ExportId, Planning, Section }
+import ./export { Export, ExportId, PartNumber, Planning, Section }
 import ./history { Revision }
-import ./planner { PartLimit, Planner }
+import ./planner { Part, PartLimit, Planner }
 import ./rejection { Rejection }
-import ./state { same_rows_give_same_records, Account, State }
+import ./state { change_of_export_follows, Account, State }
 
 const max_exports = 8  // For each account. A dropped one still counts while it holds old versions.
 
 // Fixes the moment. This copies nothing, so it's as quick for a large account as for a small one.
 pub fn begin(edit state: State, owner: Str, part_limit: PartLimit, now: Moment) -> ExportId {
-  claim state.follows(old state, owner) by { same_rows_give_same_records(state, old state, owner) }
+  claim state.follows(old state, owner) by {
+    change_of_export_follows(state, old state, owner, state.account(owner).last_export)
+  }
 
   held = state.exports.count_under(owner)
   if held >= max_exports { fail Rejection.quota }
@@ -24,7 +26,7 @@ pub fn begin(edit state: State, owner: Str, part_limit: PartLimit, now: Moment) 
 
 // Fixes the closing time. Only the first call does anything, so a client can safely ask again.
 pub fn close(edit state: State, owner: Str, id: ExportId, now: Moment) {
-  claim state.follows(old state, owner) by { same_rows_give_same_records(state, old state, owner) }
+  claim state.follows(old state, owner) by { change_of_export_follows(state, old state, owner, id) }
 
   var export = state.export(owner, id)
   if export.supplement is not none { return }
@@ -46,7 +48,7 @@ fn section_since(from: Revision, account: Account, now: Moment) -> Section {
 // Plans one more batch, if any is left. Its place is saved with its parts, so any client can carry
 // on from there, even after a crash.
 pub fn plan_batch(edit state: State, owner: Str, id: ExportId, batch_size: Int) {
-  claim state.follows(old state, owner) by { same_rows_give_same_records(state, old state, owner) }
+  claim state.follows(old state, owner) by { change_of_export_follows(state, old state, owner, id) }
 
   var export = state.export(owner, id)
   var planning = export.planning.take() else return
@@ -59,11 +61,9 @@ pub fn plan_batch(edit state: State, owner: Str, id: ExportId, batch_size: Int) 
     parts.push(last)
   }
 
-  for part in parts {
-    planning.record_count += part.contents.added - part.contents.deleted
-    export.latest_section().parts += 1
-    state.parts.insert((owner, id, export.part_count()), part)
-  }
+  save_parts(edit state, owner, id, export.part_count(), parts)
+  export.latest_section().parts += parts.size
+  planning.record_count += parts.sum(part => part.contents.added - part.contents.deleted)
 
   if batch.next_key is some(next_key) {
     export.planning = Planning { ..planning, next_key }
@@ -72,6 +72,26 @@ pub fn plan_batch(edit state: State, owner: Str, id: ExportId, batch_size: Int) 
   }
 
   state.exports.put((owner, id), export)
+}
+
+// They're numbered on from `last`.
+fn save_parts(edit state: State, owner: Str, id: ExportId, last: PartNumber, parts: [Part]) {
+  claim every i, part in parts {
+    identical(state.part_at(owner, id, last + i + 1), some(part))
+  }
+
+  claim state.keeps_parts(old state, owner, id)
+  claim every other_owner: Text, other: ExportId {
+    (other_owner == owner and other == id) or state.has_same_parts(old state, other_owner, other)
+  }
+
+  for at, part in parts {
+    invariant every i in 0..at {
+      identical(state.part_at(owner, id, last + i + 1), some(parts[i]))
+    }
+
+    state.parts.insert((owner, id, last + at + 1), part)
+  }
 }
 
 pub fn list(state: State, owner: Str) -> List<Text> {

@@ -51,6 +51,7 @@ pub spec fn History.holds(self, version: Version) -> Bool {
 
 // Whether writes up to this revision could have left such a history.
 pub spec fn History.is_valid(self, now: Revision) -> Bool {
+  opaque
   @ends_by(now) and every i in 0..@spans.size {
     @spans[i].version.written >= 1
       and every j in 0..i { @spans[j].version.written < @spans[i].version.written }

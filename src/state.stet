@@ -1,5 +1,5 @@
 // The stored data. state_rules.stet has the rules that every change to it has to follow.
-part state_rules, state_spec, state_lemmas
+part state_rules, state_spec, state_lemmas, export_spec, export_lemmas
 
 import sha256
 import server/saved_state
@@ -143,6 +143,7 @@ pub fn State.put(edit self, owner: Str, key: RecordKey, bytes: [u8]) {
   claim @changes_only(old self, owner)
   claim @keeps_exported(old self, owner, key)
   claim @histories.differs_only_at(old @histories, (owner, key))
+  claim if succeeds { @follows(old self, owner) } by { write_follows(self, old self, owner, key) }
 
   var account = @account(owner), past = @history_of(owner, key)
   if past.at(account.revision) is some(replaced) { account.subtract(replaced) }
@@ -160,7 +161,14 @@ pub fn State.put(edit self, owner: Str, key: RecordKey, bytes: [u8]) {
   @save_body(owner, version, bytes)
   spec ready = self
   spec unpruned = past
+  prove every revision: Revision {
+    if revision < account.revision {
+      past.at(revision) == (old self).record_at(owner, key, revision)
+    }
+  }
+
   @save_history(owner, key, past)
+  prove @keeps_exported(old self, owner, key)
   prove if (old self).has_valid_records(owner) {
     @has_valid_bodies(owner) and @keeps_bodies(old self, owner)
   } by {
@@ -183,6 +191,7 @@ pub fn State.delete(edit self, owner: Str, key: RecordKey) {
   claim @changes_only(old self, owner)
   claim @keeps_exported(old self, owner, key)
   claim @histories.differs_only_at(old @histories, (owner, key))
+  claim if succeeds { @follows(old self, owner) } by { write_follows(self, old self, owner, key) }
 
   var account = @account(owner), past = @history_of(owner, key)
   account.subtract(past.at(account.revision) else fail Rejection.missing)
@@ -192,7 +201,14 @@ pub fn State.delete(edit self, owner: Str, key: RecordKey) {
   @accounts.put(owner, account)
   spec ready = self
   spec unpruned = past
+  prove every revision: Revision {
+    if revision < account.revision {
+      past.at(revision) == (old self).record_at(owner, key, revision)
+    }
+  }
+
   @save_history(owner, key, past)
+  prove @keeps_exported(old self, owner, key)
   prove if (old self).has_valid_records(owner) {
     @has_valid_bodies(owner) and @keeps_bodies(old self, owner)
   } by {
@@ -209,15 +225,16 @@ fn Account.subtract(edit self, version: Version) {
 fn State.save_history(edit self, owner: Str, key: RecordKey, take past: History) {
   claim @changes_only(old self, owner)
   claim @histories.differs_only_at(old @histories, (owner, key))
-  claim every pin in old @pins(owner) { @record_at(owner, key, pin) == (old past).at(pin) }
+  claim every id: ExportId, revision: Revision {
+    if @is_pinned_by(owner, id, revision) {
+      @record_at(owner, key, revision) == (old past).at(revision)
+    }
+  }
+
   claim identical(self, State { ..old self, histories: @histories, bodies: @bodies })
   claim if (old past).is_valid(@account(owner).revision) {
     @record_now(owner, key) == (old past).at(@account(owner).revision)
-      and if @histories.row((owner, key)) is some(saved) {
-        saved.is_valid(@account(owner).revision)
-      } else {
-        true
-      }
+      and @has_valid_history(owner, key)
   }
 
   claim every version: Version {
@@ -258,29 +275,16 @@ pub fn State.prune(edit self, owner: Str, start: RecordKey, batch_size: Int) -> 
   claim identical(self, State { ..old self, histories: @histories, bodies: @bodies })
   claim @changes_only(old self, owner)
   claim every key: RecordKey { @keeps_exported(old self, owner, key) }
+  claim @follows(old self, owner) by { change_of_records_follows(self, old self, owner) }
 
+  proof nothing_is_pruned_yet(self, owner)
   pins = @pins(owner)
   rows = @histories.all().under(owner).from((owner, start)).limit(batch_size + 1).to_list()
   var pruned_bytes = 0
   for visited, ((_, key), past) in rows {
-    invariant every other: RecordKey, version: Version {
-      if @holds(owner, other, version) { (old self).holds(owner, other, version) }
-    }
-
+    invariant @is_pruned_from(old self, owner)
     invariant every i in visited..rows.size {
       identical(@histories.row(rows[i].0), some(rows[i].1))
-    }
-
-    invariant if (old self).has_valid_records(owner) {
-      @has_valid_records(owner)
-        and @keeps_bodies(old self, owner)
-        and every other: RecordKey { @keeps_current(old self, owner, other) }
-    }
-
-    invariant every other: RecordKey {
-      every pin in pins {
-        @record_at(owner, other, pin) == (old self).record_at(owner, other, pin)
-      }
     }
 
     if visited == batch_size or pruned_bytes >= max_pruned_bytes { return key }
@@ -291,12 +295,9 @@ pub fn State.prune(edit self, owner: Str, start: RecordKey, batch_size: Int) -> 
     if forgotten.is_empty() { continue }
 
     spec ready = self
+    prove identical(@histories.row((owner, key)), some(past))
     @save_history(owner, key, past)
-    prove if ready.has_valid_records(owner) {
-      @has_valid_bodies(owner) and @keeps_bodies(ready, owner)
-    } by {
-      saving_keeps_bodies(self, ready, ready, owner, key, past)
-    }
+    proof pruning_goes_on(self, ready, old self, owner, key, past)
   }
 
   none

@@ -45,13 +45,16 @@ spec fn State.record_at(self, owner: Str, key: RecordKey, revision: Revision) ->
   if @histories.row((owner, key)) is some(past) { past.at(revision) } else { none }
 }
 
+spec fn State.is_pinned_by(self, owner: Str, id: ExportId, revision: Revision) -> Bool {
+  @exports.row((owner, id)) is some(export)
+    and (revision == export.snapshot.to or revision == export.supplement?.to)
+}
+
 // **Exports don't move.** The record is as it was in `earlier`, at each export's moment and closing
 // time. Those are revisions that the account has already reached.
 spec fn State.keeps_exported(self, earlier: State, owner: Str, key: RecordKey) -> Bool {
   every id: ExportId, revision: Revision {
-    if earlier.exports.row((owner, id)) is some(export)
-        and (revision == export.snapshot.to or revision == export.supplement?.to)
-        and revision <= earlier.account(owner).revision {
+    if earlier.is_pinned_by(owner, id, revision) and revision <= earlier.account(owner).revision {
       @record_at(owner, key, revision) == earlier.record_at(owner, key, revision)
     }
   }
@@ -178,12 +181,15 @@ spec fn State.entries_of_rows(
   }
 }
 
-// ## Valid states
+// ## Valid records
+
+spec fn State.has_valid_history(self, owner: Str, key: RecordKey) -> Bool {
+  past = @histories.row((owner, key)) else return true
+  past.is_valid(@account(owner).revision)
+}
 
 pub spec fn State.has_valid_histories(self, owner: Str) -> Bool {
-  @account(owner).revision >= 0 and every key: RecordKey {
-    if @histories.row((owner, key)) is some(past) { past.is_valid(@account(owner).revision) }
-  }
+  @account(owner).revision >= 0 and every key: RecordKey { @has_valid_history(owner, key) }
 }
 
 // Every version has its body, and no two records share one.
@@ -201,14 +207,4 @@ pub spec fn State.has_valid_bodies(self, owner: Str) -> Bool {
 
 pub spec fn State.has_valid_records(self, owner: Str) -> Bool {
   @has_valid_histories(owner) and @has_valid_bodies(owner)
-}
-
-// What's true of an account in every state that the server can reach.
-pub spec fn State.is_valid(self, owner: Str) -> Bool { @has_valid_records(owner) }
-
-pub proof fn new_state_is_valid(owner: Str) { claim State {}.is_valid(owner) }
-
-// What every change has to prove, for the account that it's made for.
-pub spec fn State.follows(self, earlier: State, owner: Str) -> Bool {
-  @changes_only(earlier, owner) and (not earlier.is_valid(owner) or @is_valid(owner))
 }

@@ -4,7 +4,7 @@ import server/jobs
 import server/store
 import ./export { ExportId }
 import ./records { RecordKey }
-import ./state { same_rows_give_same_records, database, State, usual_batch_size }
+import ./state { change_of_export_follows, database, State, two_changes_follow, usual_batch_size }
 
 pub data Sweep {
   next_key: RecordKey? = records.lowest_key,  // None once every record has been pruned.
@@ -21,7 +21,7 @@ pub SweepIndexes is store.Indexes<(Text, ExportId), Sweep> {
 }
 
 pub fn drop_export(edit state: State, owner: Str, id: ExportId) {
-  claim state.follows(old state, owner) by { same_rows_give_same_records(state, old state, owner) }
+  claim state.follows(old state, owner) by { change_of_export_follows(state, old state, owner, id) }
 
   _ = state.export(owner, id)
   state.exports.remove((owner, id))
@@ -45,7 +45,8 @@ pub fn sweep_batch(edit state: State, owner: Str, id: ExportId, batch_size: Int)
     state.sweeps.put((owner, id), sweep)
   }
 
-  proof same_rows_give_same_records(state, pruned, owner)
+  proof change_of_export_follows(state, pruned, owner, id)
+  proof two_changes_follow(state, pruned, old state, owner)
 }
 
 // Goes on until the server stops.
