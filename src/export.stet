@@ -1,4 +1,5 @@
 // What's saved about an export. It holds no records, only the revisions that they're read at.
+import ./entries { Entry, index_of }
 import ./history { Revision }
 import ./planner { PartLimit, Planner }
 import ./records { RecordKey }
@@ -21,6 +22,14 @@ pub data Planning {
   planner: Planner,
   next_key: RecordKey = records.lowest_key,
   record_count: Int,  // How many the customer would have, from the parts that are planned so far.
+}
+
+// Whether it's ready to go on cutting up `all`, now that the saved parts end at index `start`.
+pub spec fn Planning.goes_on_from(self, all: [Entry], start: Int, limit: PartLimit) -> Bool {
+  @planner.limit == limit
+    and @planner.is_cutting(all)
+    and @planner.start(all) == start
+    and @planner.end(all) == index_of(all, @next_key)
 }
 
 pub data Export {

@@ -9,6 +9,16 @@ proof fn untouched_export_stays_valid(after: State, before: State, owner: Str, i
   }
 
   claim after.has_valid_export(owner, id) and after.keeps_export(before, owner, id)
+
+  export = before.exports.row((owner, id)) else return
+  Export { part_limit, snapshot, supplement, planning } = export
+  prove export.ends_by(before.account(owner).revision) and before.has_plan(owner, id, export)
+  if supplement is some(closed) {
+    section_plan_stays(after, before, owner, id, 0, snapshot, none, part_limit)
+    section_plan_stays(after, before, owner, id, snapshot.parts, closed, planning, part_limit)
+  } else {
+    section_plan_stays(after, before, owner, id, 0, snapshot, planning, part_limit)
+  }
 }
 
 spec fn State.has_same_export(self, other: State, owner: Str, id: ExportId) -> Bool {
@@ -131,5 +141,174 @@ pub proof fn two_changes_follow(after: State, between: State, before: State, own
         and between.keeps_revision(before, owner, revision) {
       after.keeps_revision(before, owner, revision)
     }
+  }
+}
+
+// ## Plans
+
+pub proof fn entries_stay(after: State, before: State, owner: Str, from: Revision, to: Revision) {
+  require identical(after.histories, before.histories)
+    or (after.keeps_revision(before, owner, from) and after.keeps_revision(before, owner, to))
+  claim identical(after.entries_between(owner, from, to), before.entries_between(owner, from, to))
+
+  prove every key: RecordKey {
+    after.change_of(owner, key, from, to) == before.change_of(owner, key, from, to)
+  }
+
+  entries_are_complete(after, owner, from, to)
+  entries_are_complete(before, owner, from, to)
+  entries.same_entries_are_one_run(
+    after.entries_between(owner, from, to),
+    before.entries_between(owner, from, to),
+  )
+}
+
+proof fn parts_stay(
+  after: State,
+  before: State,
+  owner: Str,
+  id: ExportId,
+  base: PartNumber,
+  count: Int,
+  all: [Entry],
+  limit: PartLimit,
+) {
+  require before.has_parts_of(owner, id, base, count, all, limit),
+    after.keeps_parts(before, owner, id)
+  claim after.has_parts_of(owner, id, base, count, all, limit)
+  claim after.end_of_parts(owner, id, base, count, all)
+    == before.end_of_parts(owner, id, base, count, all)
+
+  if count > 0 {
+    parts_stay(after, before, owner, id, base, count - 1, all, limit)
+    prove before.part_at(owner, id, base + (count - 1) + 1) is not none
+  }
+}
+
+pub proof fn section_plan_stays(
+  after: State,
+  before: State,
+  owner: Str,
+  id: ExportId,
+  base: PartNumber,
+  section: Section,
+  planning: Planning?,
+  limit: PartLimit,
+) {
+  require before.has_section_plan(owner, id, base, section, planning, limit),
+    after.keeps_parts(before, owner, id)
+  require identical(after.histories, before.histories)
+    or (after.keeps_revision(before, owner, section.from)
+      and after.keeps_revision(before, owner, section.to))
+  claim after.has_section_plan(owner, id, base, section, planning, limit)
+
+  entries_stay(after, before, owner, section.from, section.to)
+  spec all = before.entries_between(owner, section.from, section.to)
+  parts_stay(after, before, owner, id, base, section.parts, all, limit)
+}
+
+pub proof fn section_plan_begins(
+  state: State,
+  owner: Str,
+  id: ExportId,
+  base: PartNumber,
+  section: Section,
+  planning: Planning,
+  limit: PartLimit,
+) {
+  require section.parts == 0,
+    planning.planner == planner.Planner(limit),
+    planning.next_key == records.lowest_key
+  claim state.has_section_plan(owner, id, base, section, planning, limit)
+
+  entries_are_complete(state, owner, section.from, section.to)
+  spec all = state.entries_between(owner, section.from, section.to)
+  if all.size > 0 { records.no_key_is_lower(all[0].key) }
+}
+
+proof fn more_parts_follow_on(
+  state: State,
+  owner: Str,
+  id: ExportId,
+  base: PartNumber,
+  count: Int,
+  all: [Entry],
+  limit: PartLimit,
+  parts: [Part],
+  added: Int,
+) {
+  spec start = state.end_of_parts(owner, id, base, count, all)
+
+  require state.has_parts_of(owner, id, base, count, all, limit),
+    are_cut_from(parts, all, start, limit),
+    0 <= added <= parts.size
+  require every i, part in parts {
+    identical(state.part_at(owner, id, base + count + i + 1), some(part))
+  }
+
+  claim state.has_parts_of(owner, id, base, count + added, all, limit)
+  claim state.end_of_parts(owner, id, base, count + added, all)
+    == end_of_first(parts, added, all, start)
+
+  if added > 0 {
+    more_parts_follow_on(state, owner, id, base, count, all, limit, parts, added - 1)
+    prove identical(
+      state.part_at(owner, id, base + count + (added - 1) + 1),
+      some(parts[added - 1]),
+    )
+  }
+}
+
+// A batch takes the export from `was` to `now`, by saving these parts.
+pub proof fn batch_extends_plan(
+  after: State,
+  before: State,
+  owner: Str,
+  id: ExportId,
+  was: Export,
+  now: Export,
+  parts: [Part],
+) {
+  spec section = was.supplement else was.snapshot
+  spec base = if was.supplement is none { 0 } else { was.snapshot.parts }
+  spec all = before.entries_between(owner, section.from, section.to)
+  spec start = before.end_of_parts(owner, id, base, section.parts, all)
+  spec end = end_of_first(parts, parts.size, all, start)
+
+  require before.has_plan(owner, id, was),
+    identical(after.histories, before.histories),
+    after.keeps_parts(before, owner, id)
+  require was.planning is not none,
+    now.continues(was),
+    (now.supplement else now.snapshot).parts == section.parts + parts.size
+  require every i, part in parts {
+    identical(after.part_at(owner, id, base + section.parts + i + 1), some(part))
+  }
+
+  require are_cut_from(parts, all, start, was.part_limit)
+  require if now.planning is some(rest) {
+    rest.goes_on_from(all, end, was.part_limit)
+  } else {
+    end == all.size
+  }
+
+  claim after.has_plan(owner, id, now)
+
+  prove before.has_section_plan(owner, id, base, section, was.planning, was.part_limit)
+  entries_stay(after, before, owner, section.from, section.to)
+  parts_stay(after, before, owner, id, base, section.parts, all, was.part_limit)
+  more_parts_follow_on(
+    after, owner, id, base, section.parts, all, was.part_limit, parts, parts.size,
+  )
+  prove after.has_section_plan(
+    owner,
+    id,
+    base,
+    now.supplement else now.snapshot,
+    now.planning,
+    now.part_limit,
+  )
+  if was.supplement is not none {
+    section_plan_stays(after, before, owner, id, 0, was.snapshot, none, was.part_limit)
   }
 }

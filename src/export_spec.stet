@@ -24,9 +24,12 @@ pub spec fn State.has_valid_export(self, owner: Str, id: ExportId) -> Bool {
   opaque
   account = @account(owner)
   match (@exports.row((owner, id)), @sweeps.row((owner, id))) {
-    (some(export), none) => id <= account.last_export and export.ends_by(account.revision)
+    (some(export), none) => id <= account.last_export
+      and export.ends_by(account.revision)
+      and @has_plan(owner, id, export)
+      and @has_no_parts_after(owner, id, export.snapshot.parts + (export.supplement?.parts else 0))
     (none, some(_)) => id <= account.last_export
-    (none, none) => true
+    (none, none) => id <= account.last_export or @has_no_parts_after(owner, id, 0)
     (some(_), some(_)) => false
   }
 }
@@ -73,4 +76,69 @@ pub spec fn State.keeps_revision(self, earlier: State, owner: Str, revision: Rev
 
 pub spec fn State.part_at(self, owner: Str, id: ExportId, number: Int) -> Part? {
   @parts.row((owner, id, try Int.of(number)))
+}
+
+spec fn State.has_no_parts_after(self, owner: Str, id: ExportId, last: Int) -> Bool {
+  every number: PartNumber {
+    @parts.row((owner, id, number)) is none or 1 <= number <= last
+  }
+}
+
+// **The plan is right,** as far as it has got.
+pub spec fn State.has_plan(self, owner: Str, id: ExportId, export: Export) -> Bool {
+  Export { part_limit, snapshot, supplement, planning } = export
+  match supplement {
+    none => @has_section_plan(owner, id, 0, snapshot, planning, part_limit)
+    some(closed) => @has_section_plan(owner, id, 0, snapshot, none, part_limit)
+      and @has_section_plan(owner, id, snapshot.parts, closed, planning, part_limit)
+  }
+}
+
+// Here and below, a section's parts are numbered on from `base`.
+pub spec fn State.has_section_plan(
+  self,
+  owner: Str,
+  id: ExportId,
+  base: PartNumber,
+  section: Section,
+  planning: Planning?,
+  limit: PartLimit,
+) -> Bool {
+  opaque
+  all = @entries_between(owner, section.from, section.to)
+  end = @end_of_parts(owner, id, base, section.parts, all)
+  @has_parts_of(owner, id, base, section.parts, all, limit)
+    and if planning is some(rest) { rest.goes_on_from(all, end, limit) } else { end == all.size }
+}
+
+// Whether the first part begins with the first entry, and each other where the one before it ends.
+pub spec fn State.has_parts_of(
+  self,
+  owner: Str,
+  id: ExportId,
+  base: PartNumber,
+  count: Int,
+  all: [Entry],
+  limit: PartLimit,
+) -> Bool {
+  count >= 0 and every i in 0..count {
+    @part_at(owner, id, base + i + 1) is some(part)
+      and part.is_cut_from(all, @end_of_parts(owner, id, base, i, all), limit)
+  }
+}
+
+// The index in `all` at which a section's first `count` parts end.
+pub spec fn State.end_of_parts(
+  self,
+  owner: Str,
+  id: ExportId,
+  base: PartNumber,
+  count: Int,
+  all: [Entry],
+) -> Int {
+  if count > 0 and @part_at(owner, id, base + count) is some(part) {
+    part.contents.end(all)
+  } else {
+    0
+  }
 }

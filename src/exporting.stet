@@ -1,9 +1,13 @@
 // The changes that take an export through its life.
+import ./entries { count_done, Entry }
 import ./export { Export, ExportId, PartNumber, Planning, Section }
 import ./history { Revision }
-import ./planner { Part, PartLimit, Planner }
+import ./planner { are_cut_from, end_of_first, Part, PartLimit, Planner }
 import ./rejection { Rejection }
-import ./state { change_of_export_follows, Account, State }
+import ./state {
+  batch_extends_plan, Batch, section_plan_begins, section_plan_stays, change_of_export_follows,
+  Account, State,
+}
 
 const max_exports = 8  // For each account. A dropped one still counts while it holds old versions.
 
@@ -20,7 +24,9 @@ pub fn begin(edit state: State, owner: Str, part_limit: PartLimit, now: Moment) 
   snapshot = section_since(0, state.account(owner), now)
   id = state.new_export_id(owner)
   planning = Planning { planner: Planner(part_limit), record_count: 0 }
+  spec fresh = planning
   state.exports.insert((owner, id), Export { part_limit, snapshot, planning })
+  proof section_plan_begins(state, owner, id, 0, snapshot, fresh, part_limit)
   id
 }
 
@@ -28,17 +34,22 @@ pub fn begin(edit state: State, owner: Str, part_limit: PartLimit, now: Moment) 
 pub fn close(edit state: State, owner: Str, id: ExportId, now: Moment) {
   claim state.follows(old state, owner) by { change_of_export_follows(state, old state, owner, id) }
 
-  var export = state.export(owner, id)
+  export = state.export(owner, id)
   if export.supplement is not none { return }
   if export.planning is not none { panic("the snapshot is planned before it's closed") }
 
-  export.supplement = section_since(export.snapshot.to, state.account(owner), now)
-  export.planning = Planning {
-    planner: Planner(export.part_limit),
-    record_count: export.snapshot.records,
-  }
+  Export { part_limit, snapshot, .. } = export
+  supplement = section_since(snapshot.to, state.account(owner), now)
+  planning = Planning { planner: Planner(part_limit), record_count: snapshot.records }
+  spec fresh = planning
+  state.exports.put((owner, id), Export { part_limit, snapshot, supplement, planning })
 
-  state.exports.put((owner, id), export)
+  proof section_plan_begins(state, owner, id, snapshot.parts, supplement, fresh, part_limit)
+  prove if (old state).has_valid_export(owner, id) {
+    state.has_section_plan(owner, id, 0, snapshot, none, part_limit)
+  } by {
+    section_plan_stays(state, old state, owner, id, 0, snapshot, none, part_limit)
+  }
 }
 
 fn section_since(from: Revision, account: Account, now: Moment) -> Section {
@@ -51,16 +62,13 @@ pub fn plan_batch(edit state: State, owner: Str, id: ExportId, batch_size: Int) 
   claim state.follows(old state, owner) by { change_of_export_follows(state, old state, owner, id) }
 
   var export = state.export(owner, id)
+  spec was = export
   var planning = export.planning.take() else return
   section = export.latest_section()
   spec all = state.entries_between(owner, section.from, section.to)
 
   batch = state.scan(owner, section, planning.next_key, batch_size)
-  var parts = planning.planner.add_all(batch.entries, proof_only(all))
-  if batch.next_key is none and planning.planner.finish(proof_only(all)) is some(last) {
-    parts.push(last)
-  }
-
+  parts = cut_batch(edit planning.planner, batch, proof_only(all))
   save_parts(edit state, owner, id, export.part_count(), parts)
   export.latest_section().parts += parts.size
   planning.record_count += parts.sum(part => part.contents.added - part.contents.deleted)
@@ -71,7 +79,35 @@ pub fn plan_batch(edit state: State, owner: Str, id: ExportId, batch_size: Int) 
     panic("the parts don't add up to the account's count of records")
   }
 
+  spec now = export
   state.exports.put((owner, id), export)
+  prove now.continues(was)
+  prove if (old state).has_plan(owner, id, was) { state.has_plan(owner, id, now) } by {
+    batch_extends_plan(state, old state, owner, id, was, now, parts)
+  }
+}
+
+// Returns the parts that the batch has filled, and after the section's last batch the open one too.
+fn cut_batch(edit planner: Planner, batch: Batch, all: ProofOnly<List<Entry>>) -> List<Part> {
+  spec start = (old planner).start(all)
+  spec done = (old planner).end(all)
+  spec next = count_done(all, batch.next_key)
+  claim planner.limit == old planner.limit
+  claim if (old planner).is_cutting(all)
+      and 0 <= done <= next
+      and identical(batch.entries, all[done..next]) {
+    end = end_of_first(result, result.size, all, start)
+    are_cut_from(result, all, start, planner.limit)
+      and if batch.next_key is none {
+        end == all.size
+      } else {
+        planner.is_cutting(all) and planner.start(all) == end and planner.end(all) == next
+      }
+  }
+
+  var parts = planner.add_all(batch.entries, all)
+  if batch.next_key is none and planner.finish(all) is some(last) { parts.push(last) }
+  parts
 }
 
 // They're numbered on from `last`.
@@ -81,6 +117,12 @@ fn save_parts(edit state: State, owner: Str, id: ExportId, last: PartNumber, par
   }
 
   claim state.keeps_parts(old state, owner, id)
+  claim every number: PartNumber {
+    if state.parts.row((owner, id, number)) is not none {
+      (old state).parts.row((owner, id, number)) is not none or last < number <= last + parts.size
+    }
+  }
+
   claim every other_owner: Text, other: ExportId {
     (other_owner == owner and other == id) or state.has_same_parts(old state, other_owner, other)
   }
@@ -88,6 +130,12 @@ fn save_parts(edit state: State, owner: Str, id: ExportId, last: PartNumber, par
   for at, part in parts {
     invariant every i in 0..at {
       identical(state.part_at(owner, id, last + i + 1), some(parts[i]))
+    }
+
+    invariant every number: PartNumber {
+      if state.parts.row((owner, id, number)) is not none {
+        (old state).parts.row((owner, id, number)) is not none or last < number <= last + at
+      }
     }
 
     state.parts.insert((owner, id, last + at + 1), part)

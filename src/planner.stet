@@ -78,6 +78,12 @@ pub spec fn Part.describes(self, run: [Entry]) -> Bool {
 
 // Whether this is a right plan for the entries that begin at index `start`.
 pub spec fn Part.is_cut_from(self, all: [Entry], start: Int, limit: PartLimit) -> Bool {
+  opaque
+
+  claim if result {
+    @contents.start(all) == start and start < @contents.end(all) <= all.size
+  }
+
   @contents.start(all) == start and @contents.fits(limit) and @describes(@contents.run(all))
 }
 

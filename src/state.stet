@@ -5,9 +5,9 @@ import sha256
 import server/saved_state
 import server/store
 import ./entries { Change, count_done, Entry, index_of, is_between, is_in_key_order, total_size }
-import ./export { Export, ExportId, PartNumber, Section }
+import ./export { Export, ExportId, PartNumber, Planning, Section }
 import ./history { History, Revision, Version }
-import ./planner { Part }
+import ./planner { are_cut_from, end_of_first, Part, PartLimit }
 import ./records { RecordKey }
 import ./rejection { Rejection }
 import ./sweeping { Sweep, SweepIndexes }
