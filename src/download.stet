@@ -1,12 +1,14 @@
 // Builds a part from the versions that its export has pinned. It's built a piece at a time, so a
 // part can be far larger than memory.
+part download_lemmas
+
 import sha256 { Sha256 }
-import ./entries { Entry }
+import ./entries { count_done, Entry, total_size }
 import ./export { ExportId, PartNumber, Section }
 import ./planner { Part }
 import ./records { RecordKey }
 import ./rejection { Rejection }
-import ./state { State }
+import ./state { bytes_have_planned_size, entries_have_bodies, saved_part_is_planned, State }
 
 // A piece ends with the entry that takes it to this size.
 const piece_size = 256 << 10
@@ -22,10 +24,58 @@ pub type Download {
   header_hash: Sha256 = Sha256.new(),
 }
 
+// Whether it's a download of this part that has got as far as it thinks, and so can go on.
+pub spec fn Download.is_of(
+  self,
+  state: State,
+  owner: Str,
+  id: ExportId,
+  number: PartNumber,
+) -> Bool {
+  export = state.exports.row((owner, id)) else return false
+  @owner == owner
+    and @id == id
+    and identical(state.parts.row((owner, id, number)), some(@part))
+    and @section.from == export.section_of(number).from
+    and @section.to == export.section_of(number).to
+    and @has_place_in(@all_entries(state))
+}
+
+spec fn Download.all_entries(self, state: State) -> List<Entry> {
+  state.entries_between(@owner, @section.from, @section.to)
+}
+
+// Whether `next_key` and `position` are the same place in the part.
+spec fn Download.has_place_in(self, all: [Entry]) -> Bool {
+  (first, done, end) =
+    (@part.contents.start(all), count_done(all, @next_key), @part.contents.end(all))
+  first <= done <= end <= all.size
+    and @position == total_size(all[first..done])
+    and @part.contents.size == total_size(all[first..end])
+    and 0 <= @offset <= @part.contents.size
+}
+
+// How many of the part's bytes the client has.
+pub spec fn Download.received(self) -> Int { max(@offset, @position) }
+
+// The bytes from `offset` on, of some that begin at `position` in a part.
+spec fn unsent(bytes: [u8], position: Int, offset: Int) -> [u8] {
+  bytes[min(max(offset - position, 0), bytes.size)..]
+}
+
 pub fn start(state: State, owner: Str, id: ExportId, number: PartNumber, offset: Int) -> Download {
+  claim succeeds
+    == (state.exports.row((owner, id)) is not none
+      and state.parts.row((owner, id, number)) is some(planned)
+      and 0 <= offset <= planned.contents.size)
+  claim if succeeds and state.is_valid(owner) {
+    result.is_of(state, owner, id, number) and result.received() == offset
+  }
+
   section = state.export(owner, id).section_of(number)
   part = state.part(owner, id, number)
   if not (0 <= offset <= part.contents.size) { fail Rejection.offset }
+  proof part_lies_in_section(state, owner, id, number)
   Download { owner, id, section, part, offset, next_key: part.contents.first_key }
 }
 
@@ -41,15 +91,31 @@ pub fn Download.max_piece_size(self) -> Int {
 pub fn Download.next_piece(edit self, state: State, batch_size: Int) -> List<u8> {
   require @remaining() > 0
 
+  // **A part is built as it was planned.** Each piece is its next bytes.
+  claim fails == (state.exports.row((@owner, @id)) is none)
+  claim every owner: Text, id: ExportId, number: PartNumber {
+    if succeeds and state.is_valid(owner) and (old self).is_of(state, owner, id, number) {
+      whole = state.part_bytes(owner, id, number)
+      @is_of(state, owner, id, number)
+        and (old self).received() <= @received() <= whole.size
+        and result == whole[(old self).received()..@received()]
+    }
+  }
+
   // Once it's dropped, nothing keeps the versions that are read here.
   _ = state.export(@owner, @id)
   start_key = @next_key else panic("the account has fewer entries than were planned")
   piece_end = max(@offset, @position) + min(@remaining(), piece_size)
   batch = state.scan(@owner, @section, start_key, batch_size, enough_bytes: piece_end - @position)
+  spec found = batch.entries
   @next_key = batch.next_key
 
-  var piece = List<u8>()
-  for entry in batch.entries { @write(state, entry, edit piece) }
+  piece = @write_all(state, batch.entries)
+  prove if state.has_valid_records(@owner) and (old self).has_place_in(@all_entries(state)) {
+    @has_sent(old self, state, piece)
+  } by {
+    batch_gives_next_bytes(self, old self, state, found, piece)
+  }
 
   // The last piece is held back if the part has come out differently, so it can't look complete.
   if @remaining() <= 0 and @header_hash.digest() != @part.checksum {
@@ -59,8 +125,39 @@ pub fn Download.next_piece(edit self, state: State, batch_size: Int) -> List<u8>
   piece
 }
 
+// Returns whatever the client lacks of these entries.
+fn Download.write_all(edit self, state: State, batch: [Entry]) -> List<u8> {
+  claim identical(self, Download { ..old self, position: @position, header_hash: @header_hash })
+  claim @position == old @position + total_size(batch)
+  claim if state.has_bodies_of(@owner, batch) {
+    result == unsent(state.run_bytes(@owner, batch), old @position, @offset)
+  }
+
+  var piece = List<u8>()
+  for at, entry in batch {
+    invariant @position == old @position + total_size(batch[..at])
+    invariant if state.has_bodies_of(@owner, batch) {
+      written = state.run_bytes(@owner, batch[..at])
+      @position == old @position + written.size and piece == unsent(written, old @position, @offset)
+    }
+
+    spec written = state.run_bytes(@owner, batch[..at])
+    prove state.run_bytes(@owner, batch[..at + 1]) == written + state.entry_bytes(@owner, entry)
+    proof unsent_bytes_join(written, state.entry_bytes(@owner, entry), old @position, @offset)
+    @write(state, entry, edit piece)
+  }
+
+  piece
+}
+
 // Adds whatever the client lacks of an entry. The body isn't read if it has all of it.
 fn Download.write(edit self, state: State, entry: Entry, edit piece: List<u8>) {
+  spec whole = state.entry_bytes(old @owner, entry)
+  claim @position == old @position + entry.byte_count()
+  claim if state.has_bodies_of(@owner, [entry]) {
+    whole.size == entry.byte_count() and piece == old piece + unsent(whole, old @position, @offset)
+  }
+
   header = entry.header()
   already_sent = max(@offset - @position, 0)
   @header_hash.add(header)

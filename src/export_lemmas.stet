@@ -312,3 +312,50 @@ pub proof fn batch_extends_plan(
     section_plan_stays(after, before, owner, id, 0, was.snapshot, none, was.part_limit)
   }
 }
+
+// ## Parts
+
+pub proof fn entries_have_bodies(state: State, owner: Str, from: Revision, to: Revision) {
+  require state.has_valid_records(owner)
+  claim state.has_bodies_of(owner, state.entries_between(owner, from, to))
+
+  entries_are_complete(state, owner, from, to)
+  prove every entry in state.entries_between(owner, from, to) {
+    if entry.version() is some(version) { state.holds(owner, entry.key, version) }
+  }
+}
+
+pub proof fn bytes_have_planned_size(state: State, owner: Str, run: [Entry]) {
+  require state.has_bodies_of(owner, run)
+  claim state.run_bytes(owner, run).size == total_size(run)
+
+  last = run.last() else return
+  bytes_have_planned_size(state, owner, run[..run.size - 1])
+  prove state.entry_bytes(owner, last).size == last.byte_count()
+  prove identical(run, run[..run.size - 1] + [last])
+}
+
+pub proof fn saved_part_is_planned(
+  state: State,
+  owner: Str,
+  id: ExportId,
+  number: PartNumber,
+  export: Export,
+  part: Part,
+) {
+  require state.has_valid_export(owner, id), identical(state.exports.row((owner, id)), some(export))
+  require identical(state.parts.row((owner, id, number)), some(part))
+
+  spec section = export.section_of(number)
+  spec all = state.entries_between(owner, section.from, section.to)
+  claim part.is_cut_from(all, part.contents.start(all), export.part_limit)
+  claim 1 <= number <= export.snapshot.parts + (export.supplement?.parts else 0)
+
+  spec base = if number <= export.snapshot.parts { 0 } else { export.snapshot.parts }
+  prove state.has_parts_of(owner, id, base, section.parts, all, export.part_limit)
+  prove part.is_cut_from(
+    all,
+    state.end_of_parts(owner, id, base, number - base - 1, all),
+    export.part_limit,
+  )
+}

@@ -142,3 +142,34 @@ pub spec fn State.end_of_parts(
     0
   }
 }
+
+// ## Parts
+
+// The entries that were planned for a part. There are none if there's no such part.
+pub spec fn State.part_entries(self, owner: Str, id: ExportId, number: PartNumber) -> [Entry] {
+  export = @exports.row((owner, id)) else return []
+  part = @parts.row((owner, id, number)) else return []
+  section = export.section_of(number)
+  part.contents.run(@entries_between(owner, section.from, section.to))
+}
+
+pub spec fn State.part_bytes(self, owner: Str, id: ExportId, number: PartNumber) -> List<u8> {
+  @run_bytes(owner, @part_entries(owner, id, number))
+}
+
+pub spec fn State.run_bytes(self, owner: Str, run: [Entry]) -> List<u8> {
+  run.flat_map(entry => @entry_bytes(owner, entry))
+}
+
+// An entry as README.md gives it, with its whole body.
+pub spec fn State.entry_bytes(self, owner: Str, entry: Entry) -> List<u8> {
+  opaque
+  version = entry.version() else return entry.header_line()
+  entry.header_line() + (@stored_body(owner, version) else []) + ['\n']
+}
+
+pub spec fn State.has_bodies_of(self, owner: Str, run: [Entry]) -> Bool {
+  every entry in run {
+    if entry.version() is some(version) { @has_body(owner, version) }
+  }
+}
