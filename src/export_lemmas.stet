@@ -67,6 +67,11 @@ proof fn same_versions_keep_pinned(after: State, before: State, owner: Str, id: 
 }
 
 proof fn change_of_records_follows(after: State, before: State, owner: Str) {
+  require if before.has_valid_records(owner)
+      and after.account(owner).revision == before.account(owner).revision {
+    every key: RecordKey { after.keeps_current(before, owner, key) }
+  }
+
   require after.changes_only(before, owner), after.account(owner).continues(before.account(owner))
   require identical(after.exports, before.exports),
     identical(after.parts, before.parts),
@@ -79,6 +84,11 @@ proof fn change_of_records_follows(after: State, before: State, owner: Str) {
   claim after.follows(before, owner)
 
   if not before.is_valid(owner) { return }
+  revision = before.account(owner).revision
+  if after.account(owner).revision == revision {
+    same_versions_keep_revision(after, before, owner, revision)
+  }
+
   prove every id: ExportId {
     after.has_valid_export(owner, id) and after.keeps_export(before, owner, id)
   } by {
@@ -88,6 +98,7 @@ proof fn change_of_records_follows(after: State, before: State, owner: Str) {
 }
 
 proof fn write_follows(after: State, before: State, owner: Str, key: RecordKey) {
+  require after.account(owner).revision > before.account(owner).revision
   require after.changes_only(before, owner), after.account(owner).continues(before.account(owner))
   require identical(after.exports, before.exports),
     identical(after.parts, before.parts),
@@ -132,6 +143,7 @@ pub proof fn change_of_export_follows(after: State, before: State, owner: Str, i
 pub proof fn two_changes_follow(after: State, between: State, before: State, owner: Str) {
   require after.follows(between, owner),
     identical(between, before) or between.follows(before, owner)
+  require identical(after.accounts, before.accounts), identical(between.accounts, before.accounts)
   require identical(after.exports, before.exports), identical(between.exports, before.exports)
   claim after.follows(before, owner)
 

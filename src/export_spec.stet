@@ -6,10 +6,18 @@ pub spec fn State.follows(self, earlier: State, owner: Str) -> Bool {
   opaque
   @changes_only(earlier, owner)
     and if earlier.is_valid(owner) {
-      @is_valid(owner) and every id: ExportId { @keeps_export(earlier, owner, id) }
+      @is_valid(owner)
+        and @counts_its_writes(earlier, owner)
+        and every id: ExportId { @keeps_export(earlier, owner, id) }
     } else {
       true
     }
+}
+
+// The current records and their bodies only change along with the count of writes.
+spec fn State.counts_its_writes(self, earlier: State, owner: Str) -> Bool {
+  revision = earlier.account(owner).revision
+  @account(owner).revision > revision or @keeps_revision(earlier, owner, revision)
 }
 
 // What's true of an account in every state that the server can reach.

@@ -13,6 +13,21 @@ const max_exports = 8  // For each account. A dropped one still counts while it 
 
 // Fixes the moment. This copies nothing, so it's as quick for a large account as for a small one.
 pub fn begin(edit state: State, owner: Str, part_limit: PartLimit, now: Moment) -> ExportId {
+  spec in_use =
+    (old state).exports.count_in(:under(owner)) + (old state).sweeps.count_in(:under(owner))
+  claim fails == (in_use >= 8)
+
+  // **The chosen moment is now.**
+  spec account = (old state).account(owner)
+  claim if succeeds {
+    (old state).exports.row((owner, result)) is none
+      and state.exports.row((owner, result)) is some(export)
+      and export.part_limit == part_limit
+      and is_fixed_at(export.snapshot, account, now)
+      and export.supplement is none
+  }
+
+  claim state.account(owner).revision == account.revision
   claim state.follows(old state, owner) by {
     change_of_export_follows(state, old state, owner, state.account(owner).last_export)
   }
@@ -32,6 +47,17 @@ pub fn begin(edit state: State, owner: Str, part_limit: PartLimit, now: Moment) 
 
 // Fixes the closing time. Only the first call does anything, so a client can safely ask again.
 pub fn close(edit state: State, owner: Str, id: ExportId, now: Moment) {
+  // **The closing time is now,** unless there already is one.
+  spec account = (old state).account(owner)
+  claim match (old state).exports.row((owner, id)) {
+    none => fails
+    some(was) if was.supplement is not none => succeeds and identical(state, old state)
+    some(_) => succeeds
+      and state.exports.row((owner, id))?.supplement is some(closed)
+      and is_fixed_at(closed, account, now)
+  }
+
+  claim state.account(owner) == account
   claim state.follows(old state, owner) by { change_of_export_follows(state, old state, owner, id) }
 
   export = state.export(owner, id)
@@ -52,6 +78,10 @@ pub fn close(edit state: State, owner: Str, id: ExportId, now: Moment) {
   }
 }
 
+spec fn is_fixed_at(section: Section, account: Account, now: Moment) -> Bool {
+  section.to == account.revision and section.records == account.records and section.fixed_at == now
+}
+
 fn section_since(from: Revision, account: Account, now: Moment) -> Section {
   Section { from, to: account.revision, fixed_at: now, records: account.records }
 }
@@ -59,6 +89,8 @@ fn section_since(from: Revision, account: Account, now: Moment) -> Section {
 // Plans one more batch, if any is left. Its place is saved with its parts, so any client can carry
 // on from there, even after a crash.
 pub fn plan_batch(edit state: State, owner: Str, id: ExportId, batch_size: Int) {
+  claim fails == ((old state).exports.row((owner, id)) is none)
+  claim state.account(owner) == (old state).account(owner)
   claim state.follows(old state, owner) by { change_of_export_follows(state, old state, owner, id) }
 
   var export = state.export(owner, id)

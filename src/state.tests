@@ -200,3 +200,9 @@ test "a new export is of the present, and has a new ID" {
 
   expect is_saved == (id == 2 and export.snapshot.to == 2)
 }
+
+test "an export can't be removed without a sweep" {
+  before = export_at(each(Stage.all))
+  expect is_allowed(before, state => sweeping.drop_export(edit state, "ann", 1))
+  expect not is_allowed(before, state => state.exports.remove(("ann", 1)))
+}

@@ -35,6 +35,14 @@ pub State is saved_state.Stored {
     kept_ids = tx.keeps_rule("an export's ID is never used again", ids_are_new)
     proved require kept_ids
 
+    drops_are_swept = after.exports.all_changes(before.exports, (key, _, now) => {
+      now is not none or after.sweeps.has(key)
+    })
+
+    kept_drops =
+      tx.keeps_rule("an export only goes by being dropped, with a sweep", drops_are_swept)
+    proved require kept_drops
+
     past_is_fixed = after.histories.all_changes(before.histories, ((owner, _), was, now) => {
       after.pins(owner).all(pin => was?.at(pin) == now?.at(pin))
     })

@@ -21,6 +21,13 @@ pub SweepIndexes is store.Indexes<(Text, ExportId), Sweep> {
 }
 
 pub fn drop_export(edit state: State, owner: Str, id: ExportId) {
+  claim fails == ((old state).exports.row((owner, id)) is none)
+  claim state.exports.row((owner, id)) is none
+  claim if succeeds {
+    state.exports.differs_only_at(old state.exports, (owner, id))
+  }
+
+  claim state.account(owner) == (old state).account(owner)
   claim state.follows(old state, owner) by { change_of_export_follows(state, old state, owner, id) }
 
   _ = state.export(owner, id)
@@ -29,6 +36,8 @@ pub fn drop_export(edit state: State, owner: Str, id: ExportId) {
 }
 
 pub fn sweep_batch(edit state: State, owner: Str, id: ExportId, batch_size: Int) {
+  claim identical(state.exports, old state.exports)
+  claim state.account(owner) == (old state).account(owner)
   claim state.follows(old state, owner)
 
   var sweep = state.sweeps.get((owner, id)) else panic("a sweep that's due is there")

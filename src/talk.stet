@@ -154,6 +154,9 @@ fn respond(edit connection: Connection, owner: Str, request: Request) {
 
 // Each batch is a change of its own, so the account stays in use meanwhile.
 fn finish_planning(owner: Str, id: ExportId) -> Export {
+  claim if succeeds { result.planning is none }
+  claim before State.export(owner: named) { named == owner }
+
   loop {
     export = database.state().export(owner, id)
     if export.planning is none { return export }
@@ -165,6 +168,8 @@ fn finish_planning(owner: Str, id: ExportId) -> Export {
 }
 
 fn send_record(edit connection: Connection, owner: Str, key: RecordKey) {
+  claim before State.body(owner: named) { named == owner }
+
   saved = database.state()  // Both reads use this one, since a write may come between them.
   version = store.read_state(copy saved, state => state.current(owner, key))
   connection.reserve_memory(reply_copies * version.size)
