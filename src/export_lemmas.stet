@@ -21,6 +21,28 @@ proof fn untouched_export_stays_valid(after: State, before: State, owner: Str, i
   }
 }
 
+pub proof fn untouched_account_is_kept(after: State, before: State, owner: Str) {
+  require after.has_same_account(before, owner)
+  claim every version: Version {
+    after.stored_body(owner, version) == before.stored_body(owner, version)
+  }
+
+  claim every revision: Revision { after.keeps_revision(before, owner, revision) }
+  claim if before.is_valid(owner) {
+    after.is_valid(owner) and every id: ExportId { after.keeps_export(before, owner, id) }
+  }
+
+  same_chunks_give_same_bodies(after, before, owner)
+  prove every revision: Revision { after.keeps_revision(before, owner, revision) }
+  if not before.is_valid(owner) { return }
+  same_rows_give_same_records(after, before, owner)
+  prove every id: ExportId {
+    after.has_valid_export(owner, id) and after.keeps_export(before, owner, id)
+  } by {
+    untouched_export_stays_valid(after, before, owner, id)
+  }
+}
+
 spec fn State.has_same_export(self, other: State, owner: Str, id: ExportId) -> Bool {
   identical(@exports.row((owner, id)), other.exports.row((owner, id)))
     and identical(@sweeps.row((owner, id)), other.sweeps.row((owner, id)))

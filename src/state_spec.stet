@@ -41,7 +41,7 @@ pub spec fn State.changes_only(self, earlier: State, owner: Str) -> Bool {
 // ## Records
 
 // A record as it stood at a revision.
-spec fn State.record_at(self, owner: Str, key: RecordKey, revision: Revision) -> Version? {
+pub spec fn State.record_at(self, owner: Str, key: RecordKey, revision: Revision) -> Version? {
   if @histories.row((owner, key)) is some(past) { past.at(revision) } else { none }
 }
 

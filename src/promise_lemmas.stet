@@ -1,0 +1,107 @@
+// Steps that the proofs in promises.stet share.
+part of promises
+
+proof fn entry_bytes_stay(after: State, before: State, owner: Str, from: Revision, to: Revision) {
+  require after.keeps_revision(before, owner, to)
+  claim every entry in before.entries_between(owner, from, to) {
+    after.entry_bytes(owner, entry) == before.entry_bytes(owner, entry)
+  }
+
+  entries_are_complete(before, owner, from, to)
+  prove every entry in before.entries_between(owner, from, to) {
+    entry.version() == before.record_at(owner, entry.key, to)
+  }
+}
+
+proof fn run_bytes_stay(after: State, before: State, owner: Str, run: [Entry]) {
+  require every entry in run {
+    after.entry_bytes(owner, entry) == before.entry_bytes(owner, entry)
+  }
+
+  claim after.run_bytes(owner, run) == before.run_bytes(owner, run)
+
+  flat_map_same(
+    run,
+    entry => after.entry_bytes(owner, entry),
+    run,
+    entry => before.entry_bytes(owner, entry),
+  )
+}
+
+proof fn parts_join_up(
+  state: State,
+  owner: Str,
+  id: ExportId,
+  export: Export,
+  base: PartNumber,
+  section: Section,
+  count: Int,
+) {
+  spec all = state.entries_between(owner, section.from, section.to)
+  spec end = state.end_of_parts(owner, id, base, count, all)
+
+  require identical(state.exports.row((owner, id)), some(export)), 0 <= count <= section.parts
+  require (base == 0 and section == export.snapshot)
+    or (base == export.snapshot.parts and export.supplement == section)
+  require state.has_parts_of(owner, id, base, section.parts, all, export.part_limit)
+
+  claim 0 <= end <= all.size and identical(fetched(state, owner, id, base, count), all[..end])
+
+  if count == 0 { return }
+  parts_join_up(state, owner, id, export, base, section, count - 1)
+  spec start = state.end_of_parts(owner, id, base, count - 1, all)
+  prove state.part_at(owner, id, base + (count - 1) + 1) is some(part)
+    and part.is_cut_from(all, start, export.part_limit)
+  number = Int.of(base + count) else return
+  prove start <= end <= all.size
+    and identical(state.part_entries(owner, id, number), all[start..end])
+}
+
+proof fn parts_make_up_sections(state: State, owner: Str, id: ExportId, export: Export) {
+  require state.has_valid_export(owner, id), identical(state.exports.row((owner, id)), some(export))
+  require export.planning is none or export.supplement is not none
+
+  spec snapshot = export.snapshot
+  claim identical(
+    fetched(state, owner, id, 0, snapshot.parts),
+    state.entries_between(owner, 0, snapshot.to),
+  )
+  claim if export.planning is none and export.supplement is some(closed) {
+    identical(
+      fetched(state, owner, id, snapshot.parts, closed.parts),
+      state.entries_between(owner, snapshot.to, closed.to),
+    )
+  }
+
+  prove export.ends_by(state.account(owner).revision) and state.has_plan(owner, id, export)
+  parts_join_up(state, owner, id, export, 0, snapshot, snapshot.parts)
+  if export.planning is none and export.supplement is some(closed) {
+    parts_join_up(state, owner, id, export, snapshot.parts, closed, closed.parts)
+  }
+}
+
+proof fn key_comes_at_most_once(run: [Entry], key: RecordKey) {
+  require is_in_key_order(run)
+  claim run.filter(entry => entry.key == key).size <= 1
+
+  last = run.last() else return
+  key_comes_at_most_once(run[..run.size - 1], key)
+  prove identical(run, run[..run.size - 1] + [last])
+}
+
+proof fn section_mentions_key_once(
+  state: State,
+  owner: Str,
+  from: Revision,
+  to: Revision,
+  key: RecordKey,
+) {
+  spec mentions = state.entries_between(owner, from, to).filter(entry => entry.key == key)
+  claim match state.change_of(owner, key, from, to) {
+    some(change) => mentions.size == 1 and mentions[0].change == change
+    none => mentions.size == 0
+  }
+
+  entries_are_complete(state, owner, from, to)
+  key_comes_at_most_once(state.entries_between(owner, from, to), key)
+}

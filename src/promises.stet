@@ -1,0 +1,182 @@
+// Proves the rules in NOTES.md, which have the same numbers there. None of this runs.
+//
+// These lemmas join up three facts that are proved beside the code:
+// - A new server's accounts are valid (`new_state_is_valid`).
+// - Every change that's saved `follows` from the state before it (`State.rules`).
+// - A download's pieces are the `part_bytes` of its part (`Download.next_piece`).
+part promise_lemmas
+
+import ./download { Download }
+import ./entries { Entry, is_in_key_order }
+import ./export { Export, ExportId, PartNumber, Section }
+import ./history { Revision, Version }
+import ./records { RecordKey }
+import ./state {
+  account_begins_empty, bytes_have_planned_size, entries_are_complete, entries_have_bodies,
+  entries_stay, saved_part_is_planned, State, untouched_account_is_kept,
+}
+
+// So every account is valid after any number of changes, whoever they were made for.
+pub proof fn every_account_is_kept(after: State, before: State, actor: Str, owner: Str) {
+  require after.follows(before, actor), before.is_valid(owner)
+  claim after.is_valid(owner) and every id: ExportId { after.keeps_export(before, owner, id) }
+
+  if owner != actor { untouched_account_is_kept(after, before, owner) }
+}
+
+// ## 1. A part is the same every time
+
+pub spec fn has_part(state: State, owner: Str, id: ExportId, number: PartNumber) -> Bool {
+  state.exports.row((owner, id)) is not none and state.parts.row((owner, id, number)) is not none
+}
+
+pub proof fn part_never_changes(
+  after: State,
+  before: State,
+  actor: Str,
+  owner: Str,
+  id: ExportId,
+  number: PartNumber,
+) {
+  require after.follows(before, actor), before.is_valid(owner), has_part(before, owner, id, number)
+  require after.exports.row((owner, id)) is not none
+
+  claim identical(after.parts.row((owner, id, number)), before.parts.row((owner, id, number)))
+  claim after.part_bytes(owner, id, number) == before.part_bytes(owner, id, number)
+
+  // The change may come between two pieces of a download.
+  claim every transfer: Download {
+    if transfer.is_of(before, owner, id, number) { transfer.is_of(after, owner, id, number) }
+  }
+
+  every_account_is_kept(after, before, actor, owner)
+  was = before.exports.row((owner, id)) else return
+  now = after.exports.row((owner, id)) else return
+  part = before.parts.row((owner, id, number)) else return
+  saved_part_is_planned(before, owner, id, number, was, part)
+  Section { from, to, .. } = was.section_of(number)
+  prove after.keeps_export(before, owner, id) and was.ends_by(before.account(owner).revision)
+  prove now.section_of(number).from == from and now.section_of(number).to == to
+  entries_stay(after, before, owner, from, to)
+  entry_bytes_stay(after, before, owner, from, to)
+  run_bytes_stay(after, before, owner, before.part_entries(owner, id, number))
+}
+
+// ## 2. Every record is in exactly one part
+
+// The entries that a client gets from `count` parts in a row, beginning after part `base`.
+pub spec fn fetched(
+  state: State,
+  owner: Str,
+  id: ExportId,
+  base: PartNumber,
+  count: Int,
+) -> List<Entry> {
+  if count <= 0 { return [] }
+  number = Int.of(base + count) else return []
+  fetched(state, owner, id, base, count - 1) + state.part_entries(owner, id, number)
+}
+
+pub proof fn record_is_in_one_part(
+  state: State,
+  owner: Str,
+  id: ExportId,
+  export: Export,
+  key: RecordKey,
+) {
+  require state.is_valid(owner), identical(state.exports.row((owner, id)), some(export))
+  require export.planning is none or export.supplement is not none
+
+  spec mentions =
+    fetched(state, owner, id, 0, export.snapshot.parts).filter(entry => entry.key == key)
+  claim match state.record_at(owner, key, export.snapshot.to) {
+    some(version) => mentions.size == 1 and mentions[0].change == :added(version)
+    none => mentions.size == 0
+  }
+
+  parts_make_up_sections(state, owner, id, export)
+  account_begins_empty(state, owner)
+  section_mentions_key_once(state, owner, 0, export.snapshot.to, key)
+}
+
+// ## 3. The parts plus the supplement are the account at closing time
+
+// What a client has of a record once it has applied these entries in order. The last one wins.
+pub spec fn restored(run: [Entry], key: RecordKey) -> Version? {
+  (try run.filter(entry => entry.key == key).last()).version()
+}
+
+pub proof fn parts_restore_closing_time(
+  state: State,
+  owner: Str,
+  id: ExportId,
+  export: Export,
+  closed: Section,
+  key: RecordKey,
+) {
+  require state.is_valid(owner), identical(state.exports.row((owner, id)), some(export))
+  require export.supplement == closed, export.planning is none
+
+  spec snapshot = fetched(state, owner, id, 0, export.snapshot.parts)
+  spec supplement = fetched(state, owner, id, export.snapshot.parts, closed.parts)
+  claim restored(snapshot + supplement, key) == state.record_at(owner, key, closed.to)
+
+  parts_make_up_sections(state, owner, id, export)
+  record_is_in_one_part(state, owner, id, export, key)
+  section_mentions_key_once(state, owner, export.snapshot.to, closed.to, key)
+  prove identical(
+    (snapshot + supplement).filter(entry => entry.key == key),
+    snapshot.filter(entry => entry.key == key) + supplement.filter(entry => entry.key == key),
+  )
+}
+
+// ## 4 and 5. A part is within the limit, and is as the manifest says
+
+pub proof fn part_matches_its_plan(state: State, owner: Str, id: ExportId, number: PartNumber) {
+  require state.is_valid(owner), has_part(state, owner, id, number)
+
+  spec run = state.part_entries(owner, id, number)
+  spec size = state.part_bytes(owner, id, number).size
+  claim state.exports.row((owner, id)) is some(saved)
+    and (run.size == 1 or (run.size > 1 and size <= saved.part_limit))
+  claim state.parts.row((owner, id, number)) is some(listed)
+    and listed.describes(run)
+    and listed.contents.size == size
+
+  // Each body is whole, and has the checksum that its header gives.
+  claim state.has_bodies_of(owner, run)
+
+  export = state.exports.row((owner, id)) else return
+  part = state.parts.row((owner, id, number)) else return
+  saved_part_is_planned(state, owner, id, number, export, part)
+  entries_have_bodies(state, owner, export.section_of(number).from, export.section_of(number).to)
+  prove part.describes(run)
+  bytes_have_planned_size(state, owner, run)
+}
+
+// ## 6. Accounts are private
+
+// The two states may differ in anything but this account's rows.
+pub proof fn others_make_no_difference(
+  a: State,
+  b: State,
+  owner: Str,
+  key: RecordKey,
+  version: Version,
+  id: ExportId,
+  number: PartNumber,
+) {
+  require a.has_same_account(b, owner)
+
+  claim a.record_now(owner, key) == b.record_now(owner, key)
+  claim a.stored_body(owner, version) == b.stored_body(owner, version)
+  claim a.part_bytes(owner, id, number) == b.part_bytes(owner, id, number)
+
+  untouched_account_is_kept(a, b, owner)
+  export = b.exports.row((owner, id)) else return
+  prove a.has_same_parts(b, owner, id)
+  Section { from, to, .. } = export.section_of(number)
+  entries_stay(a, b, owner, from, to)
+  entry_bytes_stay(a, b, owner, from, to)
+  run_bytes_stay(a, b, owner, b.part_entries(owner, id, number))
+}
