@@ -4,6 +4,7 @@ import server/scenarios {
   checkpoint, close, power_loss, send_sigterm, set_disk_fault, start, write_bytes, wait,
 }
 import ./helpers { apply, checksum, entry }
+import ./state { usual_batch_size }
 
 with scenarios
 
@@ -436,6 +437,29 @@ test "whatever fails, closing can be repeated, and a sweep spares other exports"
     sign_in("after")
     expect send("after", "CLOSE 2\n") == "OK 3\n"
     expect restore("after", 2) == racing_moments()[3]
+  })
+}
+
+test "planning goes on from the middle of a part after a power failure" {
+  set_time_limit(120s)
+  with_server(() => {
+    account =
+      Map.of(List.filled_by(usual_batch_size + 1, i => i), i => (i.zero_pad(4), Text("old")))
+    sign_in("before")
+    for key, body in account { put("before", key, body) }
+
+    // One sync fixes the moment and another saves each batch, so one of these falls between
+    // batches.
+    set_disk_fault(:slow(1s))
+    expect write_bytes("before", "EXPORT 50000\n", 0s).bytes().is_empty()
+    wait(each(1.5s, 2.5s))
+    power_loss()
+    set_disk_fault(:ok)
+    start([])
+
+    sign_in("after")
+    expect send("after", "DELETE 0999\nDELETE 1000\n") == "OK\nOK\n"
+    expect restore("after", 1) == account
   })
 }
 

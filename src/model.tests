@@ -1,6 +1,7 @@
 // Compares the store with a model that simply copies the whole account at each moment. Planning and
 // sweeping advance a batch at a time among the writes, as they do when several clients are at work.
 import sim
+import server/saved_state
 import ./exporting
 import ./helpers { apply, checksum, fetch, plan, sweep_all }
 import ./manifest
@@ -17,7 +18,7 @@ data ModelExport {
   fetched: List<Text> = [],  // What each part was the first time.
 }
 
-type World { state: State, records: Records = Map(), exports: List<ModelExport> = [] }
+type World { state: State, saved: State, records: Records = Map(), exports: List<ModelExport> = [] }
 
 const keys: List<Text> = ["!", "a", "ab", "b", "c", "~"]
 
@@ -56,8 +57,9 @@ fn World.advance_export(edit self, index: Int) {
 }
 
 fn World.close(edit self, index: Int) {
+  plan(edit @state, @exports[index].id)
+  @save()
   edit export = @exports[index]
-  plan(edit @state, export.id)
   exporting.close(edit @state, "ann", export.id, Moment.epoch())
   if export.at_closing is none { export.at_closing = @records }
 }
@@ -98,11 +100,22 @@ fn World.check(edit self) {
   for edit export in @exports { export.check(@state) }
 }
 
+// A rule that refused too much would stall a sweep, with no client there to see it.
+fn World.save(edit self) {
+  var tx = saved_state.fake_tx("", Moment.epoch())
+  saved_state.run_rules(@saved, @state, edit tx)
+  expect tx.broken_rule is none
+  @saved = copy @state
+}
+
 test "every export agrees with plain copies of the account, whatever happens around it" {
   simulate(() => {
-    var world = World { state: State.new() }
+    state = State.new()
+    saved = copy state
+    var world = World { state, saved }
     for step in 0..80 {
       world.take_random_step(step)
+      world.save()
       world.check()
     }
 
