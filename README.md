@@ -77,19 +77,32 @@ A part is over the limit only if it's a single entry that can't fit. That never 
 To verify a part, check each body against the SHA-256 in its header line. Then check that the SHA-256 of all the header lines, with their line endings, is the manifest's `checksum`. test/export.py has a client that does so.
 
 ## How sure it is
-**Proved,** taking the store's tables on trust:
-- Writing or deleting a record, or sweeping away old versions, never changes which version of a record the account's exports see, at their moment or at their closing time. This assumes that the account's count of writes never goes back.
-- For each record, the change worked out between two moments turns the earlier version into the later one, and there's none exactly when they're the same.
-- The planner counts each entry that it's given in exactly one part, with that entry's size and kind. No part is empty, or planned over the limit unless it has just one entry.
+**Proved,** for any order of requests and sweeps. src/promises.stet has the main statements.
+- Once a part is planned, its bytes stay the same until its export is dropped. Each piece of a download is that part's next bytes, from any offset, whatever is changed between pieces.
+- Once the snapshot is planned, each record of the chosen moment is in exactly one of its parts, with its whole body, and nothing else is.
+- Once the supplement is planned, applying all the parts in order gives the account at closing time.
+- No part is empty, or over the limit unless it has just one entry. The size, counts and checksum that are saved for the manifest are those of the part that's built. Each body has the size and checksum in its header.
+- `EXPORT` and the first `CLOSE` fix the account as it is then. Those moments, the limit, and a planned section's count of parts never change. An account's count of writes never goes back, and no export's ID is used again.
+- `PUT` saves the bytes that it's given, and `DELETE` removes the record. They're rejected only at a quota or for a missing record, and leave the other records alone. Exporting, dropping and sweeping keep every current record and its body.
+- A connection is served as the account whose token the library verified. A request or a sweep changes no other account's records, bodies, exports or plans. What `GET` finds, and a part's bytes, depend only on the account's own data.
 
-Keeping those versions' bodies, finding all of an account's records for the planner, and turning a plan into bytes are only tested.
+**Where the proofs stop:**
+- They take the store on trust: that its tables work as it says, and that a change is saved whole and reads back the same.
+- Most of them start from an empty data folder, and follow this code's changes. Data that an earlier build saved is assumed to be as valid, and isn't checked at startup.
+- They cover the calls that return. That planning, downloads and sweeps finish without a panic, and that a sweep frees everything, is only tested.
+- They end at the functions that the connection calls. Parsing requests, checking tokens, sending the pieces in order, and writing the lines of `MANIFEST` and `EXPORTS` are only tested. So is that a client can split a part's bytes back into its entries.
+- An account's totals of records and bytes, which the quotas and the manifest's `records=` use, aren't proved to match its records.
+- That the other replies give away nothing about another account is only tested. Accounts share a disk, memory and a processor, so one can notice another's load, by delays, `ERR busy` or `ERR down`.
 
-**Checked as it runs:**
-- A change isn't saved if it would edit a stored body, alter a planned part, or alter which version an export sees.
+**Checked as it runs,** which also covers older data:
+- A change isn't saved if it would edit a stored body, remove a body without its version, alter a planned part, or alter which version an export sees.
+- Nor is it saved if it would alter an export's moments or finished counts, use an ID again, or turn an account's count of writes back.
 - Planning only finishes if the parts add up to the account's count of records.
-- A download's last piece is only sent if its header lines match the manifest's checksum.
+- A download's last piece is only sent if its header lines match the manifest's checksum. The server doesn't hash the bodies again.
 
 **Tested:**
 - Random writes, exports, closings and drops are compared with a model that copies the whole account. That covers identical bytes, resuming, each record in one part, the supplement and the manifest.
-- The whole server runs in a simulation with racing clients, crashes, power failures and disk faults. Other tests there cover signing in, and that accounts can't reach each other.
+- Each check on a change refuses a bad one, and allows all of the model's.
+- The whole server runs in a simulation with racing clients, crashes, power failures and disk faults. That's the only evidence, along with the scripts, that what's confirmed survives a crash. Other tests there cover signing in.
+- The same random requests get the same replies, apart from their times, whether an account has the server to itself or has neighbors that use the same keys and IDs.
 - Scripts run the built server with the largest records, a kill in the middle of a download, and too little memory. slow/full_account.sh exports a million records and 1 GiB with 256 MB of memory. A full 16 GiB account hasn't been tried.
