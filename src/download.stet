@@ -141,9 +141,6 @@ fn Download.write_all(edit self, state: State, batch: [Entry]) -> List<u8> {
       @position == old @position + written.size and piece == unsent(written, old @position, @offset)
     }
 
-    spec written = state.run_bytes(@owner, batch[..at])
-    prove state.run_bytes(@owner, batch[..at + 1]) == written + state.entry_bytes(@owner, entry)
-    proof unsent_bytes_join(written, state.entry_bytes(@owner, entry), old @position, @offset)
     @write(state, entry, edit piece)
   }
 

@@ -17,11 +17,6 @@ proof fn part_lies_in_section(state: State, owner: Str, id: ExportId, number: Pa
   }
 }
 
-proof fn unsent_bytes_join(first: [u8], second: [u8], position: Int, offset: Int) {
-  claim unsent(first + second, position, offset)
-    == unsent(first, position, offset) + unsent(second, position + first.size, offset)
-}
-
 // Whether `piece` is the part's bytes from where `earlier` had got to where this has.
 spec fn Download.has_sent(self, earlier: Download, state: State, piece: [u8]) -> Bool {
   all = @all_entries(state)
@@ -37,8 +32,6 @@ proof fn runs_join(state: State, owner: Str, all: [Entry], first: Int, middle: I
   claim total_size(all[middle..end]) >= 0
   claim state.run_bytes(owner, all[first..end])
     == state.run_bytes(owner, all[first..middle]) + state.run_bytes(owner, all[middle..end])
-
-  prove identical(all[first..end], all[first..middle] + all[middle..end])
 }
 
 // Nothing tells the scan which entry is the part's last. It stops there because every entry takes

@@ -120,25 +120,9 @@ pub proof fn same_entries_are_one_run(a: [Entry], b: [Entry]) {
   }
 
   claim identical(a, b)
-
-  same_members_sorted(a, b, (first, second) => first.key < second.key)
-}
-
-pub proof fn keys_between_are_a_slice(all: [Entry], start: RecordKey, end: RecordKey?) {
-  require is_in_key_order(all), if end is some(limit) { limit >= start } else { true }
-  claim index_of(all, start) <= count_done(all, end)
-  claim every i in 0..all.size {
-    is_between(all[i].key, start, end) == (index_of(all, start) <= i < count_done(all, end))
-  }
-
-  if end is some(limit) and index_of(all, limit) < all.size {
-    prove all[index_of(all, limit)].key >= start
-  }
 }
 
 pub proof fn key_gives_index(all: [Entry], at: Int) {
   require is_in_key_order(all), 0 <= at < all.size
   claim index_of(all, all[at].key) == at
-
-  if at > 0 { prove all[at - 1].key < all[at].key }
 }

@@ -13,6 +13,8 @@ proof fn untouched_export_stays_valid(after: State, before: State, owner: Str, i
   export = before.exports.row((owner, id)) else return
   Export { part_limit, snapshot, supplement, planning } = export
   prove export.ends_by(before.account(owner).revision) and before.has_plan(owner, id, export)
+
+  // Each section reads only pinned revisions, so its entries and its plan are as they were.
   if supplement is some(closed) {
     section_plan_stays(after, before, owner, id, 0, snapshot, none, part_limit)
     section_plan_stays(after, before, owner, id, snapshot.parts, closed, planning, part_limit)
@@ -33,9 +35,7 @@ pub proof fn untouched_account_is_kept(after: State, before: State, owner: Str) 
   }
 
   same_chunks_give_same_bodies(after, before, owner)
-  prove every revision: Revision { after.keeps_revision(before, owner, revision) }
   if not before.is_valid(owner) { return }
-  same_rows_give_same_records(after, before, owner)
   prove every id: ExportId {
     after.has_valid_export(owner, id) and after.keeps_export(before, owner, id)
   } by {
@@ -49,43 +49,9 @@ spec fn State.has_same_export(self, other: State, owner: Str, id: ExportId) -> B
     and @has_same_parts(other, owner, id)
 }
 
-proof fn same_versions_keep_revision(after: State, before: State, owner: Str, revision: Revision) {
-  require after.keeps_bodies(before, owner)
-  require every key: RecordKey {
-    after.record_at(owner, key, revision) == before.record_at(owner, key, revision)
-  }
-
-  claim after.keeps_revision(before, owner, revision)
-
-  prove every key: RecordKey {
-    if after.record_at(owner, key, revision) is some(version) {
-      after.holds(owner, key, version) and before.holds(owner, key, version)
-    }
-  }
-}
-
 pub proof fn account_begins_empty(state: State, owner: Str) {
   require state.has_valid_histories(owner)
   claim every key: RecordKey { state.record_at(owner, key, 0) is none }
-}
-
-proof fn same_versions_keep_pinned(after: State, before: State, owner: Str, id: ExportId) {
-  require before.has_valid_export(owner, id), after.keeps_bodies(before, owner)
-  require before.has_valid_histories(owner), after.has_valid_histories(owner)
-  require every key: RecordKey { after.keeps_exported(before, owner, key) }
-  claim if before.exports.row((owner, id)) is some(export) {
-    after.keeps_pinned(before, owner, export)
-  }
-
-  export = before.exports.row((owner, id)) else return
-  prove export.ends_by(before.account(owner).revision)
-  account_begins_empty(before, owner)
-  account_begins_empty(after, owner)
-  same_versions_keep_revision(after, before, owner, 0)
-  same_versions_keep_revision(after, before, owner, export.snapshot.to)
-  if export.supplement is some(closed) {
-    same_versions_keep_revision(after, before, owner, closed.to)
-  }
 }
 
 proof fn change_of_records_follows(after: State, before: State, owner: Str) {
@@ -106,15 +72,10 @@ proof fn change_of_records_follows(after: State, before: State, owner: Str) {
   claim after.follows(before, owner)
 
   if not before.is_valid(owner) { return }
-  revision = before.account(owner).revision
-  if after.account(owner).revision == revision {
-    same_versions_keep_revision(after, before, owner, revision)
-  }
 
   prove every id: ExportId {
     after.has_valid_export(owner, id) and after.keeps_export(before, owner, id)
   } by {
-    same_versions_keep_pinned(after, before, owner, id)
     untouched_export_stays_valid(after, before, owner, id)
   }
 }
@@ -152,7 +113,6 @@ pub proof fn change_of_export_follows(after: State, before: State, owner: Str, i
 
   if not before.is_valid(owner) { return }
   same_rows_give_same_records(after, before, owner)
-  prove every revision: Revision { after.keeps_revision(before, owner, revision) }
   prove every other: ExportId {
     if other != id {
       after.has_valid_export(owner, other) and after.keeps_export(before, owner, other)
@@ -169,7 +129,6 @@ pub proof fn two_changes_follow(after: State, between: State, before: State, own
   require identical(after.exports, before.exports), identical(between.exports, before.exports)
   claim after.follows(before, owner)
 
-  prove after.changes_only(before, owner)
   prove every revision: Revision {
     if after.keeps_revision(between, owner, revision)
         and between.keeps_revision(before, owner, revision) {
@@ -189,8 +148,9 @@ pub proof fn entries_stay(after: State, before: State, owner: Str, from: Revisio
     after.change_of(owner, key, from, to) == before.change_of(owner, key, from, to)
   }
 
-  entries_are_complete(after, owner, from, to)
+  // Both lists have just those changes, in the order of their keys.
   entries_are_complete(before, owner, from, to)
+  entries_are_complete(after, owner, from, to)
   entries.same_entries_are_one_run(
     after.entries_between(owner, from, to),
     before.entries_between(owner, from, to),
@@ -215,11 +175,10 @@ proof fn parts_stay(
 
   if count > 0 {
     parts_stay(after, before, owner, id, base, count - 1, all, limit)
-    prove before.part_at(owner, id, base + (count - 1) + 1) is not none
   }
 }
 
-pub proof fn section_plan_stays(
+proof fn section_plan_stays(
   after: State,
   before: State,
   owner: Str,
@@ -286,10 +245,6 @@ proof fn more_parts_follow_on(
 
   if added > 0 {
     more_parts_follow_on(state, owner, id, base, count, all, limit, parts, added - 1)
-    prove identical(
-      state.part_at(owner, id, base + count + (added - 1) + 1),
-      some(parts[added - 1]),
-    )
   }
 }
 
@@ -328,19 +283,9 @@ pub proof fn batch_extends_plan(
 
   claim after.has_plan(owner, id, now)
 
-  prove before.has_section_plan(owner, id, base, section, was.planning, was.part_limit)
-  entries_stay(after, before, owner, section.from, section.to)
   parts_stay(after, before, owner, id, base, section.parts, all, was.part_limit)
   more_parts_follow_on(
     after, owner, id, base, section.parts, all, was.part_limit, parts, parts.size,
-  )
-  prove after.has_section_plan(
-    owner,
-    id,
-    base,
-    now.supplement else now.snapshot,
-    now.planning,
-    now.part_limit,
   )
   if was.supplement is not none {
     section_plan_stays(after, before, owner, id, 0, was.snapshot, none, was.part_limit)
@@ -354,9 +299,6 @@ pub proof fn entries_have_bodies(state: State, owner: Str, from: Revision, to: R
   claim state.has_bodies_of(owner, state.entries_between(owner, from, to))
 
   entries_are_complete(state, owner, from, to)
-  prove every entry in state.entries_between(owner, from, to) {
-    if entry.version() is some(version) { state.holds(owner, entry.key, version) }
-  }
 }
 
 pub proof fn bytes_have_planned_size(state: State, owner: Str, run: [Entry]) {
@@ -386,7 +328,6 @@ pub proof fn saved_part_is_planned(
   claim 1 <= number <= export.snapshot.parts + (export.supplement?.parts else 0)
 
   spec base = if number <= export.snapshot.parts { 0 } else { export.snapshot.parts }
-  prove state.has_parts_of(owner, id, base, section.parts, all, export.part_limit)
   prove part.is_cut_from(
     all,
     state.end_of_parts(owner, id, base, number - base - 1, all),

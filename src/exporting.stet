@@ -5,8 +5,7 @@ import ./history { Revision }
 import ./planner { are_cut_from, end_of_first, Part, PartLimit, Planner }
 import ./rejection { Rejection }
 import ./state {
-  batch_extends_plan, Batch, section_plan_begins, section_plan_stays, change_of_export_follows,
-  Account, State,
+  Account, Batch, batch_extends_plan, change_of_export_follows, section_plan_begins, State,
 }
 
 const max_exports = 8  // For each account. A dropped one still counts while it holds old versions.
@@ -71,11 +70,6 @@ pub fn close(edit state: State, owner: Str, id: ExportId, now: Moment) {
   state.exports.put((owner, id), Export { part_limit, snapshot, supplement, planning })
 
   proof section_plan_begins(state, owner, id, snapshot.parts, supplement, fresh, part_limit)
-  prove if (old state).has_valid_export(owner, id) {
-    state.has_section_plan(owner, id, 0, snapshot, none, part_limit)
-  } by {
-    section_plan_stays(state, old state, owner, id, 0, snapshot, none, part_limit)
-  }
 }
 
 spec fn is_fixed_at(section: Section, account: Account, now: Moment) -> Bool {
@@ -159,19 +153,7 @@ fn save_parts(edit state: State, owner: Str, id: ExportId, last: PartNumber, par
     (other_owner == owner and other == id) or state.has_same_parts(old state, other_owner, other)
   }
 
-  for at, part in parts {
-    invariant every i in 0..at {
-      identical(state.part_at(owner, id, last + i + 1), some(parts[i]))
-    }
-
-    invariant every number: PartNumber {
-      if state.parts.row((owner, id, number)) is not none {
-        (old state).parts.row((owner, id, number)) is not none or last < number <= last + at
-      }
-    }
-
-    state.parts.insert((owner, id, last + at + 1), part)
-  }
+  for at, part in parts { state.parts.insert((owner, id, last + at + 1), part) }
 }
 
 pub fn list(state: State, owner: Str) -> List<Text> {

@@ -126,14 +126,6 @@ fn Draft.hash(self) -> Sha256 {
 proof fn Draft.hash_is_restored(self, restored: Sha256, run: [Entry]) {
   require @describes(run), is_hashable(run), restored.is_saved_in(@saved_hash)
   claim restored.has_input(header_lines(run))
-
-  prove every saved: Sha256 {
-    if saved.is_saved_in(@saved_hash) and saved.has_input(header_lines(run)) {
-      restored.has_input(header_lines(run))
-    }
-  } by {
-    restored.restore_inverts_save(saved, @saved_hash, header_lines(run))
-  }
 }
 
 fn Draft.add(edit self, entry: Entry, run: ProofOnly<List<Entry>>) {
@@ -147,7 +139,6 @@ fn Draft.add(edit self, entry: Entry, run: ProofOnly<List<Entry>>) {
     hash.has_input(header_lines(run + [entry]))
   } by {
     @hash_is_restored(restored, run)
-    hash.add_appends_input(restored, header_lines(run), entry.header_line())
   }
 
   @saved_hash = hash.save_state()
@@ -244,9 +235,7 @@ fn Planner.add(edit self, entry: Entry, all: ProofOnly<List<Entry>>) -> Part? {
   var draft = @draft else Draft.new(entry.key)
   spec run = draft.contents.run(all)
   prove if is_next { index_of(all, entry.key) == done } by { entries.key_gives_index(all, done) }
-  prove if is_next { draft.describes(run) and draft.contents.end(all) == done }
   draft.add(entry, proof_only(run))
-  prove if is_next { identical(draft.contents.run(all), run + [entry]) }
   @draft = draft
   filled
 }
@@ -267,7 +256,6 @@ pub fn Planner.finish(edit self, all: ProofOnly<List<Entry>>) -> Part? {
     hash.digest_spec() == sha256.sha256_of(header_lines(run))
   } by {
     draft.hash_is_restored(hash, run)
-    hash.digest_matches_spec(header_lines(run))
   }
 
   Part { contents: draft.contents, checksum: hash.digest() }

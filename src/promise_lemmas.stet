@@ -8,9 +8,6 @@ proof fn entry_bytes_stay(after: State, before: State, owner: Str, from: Revisio
   }
 
   entries_are_complete(before, owner, from, to)
-  prove every entry in before.entries_between(owner, from, to) {
-    entry.version() == before.record_at(owner, entry.key, to)
-  }
 }
 
 proof fn run_bytes_stay(after: State, before: State, owner: Str, run: [Entry]) {
@@ -19,13 +16,6 @@ proof fn run_bytes_stay(after: State, before: State, owner: Str, run: [Entry]) {
   }
 
   claim after.run_bytes(owner, run) == before.run_bytes(owner, run)
-
-  flat_map_same(
-    run,
-    entry => after.entry_bytes(owner, entry),
-    run,
-    entry => before.entry_bytes(owner, entry),
-  )
 }
 
 proof fn parts_join_up(
@@ -49,12 +39,6 @@ proof fn parts_join_up(
 
   if count == 0 { return }
   parts_join_up(state, owner, id, export, base, section, count - 1)
-  spec start = state.end_of_parts(owner, id, base, count - 1, all)
-  prove state.part_at(owner, id, base + (count - 1) + 1) is some(part)
-    and part.is_cut_from(all, start, export.part_limit)
-  number = Int.of(base + count) else return
-  prove start <= end <= all.size
-    and identical(state.part_entries(owner, id, number), all[start..end])
 }
 
 proof fn parts_make_up_sections(state: State, owner: Str, id: ExportId, export: Export) {
@@ -73,7 +57,6 @@ proof fn parts_make_up_sections(state: State, owner: Str, id: ExportId, export: 
     )
   }
 
-  prove export.ends_by(state.account(owner).revision) and state.has_plan(owner, id, export)
   parts_join_up(state, owner, id, export, 0, snapshot, snapshot.parts)
   if export.planning is none and export.supplement is some(closed) {
     parts_join_up(state, owner, id, export, snapshot.parts, closed, closed.parts)

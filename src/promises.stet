@@ -1,4 +1,4 @@
-// Proves the rules in NOTES.md, which have the same numbers there. None of this runs.
+// What's proved of the rules in NOTES.md, under the same numbers. None of this runs.
 //
 // These lemmas join up three facts that are proved beside the code:
 // - A new server's accounts are valid (`new_state_is_valid`).
@@ -51,12 +51,10 @@ pub proof fn part_never_changes(
 
   every_account_is_kept(after, before, actor, owner)
   was = before.exports.row((owner, id)) else return
-  now = after.exports.row((owner, id)) else return
   part = before.parts.row((owner, id, number)) else return
   saved_part_is_planned(before, owner, id, number, was, part)
   Section { from, to, .. } = was.section_of(number)
   prove after.keeps_export(before, owner, id) and was.ends_by(before.account(owner).revision)
-  prove now.section_of(number).from == from and now.section_of(number).to == to
   entries_stay(after, before, owner, from, to)
   entry_bytes_stay(after, before, owner, from, to)
   run_bytes_stay(after, before, owner, before.part_entries(owner, id, number))
@@ -124,10 +122,6 @@ pub proof fn parts_restore_closing_time(
   parts_make_up_sections(state, owner, id, export)
   record_is_in_one_part(state, owner, id, export, key)
   section_mentions_key_once(state, owner, export.snapshot.to, closed.to, key)
-  prove identical(
-    (snapshot + supplement).filter(entry => entry.key == key),
-    snapshot.filter(entry => entry.key == key) + supplement.filter(entry => entry.key == key),
-  )
 }
 
 // ## 4 and 5. A part is within the limit, and is as the manifest says
@@ -150,7 +144,6 @@ pub proof fn part_matches_its_plan(state: State, owner: Str, id: ExportId, numbe
   part = state.parts.row((owner, id, number)) else return
   saved_part_is_planned(state, owner, id, number, export, part)
   entries_have_bodies(state, owner, export.section_of(number).from, export.section_of(number).to)
-  prove part.describes(run)
   bytes_have_planned_size(state, owner, run)
 }
 
@@ -174,9 +167,7 @@ pub proof fn others_make_no_difference(
 
   untouched_account_is_kept(a, b, owner)
   export = b.exports.row((owner, id)) else return
-  prove a.has_same_parts(b, owner, id)
   Section { from, to, .. } = export.section_of(number)
   entries_stay(a, b, owner, from, to)
-  entry_bytes_stay(a, b, owner, from, to)
   run_bytes_stay(a, b, owner, b.part_entries(owner, id, number))
 }

@@ -15,10 +15,4 @@ fn is_key(text: Str) -> Bool {
   1 <= text.size <= max_key_size and text.bytes.all(c => c is '!'..='~')
 }
 
-pub proof fn no_key_is_lower(key: RecordKey) {
-  claim key >= lowest_key
-
-  prove key.bytes[0] >= '!'
-
-  less_past(key.bytes, lowest_key.bytes, if key.bytes[0] == '!' { 1 } else { 0 })
-}
+pub proof fn no_key_is_lower(key: RecordKey) { claim key >= lowest_key }

@@ -68,8 +68,6 @@ pub fn State.body(self, owner: Str, version: Version) -> List<u8> {
   var bytes = List<u8>()
   bytes.reserve(version.size)
   for index in 0..chunk_count(version) {
-    invariant joined_chunks(@bodies, owner, version.written, index) == bytes
-
     chunk =
       @bodies.get((owner, version.written, index)) else panic("a version that's kept has a body")
     bytes.extend(chunk.bytes)
@@ -91,10 +89,8 @@ fn State.save_body(edit self, owner: Str, version: Version, bytes: [u8]) {
     invariant joined_chunks(@bodies, owner, version.written, index)
       == bytes.first_items(index * chunk_size)
 
-    spec earlier = @bodies
     chunk = Chunk { bytes: bytes[index * chunk_size..].first_items(chunk_size) }
     @bodies.insert((owner, version.written, index), chunk)
-    proof same_chunks_join_alike(@bodies, earlier, owner, version.written, index)
   }
 }
 
@@ -387,7 +383,6 @@ pub fn State.scan(
     }
 
     invariant bytes == total_size(found) and 0 <= found.size <= visited
-    invariant if found.size > 0 { total_size(found[..found.size - 1]) < enough_bytes }
 
     (_, key) = row.key()
     prove key >= start

@@ -1,25 +1,11 @@
 // Lemmas for the claims about the stored data.
 part of state
 
-proof fn same_chunks_join_alike(a: Bodies, b: Bodies, owner: Str, written: Revision, count: Int) {
-  require every index: Int {
-    if index < count {
-      identical(a.row((owner, written, index)), b.row((owner, written, index)))
-    }
-  }
-
-  claim joined_chunks(a, owner, written, count) == joined_chunks(b, owner, written, count)
-
-  if count > 0 { same_chunks_join_alike(a, b, owner, written, count - 1) }
-}
-
 proof fn same_chunks_give_same_bodies(a: State, b: State, owner: Str) {
   claim every version: Version {
     if a.has_same_chunks(b, owner, version.written) {
       a.stored_body(owner, version) == b.stored_body(owner, version)
     }
-  } by {
-    same_chunks_join_alike(a.bodies, b.bodies, owner, version.written, chunk_count(version))
   }
 }
 
@@ -55,13 +41,6 @@ proof fn held_versions_are_past(state: State, owner: Str) {
   claim every key: RecordKey, version: Version {
     if state.holds(owner, key, version) { 1 <= version.written <= state.account(owner).revision }
   }
-}
-
-proof fn rewriting_keeps_bodies(after: State, before: State, owner: Str, key: RecordKey) {
-  require before.has_valid_records(owner), after.rewrites(before, owner, key)
-  claim after.has_valid_bodies(owner) and after.keeps_bodies(before, owner)
-
-  held_versions_are_past(before, owner)
 }
 
 // Whether the record now holds some of the versions in `past`, and only the others' bodies went.
@@ -106,18 +85,11 @@ proof fn saving_keeps_bodies(
   claim after.has_valid_bodies(owner) and after.keeps_bodies(before, owner)
 
   held_versions_are_past(before, owner)
-  prove every other: RecordKey, version: Version {
-    if after.holds(owner, other, version) and other != key {
-      before.holds(owner, other, version) and after.has_same_chunks(ready, owner, version.written)
-    }
-  }
 
   prove after.rewrites(before, owner, key) by {
     same_chunks_give_same_bodies(after, ready, owner)
     same_chunks_give_same_bodies(ready, before, owner)
   }
-
-  rewriting_keeps_bodies(after, before, owner, key)
 }
 
 spec fn State.is_pruned_from(self, earlier: State, owner: Str) -> Bool {
@@ -214,13 +186,8 @@ proof fn batch_is_a_slice(
     and identical(batch.entries, all[index_of(all, start)..count_done(all, batch.next_key)])
 
   entries_are_complete(state, owner, section.from, section.to)
-  entries.keys_between_are_a_slice(all, start, batch.next_key)
   spec first = index_of(all, start)
   spec slice = all[first..count_done(all, batch.next_key)]
-  prove every i in first..count_done(all, batch.next_key) { identical(slice[i - first], all[i]) }
-  prove every entry in batch.entries {
-    any other in all { identical(other, entry) }
-  }
 
   entries.same_entries_are_one_run(batch.entries, slice)
 }
