@@ -87,7 +87,7 @@ To verify a part, check each body against the SHA-256 in its header line. Then c
 - A connection is served as the account whose token the library verified. A request or a sweep changes no other account's records, bodies, exports or plans. What `GET` finds, and a part's bytes, depend only on the account's own data.
 
 **Where the proofs stop:**
-- They take the store on trust: that its tables work as it says, and that a change is saved whole and reads back the same.
+- They take the store on trust: that its tables work as it says, and that a change is saved whole and reads back the same. The proof of a checksum covers up to an exabyte of header lines.
 - Most of them start from an empty data folder, and follow this code's changes. Data that an earlier build saved is assumed to be as valid, and isn't checked at startup.
 - They cover the calls that return. That planning, downloads and sweeps finish without a panic, and that a sweep frees everything, is only tested.
 - They end at the functions that the connection calls. Parsing requests, checking tokens, sending the pieces in order, and writing the lines of `MANIFEST` and `EXPORTS` are only tested. So is that a client can split a part's bytes back into its entries.

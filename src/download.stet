@@ -80,7 +80,12 @@ pub fn start(state: State, owner: Str, id: ExportId, number: PartNumber, offset:
 }
 
 // How many bytes are still to be sent.
-pub fn Download.remaining(self) -> Int { @part.contents.size - max(@offset, @position) }
+pub fn Download.remaining(self) -> Int {
+  // So a download ends just when the client has the whole part.
+  claim @received() + result == @part.contents.size
+
+  @part.contents.size - max(@offset, @position)
+}
 
 // Roughly the most that the next piece can hold.
 pub fn Download.max_piece_size(self) -> Int {
