@@ -5,6 +5,7 @@ import server/saved_state
 import ./exporting
 import ./helpers { apply, checksum, fetch, plan, sweep_all }
 import ./manifest
+import ./rejection { Rejection }
 import ./state { State }
 import ./sweeping
 
@@ -18,7 +19,7 @@ data ModelExport {
   fetched: List<Text> = [],  // What each part was the first time.
 }
 
-type World { state: State, saved: State, records: Records = Map(), exports: List<ModelExport> = [] }
+type World { state: State, records: Records = Map(), exports: List<ModelExport> = [] }
 
 const keys: List<Text> = ["!", "a", "ab", "b", "c", "~"]
 
@@ -57,9 +58,8 @@ fn World.advance_export(edit self, index: Int) {
 }
 
 fn World.close(edit self, index: Int) {
-  plan(edit @state, @exports[index].id)
-  @save()
   edit export = @exports[index]
+  plan(edit @state, export.id)
   exporting.close(edit @state, "ann", export.id, Moment.epoch())
   if export.at_closing is none { export.at_closing = @records }
 }
@@ -100,22 +100,11 @@ fn World.check(edit self) {
   for edit export in @exports { export.check(@state) }
 }
 
-// A rule that refused too much would stall a sweep, with no client there to see it.
-fn World.save(edit self) {
-  var tx = saved_state.fake_tx("", Moment.epoch())
-  saved_state.run_rules(@saved, @state, edit tx)
-  expect tx.broken_rule is none
-  @saved = copy @state
-}
-
 test "every export agrees with plain copies of the account, whatever happens around it" {
   simulate(() => {
-    state = State.new()
-    saved = copy state
-    var world = World { state, saved }
+    var world = World { state: State.new() }
     for step in 0..80 {
       world.take_random_step(step)
-      world.save()
       world.check()
     }
 
@@ -136,4 +125,29 @@ test "every export agrees with plain copies of the account, whatever happens aro
       expect world.state.body("ann", world.state.current("ann", key)) == body
     }
   })
+}
+
+// A rule that refused too much would stall a sweep, with no client there to see it.
+test "the rules allow every step" {
+  simulate(() => {
+    var world = World { state: State.new() }
+    for step in 0..80 {
+      world.expect_allowed(it => it.take_random_step(step))
+
+      // The server never plans and closes in one change, so don't leave that to the next step.
+      for id in world.exports.map(export => export.id) {
+        while world.state.export("ann", id).planning is not none {
+          world.expect_allowed(it => exporting.plan_batch(edit it.state, "ann", id, 2))
+        }
+      }
+    }
+  })
+}
+
+fn World.expect_allowed(edit self, make_change: fn(edit World) fails Rejection) {
+  before = copy @state
+  make_change(edit self)
+  var tx = saved_state.fake_tx("", Moment.epoch())
+  saved_state.run_rules(before, @state, edit tx)
+  expect tx.broken_rule is none
 }
