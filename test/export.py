@@ -39,10 +39,14 @@ class Client:
         self.input = self.socket.makefile("rb")
         self.ask(f"AUTH {TOKEN}")
 
+    def reply_to(self, line, body=None):
+        """Returns the reply's first line."""
+        self.socket.sendall(f"{line}\n".encode() + (b"" if body is None else body + b"\n"))
+        return self.input.readline()
+
     def ask(self, line, body=None):
         """Returns the numbers that follow OK."""
-        self.socket.sendall(f"{line}\n".encode() + (b"" if body is None else body + b"\n"))
-        reply = self.input.readline().split()
+        reply = self.reply_to(line, body).split()
         assert reply[:1] == [b"OK"], (line, reply)
         return [int(word) for word in reply[1:]]
 

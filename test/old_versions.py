@@ -1,0 +1,32 @@
+#!/usr/bin/env python3
+"""Eight closed exports keep sixteen old versions of one large record, and are all dropped at once.
+A server with no room to hold those versions together still has to free them."""
+import os
+import time
+
+from export import MAX_BODY, Client, start_server
+
+os.environ["STET_MEMORY"] = "64M"
+server = start_server()
+try:
+    client = Client()
+    for export in range(1, 9):
+        client.put("film", os.urandom(MAX_BODY))
+        client.ask("EXPORT 1")
+        client.put("film", os.urandom(MAX_BODY))
+        client.ask(f"CLOSE {export}")
+    client.put("film", b"last")
+
+    client.socket.sendall(b"".join(b"DROP %d\n" % export for export in range(1, 9)))
+    assert [client.input.readline() for _ in range(8)] == [b"OK\n"] * 8
+
+    # All eight places come free.
+    deadline = time.monotonic() + 30
+    for export in range(9, 17):
+        while (reply := client.reply_to("EXPORT 1")) == b"ERR busy\n":
+            assert time.monotonic() < deadline, "the sweep is stuck"
+            time.sleep(0.1)
+        assert reply == b"OK %d 1\n" % export, reply
+    client.ask("DELETE film")
+finally:
+    server.kill()
