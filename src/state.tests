@@ -1,4 +1,5 @@
 import ./exporting
+import ./helpers { planned_export }
 
 fn State.get(self, owner: Str, key: RecordKey) -> List<u8> { @body(owner, @current(owner, key)) }
 
@@ -50,6 +51,51 @@ test "a batch of pruning stops early if the versions are large" {
   expect state.prune("ann", "a", 10) == "c"
   expect state.prune("ann", "c", 10) is none
   expect state.bodies.size() == 0
+}
+
+type Mebibytes = Int where 0 <= it <= 4
+type FilmKey = a | b
+
+// An export, with a write before each of its two moments.
+data Edits { key: FilmKey, before_export: Mebibytes, before_closing: Mebibytes }
+type Exports = List<Edits> where it.size <= 8
+type Removal = put(FilmKey) | delete(FilmKey) | sweep
+
+fn State.put_zeros(edit self, key: FilmKey, size: Mebibytes) {
+  @put("ann", key.name, List.filled(size << 20, u8(0)))
+}
+
+fn State.remove_some(edit self, removal: Removal) {
+  before = copy self
+  match removal {
+    :put(key) => @put_zeros(key, 0)
+    :delete(key) => @delete("ann", key.name) catch :missing {}
+    :sweep => if @sweeps.all().keys().first() is some((owner, id)) {
+      sweeping.sweep_batch(edit self, owner, id, usual_batch_size)
+    }
+  }
+
+  removed = before.bodies.all().to_list().filter(((key, _)) => not @bodies.has(key))
+  expect removed.sum(((_, chunk)) => chunk.bytes.size) <= 8 << 20
+}
+
+test "no change removes over 8 MiB of bodies, and yet all the old ones go" (
+  exports: Exports,
+  removals: List<Removal>,
+) {
+  var state = State.new()
+  for edits in exports {
+    state.put_zeros(edits.key, edits.before_export)
+    id = planned_export(edit state, 1)
+    state.put_zeros(edits.key, edits.before_closing)
+    exporting.close(edit state, "ann", id, Moment.epoch())
+  }
+
+  for key in FilmKey.all { state.put_zeros(key, 0) }
+  for id in 1..=exports.size { sweeping.drop_export(edit state, "ann", id) }
+  for removal in removals { state.remove_some(removal) }
+  while state.sweeps.size() > 0 { state.remove_some(:sweep) }
+  expect state.bodies.size() == state.account("ann").records
 }
 
 test "an account at its quota of records can still edit one" {
