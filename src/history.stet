@@ -22,6 +22,10 @@ fn Span.is_needed(self, pins: [Revision]) -> Bool {
   @ended is none or pins.any(pin => @covers(pin))
 }
 
+fn Span.can_go(self, pins: [Revision], end: Revision) -> Bool {
+  not @is_needed(pins) and @version.written < end
+}
+
 pub type History { spans: List<Span> = [] }
 
 pub History is store.Row, Equal
@@ -93,8 +97,13 @@ pub fn History.delete(edit self, now: Revision) {
   }
 }
 
-// Forgets the old versions that no pin sees, and returns them.
-pub fn History.prune(edit self, pins: [Revision]) -> List<Version> {
+// The old versions that no pin sees, oldest first.
+pub fn History.unneeded(self, pins: [Revision]) -> List<Version> {
+  @spans.filter(span => not span.is_needed(pins)).map(span => span.version)
+}
+
+// Forgets the unneeded versions, up to the first that doesn't fit in `max_bytes`, and returns them.
+pub fn History.prune(edit self, pins: [Revision], max_bytes: Int) -> List<Version> {
   // **Pinned versions stay.** So does the current one.
   claim every pin in pins { @at(pin) == (old self).at(pin) }
   claim every now: Revision {
@@ -118,7 +127,18 @@ pub fn History.prune(edit self, pins: [Revision]) -> List<Version> {
     }
   }
 
-  forgotten = @spans.filter(span => not span.is_needed(pins)).map(span => span.version)
-  @spans.retain(span => span.is_needed(pins))
+  end = first_not_fitting(@unneeded(pins), max_bytes)?.written else Int.max_value()
+  forgotten = @spans.filter(span => span.can_go(pins, end)).map(span => span.version)
+  @spans.retain(span => not span.can_go(pins, end))
   forgotten
+}
+
+fn first_not_fitting(versions: [Version], max_bytes: Int) -> Version? {
+  var room = max_bytes
+  for version in versions {
+    if version.size > room { return version }
+    room -= version.size
+  }
+
+  none
 }

@@ -33,7 +33,7 @@ test "pruning keeps the current version and the pinned ones, and no others" (ste
     }
 
     before = history.versions()
-    forgotten = history.prune(pins)
+    forgotten = history.prune(pins, max_bytes: Int.max_value())
     expect forgotten == before.filter(version => not history.versions().has(version))
 
     needed = pins + [model.size - 1]

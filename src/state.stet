@@ -19,8 +19,8 @@ const max_bytes = 16 << 30
 // Long work goes through this many rows at a time, so that other clients get a turn.
 pub const usual_batch_size = 1_000
 
-// For each batch, since the rules read the bodies that it removes.
-const max_pruned_bytes = 8 << 20
+// For each change, since the store holds the bodies that it removes. Any one body has to fit.
+const max_pruned_bytes = 2 * records.max_body_size
 
 pub data Account {
   revision: Revision = 0,  // At revision 0, every account is empty.
@@ -217,8 +217,15 @@ fn Account.subtract(edit self, version: Version) {
   @bytes -= version.size
 }
 
-// Saves just the versions that are still needed, and removes the bodies of the others.
-fn State.save_history(edit self, owner: Str, key: RecordKey, take past: History) {
+// Saves the history without its unneeded versions, and removes their bodies, up to `room` bytes.
+// There are only more than that after a DROP, whose sweep has yet to finish with this record.
+fn State.save_history(
+  edit self,
+  owner: Str,
+  key: RecordKey,
+  take past: History,
+  room: Int = max_pruned_bytes,
+) {
   claim @changes_only(old self, owner)
   claim @histories.differs_only_at(old @histories, (owner, key))
   claim every id: ExportId, revision: Revision {
@@ -241,7 +248,7 @@ fn State.save_history(edit self, owner: Str, key: RecordKey, take past: History)
     @keeps_some(old self, owner, key, old past)
   }
 
-  forgotten = past.prune(@pins(owner))
+  forgotten = past.prune(@pins(owner), room)
   for version in forgotten {
     invariant every written: Revision {
       @has_same_chunks(old self, owner, written)
@@ -276,24 +283,24 @@ pub fn State.prune(edit self, owner: Str, start: RecordKey, batch_size: Int) -> 
   proof nothing_is_pruned_yet(self, owner)
   pins = @pins(owner)
   rows = @histories.all().under(owner).from((owner, start)).limit(batch_size + 1).to_list()
-  var pruned_bytes = 0
+  var room = max_pruned_bytes
   for visited, ((_, key), past) in rows {
     invariant @is_pruned_from(old self, owner)
     invariant every i in visited..rows.size {
       identical(@histories.row(rows[i].0), some(rows[i].1))
     }
 
-    if visited == batch_size or pruned_bytes >= max_pruned_bytes { return key }
-
-    var pruned = copy past
-    forgotten = pruned.prune(pins)
-    pruned_bytes += forgotten.sum(version => Int(version.size))
-    if forgotten.is_empty() { continue }
+    if visited == batch_size { return key }
+    unneeded = past.unneeded(pins)
+    if unneeded.is_empty() { continue }
 
     spec ready = self
     prove identical(@histories.row((owner, key)), some(past))
-    @save_history(owner, key, past)
+    @save_history(owner, key, past, room)
     proof pruning_goes_on(self, ready, old self, owner, key, past)
+
+    room -= unneeded.sum(version => Int(version.size))
+    if room < 0 { return key }  // Some of its versions are left for the next batch.
   }
 
   none
