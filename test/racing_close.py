@@ -1,0 +1,55 @@
+#!/usr/bin/env python3
+"""Clients close exports that others are still planning. Work takes no time in a simulation, so only
+the built server makes one client's batch wait while another overtakes it."""
+import time
+from concurrent.futures import ThreadPoolExecutor
+
+from export import Client, start_server, write_all
+
+ROUNDS, EXPORTS, CLOSERS = 12, 8, 3
+
+
+def reply_other_than(unwanted, client, line):
+    deadline = time.monotonic() + 60
+    while (reply := client.reply_to(line)) == unwanted:
+        assert time.monotonic() < deadline, (line, reply)
+        time.sleep(0.001)
+    return reply.split()
+
+
+def begin():
+    """Returns the export's ID and its count of parts, once the last round's have been swept."""
+    reply = reply_other_than(b"ERR busy\n", Client(), "EXPORT 1000000000")
+    assert reply[0] == b"OK", reply
+    return int(reply[1]), int(reply[2])
+
+
+def close(export):
+    client = Client()
+    reply_other_than(b"ERR missing\n", client, f"FETCH {export} 1 9999999999")
+    client.ask(f"CLOSE {export}")
+
+
+def race(editor, exports):
+    with ThreadPoolExecutor(EXPORTS * (1 + CLOSERS)) as pool:
+        begun = [pool.submit(begin) for _ in exports]
+        closed = [pool.submit(close, export) for export in list(exports) * CLOSERS]
+        while not all(job.done() for job in begun + closed):
+            editor.put("edited", b"again")
+
+    for job in closed:
+        job.result()
+    assert dict(job.result() for job in begun) == {export: 1 for export in exports}
+
+
+server = start_server()
+try:
+    write_all({}, [f"small/{i}" for i in range(3500)], 10, clients=32)
+    editor = Client()
+    for first in range(1, ROUNDS * EXPORTS, EXPORTS):
+        exports = range(first, first + EXPORTS)
+        race(editor, exports)
+        for export in exports:
+            editor.ask(f"DROP {export}")
+finally:
+    server.kill()
