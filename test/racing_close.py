@@ -1,6 +1,7 @@
 #!/usr/bin/env python3
-"""Clients close exports that others are still planning. Work takes no time in a simulation, so only
-the built server makes one client's batch wait while another overtakes it."""
+"""Clients close exports that others are still planning, and whatever one is told has to agree with
+the final manifest. Work takes no time in a simulation, so only the built server makes one client's
+batch wait while another overtakes it."""
 import time
 from concurrent.futures import ThreadPoolExecutor
 
@@ -25,21 +26,27 @@ def begin():
 
 
 def close(export):
+    """Returns the supplement's count of parts, and the parts that are listed just afterward."""
     client = Client()
     reply_other_than(b"ERR missing\n", client, f"FETCH {export} 1 9999999999")
-    client.ask(f"CLOSE {export}")
+    (count,) = client.ask(f"CLOSE {export}")
+    return count, client.parts(export)
 
 
 def race(editor, exports):
     with ThreadPoolExecutor(EXPORTS * (1 + CLOSERS)) as pool:
         begun = [pool.submit(begin) for _ in exports]
-        closed = [pool.submit(close, export) for export in list(exports) * CLOSERS]
+        closed = [pool.submit(close, export) for export in exports for _ in range(CLOSERS)]
         while not all(job.done() for job in begun + closed):
             editor.put("edited", b"again")
 
-    for job in closed:
-        job.result()
-    assert dict(job.result() for job in begun) == {export: 1 for export in exports}
+    snapshot_counts = dict(job.result() for job in begun)
+    for at, job in enumerate(closed):
+        export = exports[at // CLOSERS]
+        supplement_count, listed = job.result()
+        assert listed == editor.parts(export)
+        assert snapshot_counts[export] + supplement_count == len(listed), "the counts don't add up"
+        assert snapshot_counts[export] == 1
 
 
 server = start_server()
