@@ -42,7 +42,7 @@ A request is a line of words with one space between them. The first has to be `A
 | `PUT key size`, then that many bytes and a line ending | `OK`, once it's on disk |
 | `GET key` | `OK size`, then that many bytes and a line ending |
 | `DELETE key` | `OK` |
-| `EXPORT limit` | `OK id parts`. The limit is in bytes, and includes the header lines. |
+| `EXPORT limit` | `OK id parts`, the number in the snapshot. The limit is in bytes, and includes the header lines. |
 | `EXPORTS` | `OK n`, then n lines of `id open\|closed time=… limit=…` |
 | `MANIFEST id` | `OK n`, then n lines as above |
 | `FETCH id part [offset]` | `OK size`, then that many bytes: the part from the offset to its end |

@@ -123,7 +123,7 @@ fn respond(edit connection: Connection, owner: Str, request: Request) {
         rules.no_caller(),
         (state, tx) => exporting.begin(edit state, owner, part_limit, tx.now),
       )
-      connection.send("OK {id} {finish_planning(owner, id).part_count()}\n")
+      connection.send("OK {id} {finish_planning(owner, id).snapshot.parts}\n")
     }
     :exports => {
       lines = exporting.list(database.state(), owner)
