@@ -246,6 +246,15 @@ test "a shutdown doesn't wait for an idle client" {
   })
 }
 
+test "writes that are sent together are each confirmed once they're on disk" {
+  with_server(() => {
+    sign_in("ann")
+    set_disk_fault(:slow(1s))
+    expect write_bytes("ann", "PUT a 0\n\n".repeat(20), 1.5s).bytes() == "OK\n"
+    expect write_bytes("ann", "", 1.5s).bytes() == "OK\n"
+  })
+}
+
 // ## Privacy
 
 type Few = Int where 1 <= it <= 2  // So that different accounts often use the same keys and IDs.
