@@ -255,6 +255,21 @@ test "writes that are sent together are each confirmed once they're on disk" {
   })
 }
 
+test "no reply waits for the request after it" {
+  reads = ["GET a", "GET nothing", "EXPORTS", "MANIFEST 1", "FETCH 1 1", "FETCH 1 1 999"]
+  writes = ["PUT a 1\nx", "DELETE a", "EXPORT 1", "CLOSE 1", "DROP 1"]
+  request = each(reads[..] + writes[..])
+  with_server(() => {
+    sign_in("ann")
+    put("ann", "a", "old")
+    expect send("ann", "EXPORT 1\n") == "OK 1 1\n"
+
+    set_disk_fault(:slow(1s))
+    reply = send("ann", "{request}\nPUT slow 0\n\n")
+    expect reply.ends_with("\n") and send("ann", "") == "OK\n"
+  })
+}
+
 // ## Privacy
 
 type Few = Int where 1 <= it <= 2  // So that different accounts often use the same keys and IDs.
