@@ -66,6 +66,7 @@ fn serve_account(edit connection: Connection, owner: Str) {
   claim before download.start(owner: named) { named == owner }
 
   loop {
+    connection.flush()      // The next request may have arrived already, and may take long.
     connection.mark_idle()  // A shutdown doesn't wait for a connection that is between requests.
     respond(edit connection, owner, read_request(edit connection)) catch e {
       match e {
