@@ -14,16 +14,17 @@ from concurrent.futures import ThreadPoolExecutor
 
 SMALL_RECORDS, LARGE_RECORDS = map(int, sys.argv[1:] or (3000, 24))
 PORT = int(os.environ["PORT"])
-TOKEN = os.urandom(16).hex()
+TOKEN, NEIGHBOR_TOKEN = os.urandom(16).hex(), os.urandom(16).hex()
 MAX_BODY = 4 << 20
 PART_LIMIT = 40 << 20
 
 
-def start_server():
+def start_server(**options):
     server = subprocess.Popen(
         [os.environ["PROGRAM"], "--listen", f"127.0.0.1:{PORT}"],
-        env={**os.environ, "TOKENS": f"ann:{TOKEN}"},
+        env={**os.environ, "TOKENS": f"ann:{TOKEN},bob:{NEIGHBOR_TOKEN}"},
         stdout=subprocess.PIPE,
+        **options,
     )
     assert server.stdout.readline().startswith(b"listening on")
     return server
@@ -34,10 +35,12 @@ def sha256(data):
 
 
 class Client:
-    def __init__(self):
+    def __init__(self, token=TOKEN):
+        """With a token of None, it doesn't sign in."""
         self.socket = socket.create_connection(("127.0.0.1", PORT), timeout=120)
         self.input = self.socket.makefile("rb")
-        self.ask(f"AUTH {TOKEN}")
+        if token:
+            self.ask(f"AUTH {token}")
 
     def reply_to(self, line, body=None):
         """Returns the reply's first line."""
