@@ -1,22 +1,54 @@
 #!/usr/bin/env python3
-"""One account takes all the connections that it can get, and another still has to be served."""
+"""One account takes all the connections that it can get, and leaves each stuck at some stage of a
+request. Another account still has to be served, with the largest records."""
+import os
 import resource
+import socket
+import time
 
-from export import NEIGHBOR_TOKEN, TOKEN, Client, start_server
+from export import MAX_BODY, NEIGHBOR_TOKEN, TOKEN, Client, start_server, write_all
 
-MAX_FILES = 1024
+STAGES = {
+    "idle": b"",
+    "in a line": b"GET",
+    "in an upload": b"PUT a %d\n" % MAX_BODY + bytes(MAX_BODY - 1),
+    "not reading a record": b"GET a\n" * 3,
+    "not reading a part": b"FETCH 1 1\n",
+}
 
 
-def take_all_connections():
+def limit_files():
+    resource.setrlimit(resource.RLIMIT_NOFILE, (1024, 1024))
+
+
+def take_all_connections(request):
     clients = []
     while (client := Client(None)).reply_to(f"AUTH {TOKEN}") == b"OK\n":
         clients.append(client)
+    for client in clients:
+        client.socket.setsockopt(socket.SOL_SOCKET, socket.SO_RCVBUF, 4096)
+        client.socket.sendall(request)
     return clients
 
 
-server = start_server(preexec_fn=lambda: resource.setrlimit(resource.RLIMIT_NOFILE, [MAX_FILES] * 2))
-try:
-    greedy = take_all_connections()
-    Client(NEIGHBOR_TOKEN).put("note", b"x")
-finally:
-    server.kill()
+def expect_neighbor_is_served():
+    client, body = Client(NEIGHBOR_TOKEN), os.urandom(MAX_BODY)
+    client.put("film", body)
+    export, _ = client.ask("EXPORT 1")
+    assert client.fetch(export, 1).endswith(body + b"\n")
+
+
+os.environ["STET_MEMORY"] = "1G"
+for at, (stage, request) in enumerate(STAGES.items()):
+    print(stage, flush=True)
+    os.mkdir(folder := f"stage{at}")
+    server = start_server(cwd=folder, preexec_fn=limit_files)
+    try:
+        write_all({}, ["a", "b", "c"], MAX_BODY, clients=1)
+        Client().ask("EXPORT 1000000000")
+        greedy = take_all_connections(request)
+        time.sleep(2)  # for the server to fill their buffers
+        expect_neighbor_is_served()
+    finally:
+        server.kill()
+        server.wait()
