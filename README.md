@@ -49,14 +49,14 @@ A request is a line of words with one space between them. The first has to be `A
 | `CLOSE id` | `OK parts`, the number in the supplement. They're numbered on from the others. |
 | `DROP id` | `OK`. The export is gone, and the old versions that it kept are freed. |
 
-A key is 1 to 256 printable ASCII characters with no spaces, and a body is any bytes, up to 4 MiB. An account can hold a million records, 16 GiB and eight exports.
+A key is 1 to 256 printable ASCII characters with no spaces, and a body is any bytes, up to 4 MiB. An account can hold a million records, 16 GiB and eight exports, and have 100 connections at once.
 
 | Error | Meaning | Connection |
 |-|-|-|
 | `ERR missing` | There's no such record, export or part. | stays open |
 | `ERR offset` | The offset is past the end of the part. | stays open |
 | `ERR quota` | The account is at one of its limits. | stays open |
-| `ERR busy` | Try again shortly. | may close |
+| `ERR busy` | Try again shortly. `AUTH` gets this if the account has all its connections open. | may close |
 | `ERR denied` | The first line wasn't `AUTH` with a valid token. | closes |
 | `ERR bad` | The request is malformed or out of range. | closes |
 | `ERR down` | The disk failed or is full. | closes |

@@ -66,6 +66,23 @@ test "each account has its own records" {
   })
 }
 
+test "an account can have 100 connections, and gets one back however it ends" {
+  with_server(() => {
+    for at in 0..100 { sign_in("ann {at}") }
+    reply = write_bytes("extra", "AUTH {token_of("ann")}\nPUT note 1\nx\n", 1s)
+    expect reply.bytes() == "ERR busy\n" and reply.is_closed()
+    sign_in("anna", "anna")
+
+    close("ann 0")
+    expect send("ann 1", "HELLO\n") == "ERR bad\n"
+    for at in 100..102 { sign_in("ann {at}") }
+    expect send("ann 99", "GET note\n") == "ERR missing\n"
+
+    wait(6m)  // They're closed for being idle.
+    for at in 200..300 { sign_in("ann {at}") }
+  })
+}
+
 test "a malformed request closes the connection, and what follows it isn't run" {
   with_server(() => {
     for request in [

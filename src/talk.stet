@@ -6,6 +6,7 @@ import server/config
 import server/listener { Connection, EndReason }
 import server/rules
 import server/saved_state
+import server/slots
 import server/store
 import ./download
 import ./export { Export, ExportId, PartNumber }
@@ -23,6 +24,9 @@ pub const options: listener.Options = listener.Options {
   request_read_timeout: 5m,
   shutdown_timeout: 4s,
 }
+
+// So that one account can't take them all, or the memory for a large body on each of them.
+const connections_per_account = slots.Limit { name: "connections", max_per_key: 100 }
 
 // A large reply is copied this many times between the disk and the socket.
 const reply_copies = 4
@@ -44,8 +48,12 @@ pub fn handle_connection(edit connection: Connection, tokens: config.Tokens) {
 
   match auth_throttle.verify_token_text(connection.socket, token, tokens) {
     :valid(owner) => {
-      connection.send("OK\n")
-      serve_account(edit connection, owner)
+      served = slots.try_run(connections_per_account, owner, () => {
+        connection.send("OK\n")
+        serve_account(edit connection, owner)
+      })
+
+      if served is none { connection.send("ERR busy\n") }
     }
     :invalid => connection.send("ERR denied\n")
     :try_later => connection.send("ERR busy\n")
