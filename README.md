@@ -79,6 +79,7 @@ To verify a part, check each body against the SHA-256 in its header line. Then c
 ## How sure it is
 **Proved,** for any order of requests and sweeps. src/promises.stet has the main statements.
 - Once a part is planned, its bytes stay the same until its export is dropped. Each piece of a download is that part's next bytes, from any offset, whatever is changed between pieces.
+- Writing, deleting, exporting, planning, closing and sweeping never remove an export, and `DROP` removes only the one that it names.
 - Once the snapshot is planned, each record of the chosen moment is in exactly one of its parts, with its whole body, and nothing else is.
 - Once the supplement is planned, applying all the parts in order gives the account at closing time.
 - No part is empty, or over the limit unless it has just one entry. The size, counts and checksum that are saved for the manifest are those of the part that's built. Each body has the size and checksum in its header.

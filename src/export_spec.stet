@@ -49,6 +49,13 @@ pub spec fn State.keeps_export(self, earlier: State, owner: Str, id: ExportId) -
   now.continues(was) and @keeps_parts(earlier, owner, id) and @keeps_pinned(earlier, owner, was)
 }
 
+// **Only DROP ends an export.** `keeps_export` says nothing of one that has gone.
+pub spec fn State.drops_nothing(self, earlier: State, owner: Str) -> Bool {
+  every id: ExportId {
+    earlier.exports.row((owner, id)) is none or @exports.row((owner, id)) is not none
+  }
+}
+
 pub spec fn State.keeps_parts(self, earlier: State, owner: Str, id: ExportId) -> Bool {
   every number: PartNumber {
     if earlier.parts.row((owner, id, number)) is some(part) {

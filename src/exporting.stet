@@ -27,6 +27,7 @@ pub fn begin(edit state: State, owner: Str, part_limit: PartLimit, now: Moment) 
   }
 
   claim state.account(owner).revision == account.revision
+  claim state.drops_nothing(old state, owner)
   claim state.follows(old state, owner) by {
     change_of_export_follows(state, old state, owner, state.account(owner).last_export)
   }
@@ -57,6 +58,7 @@ pub fn close(edit state: State, owner: Str, id: ExportId, now: Moment) {
   }
 
   claim state.account(owner) == account
+  claim state.drops_nothing(old state, owner)
   claim state.follows(old state, owner) by { change_of_export_follows(state, old state, owner, id) }
 
   export = state.export(owner, id)
@@ -85,6 +87,7 @@ fn section_since(from: Revision, account: Account, now: Moment) -> Section {
 pub fn plan_batch(edit state: State, owner: Str, id: ExportId, batch_size: Int) {
   claim fails == ((old state).exports.row((owner, id)) is none)
   claim state.account(owner) == (old state).account(owner)
+  claim state.drops_nothing(old state, owner)
   claim state.follows(old state, owner) by { change_of_export_follows(state, old state, owner, id) }
 
   var export = state.export(owner, id)

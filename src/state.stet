@@ -137,6 +137,7 @@ pub fn State.put(edit self, owner: Str, key: RecordKey, bytes: [u8]) {
   }
 
   claim @changes_only(old self, owner)
+  claim @drops_nothing(old self, owner)
   claim @keeps_exported(old self, owner, key)
   claim @histories.differs_only_at(old @histories, (owner, key))
   claim if succeeds { @follows(old self, owner) } by { write_follows(self, old self, owner, key) }
@@ -185,6 +186,7 @@ pub fn State.delete(edit self, owner: Str, key: RecordKey) {
   }
 
   claim @changes_only(old self, owner)
+  claim @drops_nothing(old self, owner)
   claim @keeps_exported(old self, owner, key)
   claim @histories.differs_only_at(old @histories, (owner, key))
   claim if succeeds { @follows(old self, owner) } by { write_follows(self, old self, owner, key) }
