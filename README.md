@@ -85,6 +85,7 @@ To verify a part, check each body against the SHA-256 in its header line. Then c
 - No part is empty, or over the limit unless it has just one entry. The size, counts and checksum that are saved for the manifest are those of the part that's built. Each body has the size and checksum in its header.
 - `EXPORT` and the first `CLOSE` fix the account as it is then. Those moments, the limit, and a planned section's count of parts never change. An account's count of writes never goes back, and no export's ID is used again.
 - `PUT` saves the bytes that it's given, and `DELETE` removes the record. They're rejected only at a quota or for a missing record, and leave the other records alone. Exporting, dropping and sweeping keep every current record and its body.
+- Each `PUT` and `DELETE` changes the account's totals of records and bytes by just what it adds or removes. Exporting, dropping and sweeping leave them alone. The quotas and the manifest's `records=` use those totals.
 - A connection is served as the account whose token the library verified. A request or a sweep changes no other account's records, bodies, exports or plans. What `GET` finds, and a part's bytes, depend only on the account's own data.
 
 **Where the proofs stop:**
@@ -92,7 +93,6 @@ To verify a part, check each body against the SHA-256 in its header line. Then c
 - Most of them start from an empty data folder, and follow this code's changes. Data that an earlier build saved is assumed to be as valid, and isn't checked at startup.
 - They cover the calls that return. That planning, downloads and sweeps finish without a panic, and that a sweep frees everything, is only tested.
 - They end at the functions that the connection calls. Parsing requests, checking tokens, sending the pieces in order, and writing the lines of `MANIFEST` and `EXPORTS` are only tested. So is that a client can split a part's bytes back into its entries.
-- An account's totals of records and bytes, which the quotas and the manifest's `records=` use, aren't proved to match its records.
 - That the other replies give away nothing about another account is only tested. Accounts share a disk, memory and a processor, so one can notice another's load, by delays, `ERR busy` or `ERR down`.
 
 **Checked as it runs,** which also covers older data:

@@ -26,7 +26,7 @@ pub fn begin(edit state: State, owner: Str, part_limit: PartLimit, now: Moment) 
       and export.supplement is none
   }
 
-  claim state.account(owner).revision == account.revision
+  claim state.account(owner) == Account { ..account, last_export: state.account(owner).last_export }
   claim state.drops_nothing(old state, owner)
   claim state.follows(old state, owner) by {
     change_of_export_follows(state, old state, owner, state.account(owner).last_export)

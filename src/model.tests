@@ -97,6 +97,9 @@ fn manifest_line(number: Int, part: Str) -> Text {
 }
 
 fn World.check(edit self) {
+  account = @state.account("ann")
+  expect account.records == @records.size
+  expect account.bytes == @records.values().sum(body => body.size)
   for edit export in @exports { export.check(@state) }
 }
 

@@ -130,6 +130,13 @@ pub fn State.put(edit self, owner: Str, key: RecordKey, bytes: [u8]) {
       and @stored_body(owner, saved) == bytes
   }
 
+  // **The totals follow the records,** here and in `delete`.
+  spec was = (old self).account(owner)
+  claim if succeeds {
+    @account(owner).records == was.records + (if previous is none { 1 } else { 0 })
+      and @account(owner).bytes == was.bytes - (previous?.size else 0) + bytes.size
+  }
+
   claim if (old self).has_valid_records(owner) {
     @has_valid_records(owner)
       and @keeps_bodies(old self, owner)
@@ -178,6 +185,10 @@ pub fn State.delete(edit self, owner: Str, key: RecordKey) {
   claim fails == ((old self).record_now(owner, key) is none)
   claim if fails { identical(self, old self) }
   claim if (old self).has_valid_records(owner) { @record_now(owner, key) is none }
+  claim if (old self).record_now(owner, key) is some(deleted) {
+    @account(owner).records == (old self).account(owner).records - 1
+      and @account(owner).bytes == (old self).account(owner).bytes - deleted.size
+  }
 
   claim if (old self).has_valid_records(owner) {
     @has_valid_records(owner)
