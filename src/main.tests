@@ -1,7 +1,8 @@
 // These tests run the real main on a simulated network, disk and clock.
 import tasks
 import server/scenarios {
-  checkpoint, close, power_loss, send_sigterm, set_disk_fault, start, write_bytes, wait,
+  checkpoint, close, power_loss, send_sigterm, set_disk_fault, start, write_bytes,
+  write_bytes_until, wait,
 }
 import ./helpers { apply, checksum, entry }
 import ./state { usual_batch_size }
@@ -388,6 +389,12 @@ fn records(pairs: [(Text, Text)]) -> Map<Text, Text> { Map.of_pairs(pairs) }
 // The account after each of these writes, in turn.
 const racing_writes = "PUT a 3\nnew\nDELETE b\nPUT c 3\nnew\n"
 
+// Waits for all three replies, however far apart they come.
+fn send_racing_writes(connection: Str) -> Text {
+  reply = write_bytes_until(connection, racing_writes, 10s, it => it.bytes() == "OK\nOK\nOK\n")
+  reply.bytes().utf8_lossy()
+}
+
 fn racing_moments() -> List<Map<Text, Text>> {
   [
     records([("a", "old"), ("b", "old")]),
@@ -403,7 +410,7 @@ test "an export that races with writes holds one real moment, and the supplement
     for key in ["a", "b"] { put("writer", key, "old") }
     (written, exported) = simulate(
       only: [],
-      () => tasks.all(() => send("writer", racing_writes), () => send("exporter", "EXPORT 1\n")),
+      () => tasks.all(() => send_racing_writes("writer"), () => send("exporter", "EXPORT 1\n")),
     )
 
     expect written == "OK\nOK\nOK\n" and exported.starts_with("OK 1 ")
@@ -420,10 +427,9 @@ test "clients that close and fetch during writes all get the same export" {
     expect send("first", "EXPORT 1\n") == "OK 1 2\n"
     if each(false, true) { set_disk_fault(:slow(1s)) }  // One sees a CLOSE that isn't synced yet.
     replies = simulate(only: [], () => tasks.map(["writer", "first", "second"], client => {
-      send(
-        client,
-        if client == "writer" { racing_writes } else { "CLOSE 1\nFETCH 1 2\nMANIFEST 1\n" },
-      )
+      if client == "writer" { return send_racing_writes(client) }
+      reply = write_bytes_until(client, "CLOSE 1\nFETCH 1 2\nMANIFEST 1\n", 20s, _ => false)
+      reply.bytes().utf8_lossy()
     }))
 
     expect replies[1] == replies[2] and replies[1].contains(framed(entry("ADD", "b", "old")))
@@ -438,7 +444,7 @@ test "whatever fails, a confirmed write is kept, and no write reaches an export"
     sign_in("writer")
     for key in ["a", "b"] { put("writer", key, "old") }
     expect send("writer", "EXPORT 1\n") == "OK 1 2\n"
-    confirmed = simulate(() => send("writer", racing_writes)).count("OK\n")
+    confirmed = simulate(() => send_racing_writes("writer")).count("OK\n")
 
     sign_in("reader")
     expect restore("reader", 1) == racing_moments()[0]
