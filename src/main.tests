@@ -471,6 +471,16 @@ test "whatever fails, an export that was begun can be finished" {
   })
 }
 
+test "an export whose reply was lost is listed, even if it's still being saved" {
+  with_server(() => {
+    for client in ["before", "after"] { sign_in(client) }
+    set_disk_fault(:slow(1s))
+    expect write_bytes("before", "EXPORT 1\n", 0.2s).bytes().is_empty()
+    close("before")
+    expect listing("after", "EXPORTS\n") == ["1 open limit=1"]
+  })
+}
+
 test "whatever fails, closing can be repeated, and a sweep spares other exports" {
   with_server(() => {
     sign_in("before")
