@@ -481,6 +481,25 @@ test "an export whose reply was lost is listed, even if it's still being saved" 
   })
 }
 
+test "EXPORTS settles what became of any request about exports that got no reply" {
+  request = each("EXPORT 1", "CLOSE 1", "DROP 1")
+  patience = each(0.2s, 1.2s, 2.2s)
+  is_behind_a_neighbor = each(false, true)
+  with_server(() => {
+    for client in ["before", "after"] { sign_in(client) }
+    sign_in("anna", "anna")
+    expect send("before", "EXPORT 1\n") == "OK 1 0\n"
+
+    set_disk_fault(:slow(1s))
+    if is_behind_a_neighbor { _ = write_bytes("anna", "PUT a 0\n\n", 0.1s) }
+    _ = write_bytes("before", "{request}\n", patience)
+    close("before")
+    at_once = listing("after", "EXPORTS\n")
+    wait(10s)
+    expect listing("after", "EXPORTS\n") == at_once
+  })
+}
+
 test "whatever fails, closing can be repeated, and a sweep spares other exports" {
   with_server(() => {
     sign_in("before")
