@@ -549,5 +549,6 @@ test "parts can still be fetched while the disk is full" {
     expect send("writer", racing_writes) == "ERR down\n"
     expect restore("reader", 1) == racing_moments()[0]
     expect send("reader", "GET a\n") == "OK 3\nold\n"
+    expect listing("reader", "EXPORTS\n") == ["1 open limit=1"]
   })
 }

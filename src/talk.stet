@@ -135,7 +135,8 @@ fn respond(edit connection: Connection, owner: Str, request: Request) {
       connection.send("OK {id} {finish_planning(owner, id).snapshot.parts}\n")
     }
     :exports => {
-      lines = exporting.list(database.state(), owner)
+      // A client that got no reply looks here, so wait for any change that's still being saved.
+      lines = database.change(rules.no_caller(), (state, _) => exporting.list(state, owner))
       connection.send("OK {lines.size}\n")
       send_lines(edit connection, lines)
     }
