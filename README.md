@@ -11,6 +11,8 @@ A TCP server that keeps customers' records, and lets each customer download them
 
 `TOKENS` lists each account as `name:token`, with commas between them. Make real tokens from 16 random bytes. The server has no TLS, so put a TLS proxy in front of it if clients are on other machines.
 
+The memory limit is `STET_MEMORY`, or else the machine's. 256 MB is enough for the largest account, but one account's slow transfers of large records can hold about 450 MB. So give it 1 GB or more if its customers mustn't hold each other up.
+
 Then, in bash:
 
     exec 3<>/dev/tcp/127.0.0.1/7000
@@ -59,7 +61,7 @@ A key is 1 to 256 printable ASCII characters with no spaces, and a body is any b
 | `ERR busy` | Try again shortly. `AUTH` gets this if the account has all its connections open. | may close |
 | `ERR denied` | The first line wasn't `AUTH` with a valid token. | closes |
 | `ERR bad` | The request is malformed or out of range. | closes |
-| `ERR down` | The disk failed or is full. | closes |
+| `ERR down` | The disk failed, there's no room for a write, or the server is stopping. | closes |
 
 After `ERR down` or no reply, a write may or may not have happened. Look at `EXPORTS` before you repeat an `EXPORT`. If a reply can't be finished, the connection is reset. What you've received is still good, so resume from there.
 
@@ -91,8 +93,8 @@ To verify a part, check each body against the SHA-256 in its header line. Then c
 **Where the proofs stop:**
 - They take the store on trust: that its tables work as it says, and that a change is saved whole and reads back the same. The proof of a checksum covers up to an exabyte of header lines.
 - Most of them start from an empty data folder, and follow this code's changes. Data that an earlier build saved is assumed to be as valid, and isn't checked at startup.
-- They cover the calls that return. That planning, downloads and sweeps finish without a panic, and that a sweep frees everything, is only tested.
-- They end at the functions that the connection calls. Parsing requests, checking tokens, sending the pieces in order, and writing the lines of `MANIFEST` and `EXPORTS` are only tested. So is that a client can split a part's bytes back into its entries.
+- They cover the calls that return. That planning, downloads and sweeps finish without a panic, and that a sweep frees everything, at most 8 MiB of bodies at a time, is only tested.
+- They end at the functions that the connection calls. Parsing requests, checking tokens, sending the pieces in order, and writing the replies, such as the lines of `MANIFEST` and the counts that `EXPORT` and `CLOSE` give, are only tested. So is that a client can split a part's bytes back into its entries.
 - That the other replies give away nothing about another account is only tested. Accounts share a disk, memory and a processor, so one can notice another's load, by delays, `ERR busy` or `ERR down`.
 
 **Checked as it runs,** which also covers older data:
@@ -104,6 +106,6 @@ To verify a part, check each body against the SHA-256 in its header line. Then c
 **Tested:**
 - Random writes, exports, closings and drops are compared with a model that copies the whole account. That covers identical bytes, resuming, each record in one part, the supplement and the manifest.
 - Each check on a change refuses a bad one, and allows all of the model's.
-- The whole server runs in a simulation with racing clients, crashes, power failures and disk faults. That's the only evidence, along with the scripts, that what's confirmed survives a crash. Other tests there cover signing in.
+- The whole server runs in a simulation with racing clients, crashes, power failures and disk faults. That's the only evidence, along with the scripts, that what's confirmed survives a crash. Other tests there cover signing in, the limit on connections, prompt replies, and `EXPORTS` after a lost reply.
 - The same random requests get the same replies, apart from their times, whether an account has the server to itself or has neighbors that use the same keys and IDs.
-- Scripts run the built server with the largest records, a kill in the middle of a download, and too little memory. slow/full_account.sh exports a million records and 1 GiB with 256 MB of memory. A full 16 GiB account hasn't been tried.
+- Scripts run the built server with the largest records, a kill in the middle of a download, too little memory, closings that overtake an `EXPORT`, and an account that leaves all its connections stuck. slow/full_account.sh exports a million records and 1 GiB with 256 MB of memory. A full 16 GiB account has been exported once, by hand, with the same limit.
