@@ -4,6 +4,7 @@ import sha256
 import ./download
 import ./export { ExportId, PartNumber }
 import ./exporting
+import ./receipts
 import ./state { State }
 import ./sweeping
 
@@ -17,6 +18,10 @@ pub fn planned_export(edit state: State, part_limit: Int) -> ExportId {
   id = exporting.begin(edit state, "ann", part_limit, Moment.epoch())
   plan(edit state, id)
   id
+}
+
+pub fn give_receipt(edit state: State, id: ExportId, number: PartNumber) {
+  receipts.save(edit state, "ann", id, number, state.part("ann", id, number).checksum)
 }
 
 pub fn sweep_all(edit state: State) {

@@ -98,6 +98,12 @@ test "a malformed request closes the connection, and what follows it isn't run" 
       "PUT note 4194305",
       "PUT note 99999999999999999999",
       "PUT note 2\nlonger",
+      "GOT 1 1",
+      "GOT 1 1 abc",
+      "GOT 1 1 {adds_a[2..]}",
+      "GOT 1 1 {adds_a}00",
+      "GOT 1 1 {adds_a.upper_ascii()}",
+      "GOT 1 1 {"g".repeat(64)}",
     ] {
       sign_in("stranger")
       reply = write_bytes("stranger", "{request}\nPUT note 1\nx\n", 1s)
@@ -285,6 +291,37 @@ test "no reply waits for the request after it" {
     set_disk_fault(:slow(1s))
     reply = send("ann", "{request}\nPUT slow 0\n\n")
     expect reply.ends_with("\n") and send("ann", "") == "OK\n"
+  })
+}
+
+// ## Leaving
+
+// The checksums of parts that add a as x, add b as y, and edit a to z.
+const adds_a = "247379cbb70d893d31381e788d30d771a097883b45afddd1e68a2df319bf5898"
+const adds_b = "8ced8e24ebf8d5175643def9e49c98d96169a85e15174202196976c0a4a85f79"
+const edits_a = "7efd16ab8af0337175ad2a94fdcc7ab451f00bc89b5a64d1110da6be4ae71d8f"
+
+// Signs in, on a connection with the account's name, and exports two records in two parts.
+fn export_a_and_b(owner: Str = "ann") {
+  sign_in(owner, owner)
+  put(owner, "a", "x")
+  put(owner, "b", "y")
+  expect send(owner, "EXPORT 1\n") == "OK 1 2\n"
+}
+
+test "a receipt needs a part of my own, and that part's checksum" {
+  with_server(() => {
+    export_a_and_b()
+    expect send("ann", "GOT 1 1 {adds_b}\n") == "ERR mismatch\n"
+    for request in ["GOT 1 3 {edits_a}", "GOT 1 0 {adds_a}", "GOT 2 1 {adds_a}"] {
+      expect send("ann", "{request}\n") == "ERR missing\n"
+    }
+
+    for _ in 0..2 { expect send("ann", "GOT 1 2 {adds_b}\n") == "OK\n" }
+    expect send("ann", "GOT 1 2 {adds_a}\n") == "ERR mismatch\n"
+
+    sign_in("anna", "anna")
+    expect send("anna", "GOT 1 1 {adds_a}\n") == "ERR missing\n"
   })
 }
 

@@ -1,7 +1,8 @@
 // Parses a line into a request. README.md lists the commands.
+import codec
 import ./export { ExportId, PartNumber }
 import ./planner { PartLimit }
-import ./records { BodySize, RecordKey }
+import ./records { BodySize, Checksum, RecordKey }
 
 pub const max_line_size = 1_024
 
@@ -15,6 +16,7 @@ pub type Request =
   | fetch(id: ExportId, number: PartNumber, offset: Int)
   | close(id: ExportId)
   | drop(id: ExportId)
+  | got(id: ExportId, number: PartNumber, checksum: Checksum)
 
 // Returns the token in a connection's first line.
 pub fn parse_sign_in(line: [u8]) -> Text? { Text(try (try line.utf8()).strip_prefix("AUTH ")) }
@@ -32,8 +34,17 @@ pub fn parse(line: [u8]) -> Request? {
       :fetch(try parse_number(id), try parse_number(part), try parse_number(offset))
     ["CLOSE", id] => :close(try parse_number(id))
     ["DROP", id] => :drop(try parse_number(id))
+    ["GOT", id, part, checksum] =>
+      :got(try parse_number(id), try parse_number(part), try parse_checksum(checksum))
     else => none
   }
 }
 
 fn parse_number(word: Str) -> Int? { word.parse_digits(10) }
+
+fn parse_checksum(word: Str) -> Checksum? {
+  if word.size != 64 or word != word.lower_ascii() { return none }
+  var checksum: Checksum = [0; 32]
+  checksum.copy_from(try codec.from_hex(word))
+  checksum
+}

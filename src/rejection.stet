@@ -1,6 +1,7 @@
 // Why a request was rejected. The client gets "ERR" and the case's name, and nothing has changed.
 pub type Rejection =
-  | missing  // There's no such record, export or part.
-  | quota    // The account would have too many records, bytes or exports.
-  | offset   // The offset is past the end of the part.
-  | busy     // There will be room for another export once the dropped ones have been swept.
+  | missing   // There's no such record, export or part.
+  | quota     // The account would have too many records, bytes or exports.
+  | offset    // The offset is past the end of the part.
+  | busy      // There will be room for another export once the dropped ones have been swept.
+  | mismatch  // The checksum isn't the manifest's for that part.

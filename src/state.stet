@@ -8,6 +8,7 @@ import ./entries { Change, count_done, Entry, index_of, is_between, is_in_key_or
 import ./export { Export, ExportId, PartNumber, Planning, Section }
 import ./history { History, Revision, Version }
 import ./planner { are_cut_from, end_of_first, Part, PartLimit }
+import ./receipts { Receipt }
 import ./records { RecordKey }
 import ./rejection { Rejection }
 import ./sweeping { Sweep, SweepIndexes }
@@ -45,6 +46,7 @@ pub type State {
   pub readonly bodies: store.Table<(Text, Revision, Int), Chunk, store.OnDisk> = store.Table(),
   pub exports: store.Table<(Text, ExportId), Export> = store.Table(),
   pub parts: store.Table<(Text, ExportId, PartNumber), Part, store.OnDisk> = store.Table(),
+  pub receipts: store.Table<(Text, ExportId, PartNumber), Receipt, store.OnDisk> = store.Table(),
   pub sweeps: store.Table<(Text, ExportId), Sweep, store.InMemory, SweepIndexes> = store.Table(),
 }
 

@@ -1,5 +1,5 @@
 import ./exporting
-import ./helpers { planned_export }
+import ./helpers { give_receipt, planned_export }
 
 fn State.get(self, owner: Str, key: RecordKey) -> List<u8> { @body(owner, @current(owner, key)) }
 
@@ -173,6 +173,22 @@ test "a planned part can't be changed or removed while its export is there" {
   expect not is_allowed(before, state => {
     _ = state.parts.update(("ann", id, 1), part => { part.contents.size += 1 })
   })
+}
+
+test "a receipt has to match a part, and can't be removed while its export is there" {
+  var before = State.new()
+  before.put("ann", "note", "first")
+  id = planned_export(edit before, 100)
+  right = Receipt { checksum: before.part("ann", id, 1).checksum }
+  wrong = Receipt { checksum: [0; 32] }
+
+  expect is_allowed(before, state => state.receipts.put(("ann", id, 1), right))
+  expect not is_allowed(before, state => state.receipts.put(("ann", id, 1), wrong))
+  expect not is_allowed(before, state => state.receipts.put(("ann", id, 2), right))
+  expect not is_allowed(before, state => state.receipts.put(("ann", id + 1, 1), right))
+
+  give_receipt(edit before, id, 1)
+  expect not is_allowed(before, state => state.receipts.remove(("ann", id, 1)))
 }
 
 test "an account's counts of writes and exports can't go back" {

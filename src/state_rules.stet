@@ -62,6 +62,16 @@ pub State is saved_state.Stored {
 
     tx.guard_rule("a planned part doesn't change until its export is dropped", plans_are_fixed)
 
+    receipts_are_true = after.receipts.all_changes(
+      before.receipts,
+      ((owner, id, number), _, now) => {
+        if not after.exports.has((owner, id)) { return now is none }
+        now is some(receipt) and after.parts.get((owner, id, number))?.checksum == receipt.checksum
+      },
+    )
+
+    tx.guard_rule("a receipt matches its part, and stays as long as its export", receipts_are_true)
+
     // These are only proved, and cost nothing as the server runs.
     if not tx.skips_proof {
       proved require any owner: Text { after.follows(before, owner) }

@@ -1,5 +1,5 @@
-// Dropping an export. It's gone for clients at once, and a background sweep then removes its plan
-// and the old versions that only it needed.
+// Dropping an export. It's gone for clients at once, and a background sweep then removes its plan,
+// its receipts and the old versions that only it needed.
 import server/jobs
 import server/store
 import ./export { ExportId }
@@ -47,7 +47,12 @@ pub fn sweep_batch(edit state: State, owner: Str, id: ExportId, batch_size: Int)
     state.parts.remove(key)
   }
 
-  if sweep.next_key is none and state.parts.all().under((owner, id)).limit(1).count() == 0 {
+  for key in state.receipts.all().under((owner, id)).limit(batch_size).keys() {
+    state.receipts.remove(key)
+  }
+
+  rows_left = state.parts.count_under((owner, id)) + state.receipts.count_under((owner, id))
+  if sweep.next_key is none and rows_left == 0 {
     state.sweeps.remove((owner, id))
   } else {
     sweep.batches_done += 1

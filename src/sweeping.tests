@@ -1,5 +1,5 @@
 import ./exporting
-import ./helpers { entry, fetch, planned_export, sweep_all }
+import ./helpers { entry, fetch, give_receipt, planned_export, sweep_all }
 
 test "a sweep removes what only the dropped export needed" {
   var state = State.new()
@@ -31,4 +31,17 @@ test "a dropped export keeps its place in the quota until it's swept, and its ID
   expect exporting.begin(edit state, "ann", 100, Moment.epoch()) fails :busy
   sweep_all(edit state)
   expect planned_export(edit state, 100) == 9
+}
+
+test "a sweep removes the dropped export's receipts, and no others" {
+  var state = State.new()
+  for key in ["a", "b", "c", "d", "e"] { state.put("ann", key, "first") }
+  (dropped, kept) = (planned_export(edit state, 1), planned_export(edit state, 1))
+  for number in 1..=5 { give_receipt(edit state, dropped, number) }
+  give_receipt(edit state, kept, 2)
+
+  drop_export(edit state, "ann", dropped)
+  expect give_receipt(edit state, dropped, 1) fails :missing
+  sweep_all(edit state)
+  expect state.receipts.all().keys() == [("ann", kept, 2)]
 }

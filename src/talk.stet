@@ -13,6 +13,7 @@ import ./export { Export, ExportId, PartNumber }
 import ./exporting
 import ./manifest
 import ./protocol { Request }
+import ./receipts
 import ./records { BodySize, RecordKey }
 import ./rejection { Rejection }
 import ./state { database, State, usual_batch_size }
@@ -72,6 +73,7 @@ fn serve_account(edit connection: Connection, owner: Str) {
   claim before sweeping.drop_export(owner: named) { named == owner }
   claim before manifest.part_lines(owner: named) { named == owner }
   claim before download.start(owner: named) { named == owner }
+  claim before receipts.save(owner: named) { named == owner }
 
   loop {
     connection.flush()      // The next request may have arrived already, and may take long.
@@ -159,6 +161,14 @@ fn respond(edit connection: Connection, owner: Str, request: Request) {
 
       connection.send("OK\n")
     }
+    :got(id, number, checksum) => {
+      plan_through(owner, id, number)
+      database.change(
+        rules.no_caller(),
+        (state, _) => receipts.save(edit state, owner, id, number, checksum),
+      )
+      connection.send("OK\n")
+    }
   }
 }
 
@@ -175,6 +185,11 @@ fn finish_planning(owner: Str, id: ExportId) -> Export {
       (state, _) => exporting.plan_batch(edit state, owner, id, usual_batch_size),
     )
   }
+}
+
+// A part that hasn't been planned yet isn't missing.
+fn plan_through(owner: Str, id: ExportId, number: PartNumber) {
+  if number > database.state().export(owner, id).part_count() { _ = finish_planning(owner, id) }
 }
 
 fn send_record(edit connection: Connection, owner: Str, key: RecordKey) {
@@ -221,7 +236,7 @@ fn send_part(
   number: PartNumber,
   offset: Int,
 ) {
-  if number > database.state().export(owner, id).part_count() { _ = finish_planning(owner, id) }
+  plan_through(owner, id, number)
   var transfer =
     store.read_state(database.state(), state => download.start(state, owner, id, number, offset))
 

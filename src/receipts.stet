@@ -1,0 +1,14 @@
+// A receipt is the customer's word that they have a part. It belongs to one export, and is swept
+// with it.
+import ./export { ExportId, PartNumber }
+import ./records { Checksum }
+import ./rejection { Rejection }
+import ./state { State }
+
+pub data Receipt { checksum: Checksum }
+
+pub fn save(edit state: State, owner: Str, id: ExportId, number: PartNumber, checksum: Checksum) {
+  if checksum != state.part(owner, id, number).checksum { fail Rejection.mismatch }
+  if state.receipts.has((owner, id, number)) { return }
+  state.receipts.insert((owner, id, number), Receipt { checksum })
+}
