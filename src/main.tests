@@ -1,7 +1,7 @@
 // These tests run the real main on a simulated network, disk and clock.
 import tasks
 import server/scenarios {
-  checkpoint, close, power_loss, send_sigterm, set_disk_fault, start, write_bytes,
+  checkpoint, close, kill, power_loss, send_sigterm, set_disk_fault, start, write_bytes,
   write_bytes_until, wait,
 }
 import ./helpers { apply, checksum, entry }
@@ -230,7 +230,7 @@ test "a dropped export is gone, and is swept in the background to make room for 
     expect send("anna", "DROP 1\n") == "ERR missing\n"
 
     expect send("ann", "DROP 1\n") == "OK\n"
-    for request in ["FETCH 1 1", "MANIFEST 1", "CLOSE 1", "DROP 1"] {
+    for request in ["FETCH 1 1", "MANIFEST 1", "CLOSE 1", "DROP 1", "PENDING 1"] {
       expect send("ann", "{request}\n") == "ERR missing\n"
     }
 
@@ -280,7 +280,9 @@ test "writes that are sent together are each confirmed once they're on disk" {
 }
 
 test "no reply waits for the request after it" {
-  reads = ["GET a", "GET nothing", "EXPORTS", "MANIFEST 1", "FETCH 1 1", "FETCH 1 1 999"]
+  reads = [
+    "GET a", "GET nothing", "EXPORTS", "MANIFEST 1", "FETCH 1 1", "FETCH 1 1 999", "PENDING 1",
+  ]
   writes = ["PUT a 1\nx", "DELETE a", "EXPORT 1", "CLOSE 1", "DROP 1"]
   request = each(reads[..] + writes[..])
   with_server(() => {
@@ -309,11 +311,17 @@ fn export_a_and_b(owner: Str = "ann") {
   expect send(owner, "EXPORT 1\n") == "OK 1 2\n"
 }
 
-test "a receipt needs a part of my own, and that part's checksum" {
+fn kill_and_restart() {
+  kill()
+  start([])
+  close("ann")
+}
+
+test "a receipt needs a part of my own and that part's checksum, and belongs to one export" {
   with_server(() => {
     export_a_and_b()
     expect send("ann", "GOT 1 1 {adds_b}\n") == "ERR mismatch\n"
-    for request in ["GOT 1 3 {edits_a}", "GOT 1 0 {adds_a}", "GOT 2 1 {adds_a}"] {
+    for request in ["GOT 1 3 {edits_a}", "GOT 1 0 {adds_a}", "GOT 2 1 {adds_a}", "PENDING 2"] {
       expect send("ann", "{request}\n") == "ERR missing\n"
     }
 
@@ -321,7 +329,44 @@ test "a receipt needs a part of my own, and that part's checksum" {
     expect send("ann", "GOT 1 2 {adds_a}\n") == "ERR mismatch\n"
 
     sign_in("anna", "anna")
-    expect send("anna", "GOT 1 1 {adds_a}\n") == "ERR missing\n"
+    expect send("anna", "GOT 1 1 {adds_a}\nPENDING 1\n") == "ERR missing\nERR missing\n"
+
+    kill_and_restart()
+    sign_in("ann")
+    expect send("ann", "PENDING 1\n") == "OK 1\n1\n"
+    expect send("ann", "EXPORT 1\nPENDING 2\n") == "OK 2 2\nOK 2\n1\n2\n"
+  })
+}
+
+test "the supplement's parts are pending once the export is closed" {
+  with_server(() => {
+    export_a_and_b()
+    put("ann", "a", "z")
+    expect send("ann", "GOT 1 1 {adds_a}\nPENDING 1\n") == "OK\nOK 1\n2\n"
+    expect send("ann", "GOT 1 3 {edits_a}\n") == "ERR missing\n"
+    expect send("ann", "CLOSE 1\nPENDING 1\n") == "OK 1\nOK 2\n2\n3\n"
+    expect send("ann", "GOT 1 3 {edits_a}\nPENDING 1\n") == "OK\nOK 1\n2\n"
+  })
+}
+
+// Fixes a moment or a closing time, and cuts the power before any part of it is planned.
+fn interrupt_planning(request: Str) {
+  set_disk_fault(:slow(1s))
+  expect write_bytes("ann", request, 1.5s).bytes().is_empty()
+  power_loss()
+  set_disk_fault(:ok)
+  start([])
+  close("ann")
+  sign_in("ann")
+}
+
+test "GOT and PENDING finish a plan that was interrupted" {
+  (request, reply) = each(("GOT 1 3 {edits_a}\n", "OK\n"), (Text("PENDING 1\n"), "OK 3\n1\n2\n3\n"))
+  with_server(() => {
+    export_a_and_b()
+    put("ann", "a", "z")
+    interrupt_planning("CLOSE 1\n")
+    expect send("ann", request) == reply
   })
 }
 

@@ -17,6 +17,7 @@ pub type Request =
   | close(id: ExportId)
   | drop(id: ExportId)
   | got(id: ExportId, number: PartNumber, checksum: Checksum)
+  | pending(id: ExportId)
 
 // Returns the token in a connection's first line.
 pub fn parse_sign_in(line: [u8]) -> Text? { Text(try (try line.utf8()).strip_prefix("AUTH ")) }
@@ -36,6 +37,7 @@ pub fn parse(line: [u8]) -> Request? {
     ["DROP", id] => :drop(try parse_number(id))
     ["GOT", id, part, checksum] =>
       :got(try parse_number(id), try parse_number(part), try parse_checksum(checksum))
+    ["PENDING", id] => :pending(try parse_number(id))
     else => none
   }
 }

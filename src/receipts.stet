@@ -12,3 +12,19 @@ pub fn save(edit state: State, owner: Str, id: ExportId, number: PartNumber, che
   if state.receipts.has((owner, id, number)) { return }
   state.receipts.insert((owner, id, number), Receipt { checksum })
 }
+
+// The numbers from `first` through `last` that have no receipt, ascending.
+pub fn pending(
+  state: State,
+  owner: Str,
+  id: ExportId,
+  first: PartNumber,
+  last: PartNumber,
+) -> List<PartNumber> {
+  var numbers = List<PartNumber>()
+  for number in first..=last {
+    if not state.receipts.has((owner, id, number)) { numbers.push(number) }
+  }
+
+  numbers
+}

@@ -1,4 +1,5 @@
 // Handles one connection. A write gets its reply only once it's on disk.
+import bitset { BitSet }
 import error
 import net
 import server/auth_throttle
@@ -74,6 +75,7 @@ fn serve_account(edit connection: Connection, owner: Str) {
   claim before manifest.part_lines(owner: named) { named == owner }
   claim before download.start(owner: named) { named == owner }
   claim before receipts.save(owner: named) { named == owner }
+  claim before receipts.pending(owner: named) { named == owner }
 
   loop {
     connection.flush()      // The next request may have arrived already, and may take long.
@@ -169,6 +171,7 @@ fn respond(edit connection: Connection, owner: Str, request: Request) {
       )
       connection.send("OK\n")
     }
+    :pending(id) => send_pending(edit connection, owner, id)
   }
 }
 
@@ -227,6 +230,39 @@ fn send_part_lines(
     lines = read_mid_reply(state => manifest.part_lines(state, owner, id, from, through))
     send_lines(edit connection, lines)
   }
+}
+
+fn send_pending(edit connection: Connection, owner: Str, id: ExportId) {
+  numbers = find_pending(owner, id)
+  connection.send("OK {numbers.count()}\n")
+
+  var lines = List<Text>()
+  for number in numbers.iter() {
+    lines.push("{number}")
+    if lines.size == usual_batch_size { send_lines(edit connection, replace(edit lines, [])) }
+  }
+
+  send_lines(edit connection, lines)
+}
+
+// Receipts keep arriving, so every batch is read from one state. That's done before the reply
+// begins, or a slow client would keep the state's files from being freed.
+fn find_pending(owner: Str, id: ExportId) -> BitSet {
+  var saved = database.state()
+  while saved.export(owner, id).planning is not none {
+    _ = finish_planning(owner, id)
+    saved = database.state()
+  }
+
+  part_count = saved.export(owner, id).part_count()
+  var numbers = BitSet()
+  for first in 1..=part_count by usual_batch_size {
+    last = min(first + usual_batch_size - 1, part_count)
+    batch = store.read_state(copy saved, state => receipts.pending(state, owner, id, first, last))
+    for number in batch { numbers.add(number) }
+  }
+
+  numbers
 }
 
 fn send_part(
