@@ -160,8 +160,16 @@ fn save_parts(edit state: State, owner: Str, id: ExportId, last: PartNumber, par
 }
 
 pub fn list(state: State, owner: Str) -> List<Text> {
+  standing = state.account(owner).standing
   state.exports.all().under(owner).to_list().map((((_, id), export)) => {
-    status = if export.supplement is none { "open" } else { "closed" }
+    status = if standing == :leaving(id) {
+      "leaving"
+    } else if export.supplement is none {
+      "open"
+    } else {
+      "closed"
+    }
+
     "{id} {status} time={export.snapshot.fixed_at} limit={export.part_limit}"
   })
 }

@@ -283,7 +283,7 @@ test "no reply waits for the request after it" {
   reads = [
     "GET a", "GET nothing", "EXPORTS", "MANIFEST 1", "FETCH 1 1", "FETCH 1 1 999", "PENDING 1",
   ]
-  writes = ["PUT a 1\nx", "DELETE a", "EXPORT 1", "CLOSE 1", "DROP 1"]
+  writes = ["PUT a 1\nx", "DELETE a", "EXPORT 1", "CLOSE 1", "DROP 1", "STAY"]
   request = each(reads[..] + writes[..])
   with_server(() => {
     sign_in("ann")
@@ -367,6 +367,124 @@ test "GOT and PENDING finish a plan that was interrupted" {
     put("ann", "a", "z")
     interrupt_planning("CLOSE 1\n")
     expect send("ann", request) == reply
+  })
+}
+
+// Sends each request in turn, and checks its reply.
+fn expect_replies(connection: Str, exchanges: [(Text, Text)]) {
+  for (request, reply) in exchanges {
+    expect (request, send(connection, "{request}\n")) == (request, "{reply}\n")
+  }
+}
+
+test "a frozen account refuses writes, even after a crash, and does everything else" {
+  with_server(() => {
+    export_a_and_b()
+    export_a_and_b("anna")
+    expect_replies("ann", [("EXPORT 1000", "OK 2 1"), ("LEAVE 1", "OK 0"), ("LEAVE 1", "OK 0")])
+
+    kill_and_restart()
+    sign_in("ann")
+    expect_replies("ann", [
+      ("PUT c 8\nDELETE a", "ERR frozen"),
+      ("DELETE a", "ERR frozen"),
+      ("DELETE nothing", "ERR frozen"),
+      ("DROP 1", "ERR frozen"),
+      ("LEAVE 2", "ERR frozen"),
+      ("LEAVE 9", "ERR missing"),
+      ("GET a", "OK 1\nx"),
+    ])
+
+    expect listing("ann", "EXPORTS\n") == ["1 leaving limit=1", "2 open limit=1000"]
+    expect_replies("ann", [("CLOSE 2", "OK 0"), ("DROP 2", "OK"), ("EXPORT 1", "OK 3 2")])
+    expect restore("ann", 1) == records([("a", "x"), ("b", "y")])
+
+    sign_in("neighbor", "anna")
+    expect_replies("neighbor", [("DELETE a", "OK"), ("DROP 1", "OK")])
+  })
+}
+
+test "a write after closing makes an export stale, even if it's undone" {
+  with_server(() => {
+    export_a_and_b()
+    expect_replies("ann", [
+      ("CLOSE 1", "OK 0"),
+      ("GOT 1 1 {adds_a}", "OK"),
+      ("GOT 1 2 {adds_b}", "OK"),
+      ("PUT c 1\nw", "OK"),
+      ("DELETE c", "OK"),
+      ("LEAVE 1", "ERR stale"),
+      ("PUT c 1\nw", "OK"),
+      ("EXPORT 1", "OK 2 3"),
+      ("LEAVE 2", "OK 0"),
+      ("LEAVE 1", "ERR frozen"),
+    ])
+  })
+}
+
+test "a customer who stays keeps the closed export and its receipts" {
+  with_server(() => {
+    export_a_and_b()
+    expect_replies("ann", [
+      ("STAY", "OK"),
+      ("LEAVE 1", "OK 0"),
+      ("GOT 1 1 {adds_a}", "OK"),
+      ("GOT 1 2 {adds_b}", "OK"),
+      ("STAY", "OK"),
+    ])
+
+    expect listing("ann", "EXPORTS\n") == ["1 closed limit=1"]
+    expect_replies("ann", [
+      ("DELETE nothing", "ERR missing"),
+      ("LEAVE 1", "OK 0"),
+      ("PENDING 1", "OK 0"),
+      ("STAY", "OK"),
+      ("PUT a 1\nz", "OK"),
+      ("LEAVE 1", "ERR stale"),
+    ])
+  })
+}
+
+test "being frozen comes ahead of a full disk" {
+  with_server(() => {
+    export_a_and_b()
+    sign_in("anna", "anna")
+    expect send("ann", "LEAVE 1\n") == "OK 0\n"
+    set_disk_fault(:full)
+    expect send("anna", "PUT a 0\n\n") == "ERR down\n"
+    expect_replies("ann", [("PUT a 0\n", "ERR frozen"), ("DELETE a", "ERR frozen")])
+  })
+}
+
+test "a write that races with LEAVE is in the supplement just if it was confirmed" {
+  with_server(() => {
+    export_a_and_b()
+    writers: List<Text> = ["one", "two", "three"]
+    for client in writers + ["slow"] { sign_in(client) }
+    expect send("slow", "PUT slow 4\nha") == ""
+    delay = each(0s, 150ms)
+
+    (replies, left) = simulate(
+      only: [],
+      () => tasks.all(
+        () => tasks.map(writers, client => List.filled_by(3, at => {
+          key = "{client}{at}"
+          (key, send(client, "PUT {key} 1\nw\n"))
+        })),
+        () => {
+          wait(delay)
+          send("ann", "LEAVE 1\n")
+        },
+      ),
+    )
+
+    expect send("slow", "lf\n") == "ERR frozen\n"
+    var account = records([("a", "x"), ("b", "y")])
+    for (key, reply) in replies.flatten() {
+      if reply == "OK\n" { account[key] = "w" } else { expect reply == "ERR frozen\n" }
+    }
+
+    expect left == "OK {account.size - 2}\n" and restore("ann", 1) == account
   })
 }
 

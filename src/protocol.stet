@@ -18,6 +18,8 @@ pub type Request =
   | drop(id: ExportId)
   | got(id: ExportId, number: PartNumber, checksum: Checksum)
   | pending(id: ExportId)
+  | leave(id: ExportId)
+  | stay
 
 // Returns the token in a connection's first line.
 pub fn parse_sign_in(line: [u8]) -> Text? { Text(try (try line.utf8()).strip_prefix("AUTH ")) }
@@ -38,6 +40,8 @@ pub fn parse(line: [u8]) -> Request? {
     ["GOT", id, part, checksum] =>
       :got(try parse_number(id), try parse_number(part), try parse_checksum(checksum))
     ["PENDING", id] => :pending(try parse_number(id))
+    ["LEAVE", id] => :leave(try parse_number(id))
+    ["STAY"] => :stay
     else => none
   }
 }

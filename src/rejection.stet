@@ -5,3 +5,6 @@ pub type Rejection =
   | offset    // The offset is past the end of the part.
   | busy      // There will be room for another export once the dropped ones have been swept.
   | mismatch  // The checksum isn't the manifest's for that part.
+  // The account is leaving, so its records and the export that it leaves with can't change.
+  | frozen
+  | stale  // There has been a write since the export was closed.

@@ -23,11 +23,20 @@ pub const usual_batch_size = 1_000
 // For each change, since the store holds the bodies that it removes. Any one body has to fit.
 const max_pruned_bytes = 2 * records.max_body_size
 
+pub type Standing =
+  | active
+  | leaving(ExportId)  // Frozen at this export's closing time.
+
 pub data Account {
   revision: Revision = 0,  // At revision 0, every account is empty.
   records: Int = 0,
   bytes: Int = 0,
   last_export: ExportId = 0,
+  standing: Standing = :active,
+}
+
+fn Account.check_writable(self) {
+  if @standing is :leaving(_) { fail Rejection.frozen }
 }
 
 // A body is saved in chunks, since the store holds up everything else while it writes a large row.
@@ -59,6 +68,10 @@ pub fn State.new() -> State { State {} }
 // ## Records
 
 pub fn State.account(self, owner: Str) -> Account { @accounts.get(owner) else Account {} }
+
+pub fn State.set_standing(edit self, owner: Str, standing: Standing) {
+  @accounts.put(owner, Account { ..@account(owner), standing })
+}
 
 fn State.history_of(self, owner: Str, key: RecordKey) -> History {
   @histories.get((owner, key)) else History.new()
@@ -152,6 +165,7 @@ pub fn State.put(edit self, owner: Str, key: RecordKey, bytes: [u8]) {
   claim if succeeds { @follows(old self, owner) } by { write_follows(self, old self, owner, key) }
 
   var account = @account(owner), past = @history_of(owner, key)
+  account.check_writable()
   if past.at(account.revision) is some(replaced) { account.subtract(replaced) }
   if account.records >= max_records or bytes.size > max_bytes - account.bytes {
     fail Rejection.quota
@@ -205,6 +219,7 @@ pub fn State.delete(edit self, owner: Str, key: RecordKey) {
   claim if succeeds { @follows(old self, owner) } by { write_follows(self, old self, owner, key) }
 
   var account = @account(owner), past = @history_of(owner, key)
+  account.check_writable()
   account.subtract(past.at(account.revision) else fail Rejection.missing)
   account.revision += 1
   past.delete(account.revision)

@@ -1,4 +1,5 @@
 import ./exporting
+import ./leaving
 import ./helpers { give_receipt, planned_export }
 
 fn State.get(self, owner: Str, key: RecordKey) -> List<u8> { @body(owner, @current(owner, key)) }
@@ -267,4 +268,40 @@ test "an export can't be removed without a sweep" {
   before = export_at(each(Stage.all))
   expect is_allowed(before, state => sweeping.drop_export(edit state, "ann", 1))
   expect not is_allowed(before, state => state.exports.remove(("ann", 1)))
+}
+
+test "an account is only frozen at an export's closing time" {
+  stage = each(Stage.all)
+  var before = export_at(stage)
+  expect is_allowed(before, state => state.set_standing("ann", :leaving(1)))
+    == (stage is :closing | :closed)
+  expect not is_allowed(before, state => state.set_standing("ann", :leaving(2)))
+
+  before.put("ann", "note", "third")
+  expect not is_allowed(before, state => state.set_standing("ann", :leaving(1)))
+}
+
+test "a frozen account can't be written to, or lose the export that it's leaving with" {
+  var before = export_at(:closed)
+  leaving.leave(edit before, "ann", 1, Moment.epoch())
+
+  expect not is_allowed(before, state => {
+    leaving.stay(edit state, "ann")
+    state.put("ann", "note", "third")
+    state.set_standing("ann", :leaving(1))
+  })
+
+  expect not is_allowed(before, state => {
+    leaving.stay(edit state, "ann")
+    sweeping.drop_export(edit state, "ann", 1)
+    state.set_standing("ann", :leaving(1))
+  })
+}
+
+test "being frozen comes ahead of a quota" {
+  var state = export_at(:closed)
+  state.accounts.put("ann", Account { ..state.account("ann"), records: 1_000_000 })
+  expect state.put("ann", "extra", "") fails :quota
+  leaving.leave(edit state, "ann", 1, Moment.epoch())
+  expect state.put("ann", "extra", "") fails :frozen
 }

@@ -43,6 +43,19 @@ pub State is saved_state.Stored {
       tx.keeps_rule("an export only goes by being dropped, with a sweep", drops_are_swept)
     proved require kept_drops
 
+    frozen_at_closing = after.accounts.all_changes(before.accounts, (owner, _, _) => {
+      after.is_frozen_at_closing(owner)
+    })
+
+    exports_stay = after.exports.all_changes(before.exports, ((owner, id), _, now) => {
+      now is not none or after.account(owner).standing != :leaving(id)
+    })
+
+    tx.guard_rule(
+      "a frozen account stays at its export's closing time",
+      frozen_at_closing and exports_stay,
+    )
+
     past_is_fixed = after.histories.all_changes(before.histories, ((owner, _), was, now) => {
       after.pins(owner).all(pin => was?.at(pin) == now?.at(pin))
     })
@@ -81,6 +94,13 @@ pub State is saved_state.Stored {
 
 fn Account.continues(self, earlier: Account) -> Bool {
   @revision >= earlier.revision and @last_export >= earlier.last_export
+}
+
+// This is also true of an account that isn't frozen.
+fn State.is_frozen_at_closing(self, owner: Str) -> Bool {
+  account = @account(owner)
+  :leaving(id) = account.standing else return true
+  @exports.get((owner, id))?.supplement?.to == account.revision
 }
 
 // The versions that a change took out of their histories, each as its owner and its revision.

@@ -4,6 +4,7 @@ import server/jobs
 import server/store
 import ./export { ExportId }
 import ./records { RecordKey }
+import ./rejection { Rejection }
 import ./state { change_of_export_follows, database, State, two_changes_follow, usual_batch_size }
 
 pub data Sweep {
@@ -31,6 +32,7 @@ pub fn drop_export(edit state: State, owner: Str, id: ExportId) {
   claim state.follows(old state, owner) by { change_of_export_follows(state, old state, owner, id) }
 
   _ = state.export(owner, id)
+  if state.account(owner).standing == :leaving(id) { fail Rejection.frozen }
   state.exports.remove((owner, id))
   state.sweeps.insert((owner, id), Sweep {})
 }

@@ -12,6 +12,7 @@ import server/store
 import ./download
 import ./export { Export, ExportId, PartNumber }
 import ./exporting
+import ./leaving
 import ./manifest
 import ./protocol { Request }
 import ./receipts
@@ -76,6 +77,8 @@ fn serve_account(edit connection: Connection, owner: Str) {
   claim before download.start(owner: named) { named == owner }
   claim before receipts.save(owner: named) { named == owner }
   claim before receipts.pending(owner: named) { named == owner }
+  claim before leaving.leave(owner: named) { named == owner }
+  claim before leaving.stay(owner: named) { named == owner }
 
   loop {
     connection.flush()      // The next request may have arrived already, and may take long.
@@ -172,6 +175,23 @@ fn respond(edit connection: Connection, owner: Str, request: Request) {
       connection.send("OK\n")
     }
     :pending(id) => send_pending(edit connection, owner, id)
+    :leave(id) => {
+      _ = finish_planning(owner, id)
+      database.change(
+        rules.no_caller(),
+        (state, tx) => leaving.leave(edit state, owner, id, tx.now),
+      )
+      supplement = finish_planning(owner, id).latest_section()
+      connection.send("OK {supplement.parts}\n")
+    }
+    :stay => {
+      database.change(rules.no_caller(), (state, tx) => {
+        tx.allow_when_full()
+        leaving.stay(edit state, owner)
+      })
+
+      connection.send("OK\n")
+    }
   }
 }
 
