@@ -32,6 +32,7 @@ pub fn begin(edit state: State, owner: Str, part_limit: PartLimit, now: Moment) 
     change_of_export_follows(state, old state, owner, state.account(owner).last_export)
   }
 
+  state.account(owner).check_present()
   held = state.exports.count_under(owner)
   if held >= max_exports { fail Rejection.quota }
   if held + state.sweeps.count_under(owner) >= max_exports { fail Rejection.busy }
@@ -160,9 +161,10 @@ fn save_parts(edit state: State, owner: Str, id: ExportId, last: PartNumber, par
 }
 
 pub fn list(state: State, owner: Str) -> List<Text> {
-  standing = state.account(owner).standing
+  account = state.account(owner)
+  account.check_present()
   state.exports.all().under(owner).to_list().map((((_, id), export)) => {
-    status = if standing == :leaving(id) {
+    status = if account.standing == :leaving(id) {
       "leaving"
     } else if export.supplement is none {
       "open"

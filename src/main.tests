@@ -396,7 +396,12 @@ test "a frozen account refuses writes, even after a crash, and does everything e
     ])
 
     expect listing("ann", "EXPORTS\n") == ["1 leaving limit=1", "2 open limit=1000"]
-    expect_replies("ann", [("CLOSE 2", "OK 0"), ("DROP 2", "OK"), ("EXPORT 1", "OK 3 2")])
+    expect_replies("ann", [
+      ("CLOSE 2", "OK 0"),
+      ("ERASE 2", "ERR order"),
+      ("DROP 2", "OK"),
+      ("EXPORT 1", "OK 3 2"),
+    ])
     expect restore("ann", 1) == records([("a", "x"), ("b", "y")])
 
     sign_in("neighbor", "anna")
@@ -411,6 +416,7 @@ test "a write after closing makes an export stale, even if it's undone" {
       ("CLOSE 1", "OK 0"),
       ("GOT 1 1 {adds_a}", "OK"),
       ("GOT 1 2 {adds_b}", "OK"),
+      ("ERASE 1", "ERR order"),
       ("PUT c 1\nw", "OK"),
       ("DELETE c", "OK"),
       ("LEAVE 1", "ERR stale"),
@@ -435,6 +441,7 @@ test "a customer who stays keeps the closed export and its receipts" {
 
     expect listing("ann", "EXPORTS\n") == ["1 closed limit=1"]
     expect_replies("ann", [
+      ("ERASE 1", "ERR order"),
       ("DELETE nothing", "ERR missing"),
       ("LEAVE 1", "OK 0"),
       ("PENDING 1", "OK 0"),
@@ -485,6 +492,144 @@ test "a write that races with LEAVE is in the supplement just if it was confirme
     }
 
     expect left == "OK {account.size - 2}\n" and restore("ann", 1) == account
+  })
+}
+
+fn expect_gone(connection: Str, request: Str) {
+  reply = write_bytes(connection, "{request}\n", 10s)
+  expect (request, reply.bytes().utf8_lossy(), reply.is_closed()) == (request, "ERR gone\n", true)
+  close(connection)
+}
+
+// Takes the export from `export_a_and_b` to where it only needs ERASE.
+fn get_ready_to_erase() {
+  expect_replies("ann", [
+    ("LEAVE 1", "OK 0"),
+    ("GOT 1 1 {adds_a}", "OK"),
+    ("GOT 1 2 {adds_b}", "OK"),
+  ])
+}
+
+test "a customer leaves for good, and a neighbor loses nothing" {
+  with_server(() => {
+    export_a_and_b()
+    export_a_and_b("anna")
+    sign_in("earlier")
+    expect_replies("ann", [
+      ("PUT a 1\nz", "OK"),
+      ("LEAVE 1", "OK 1"),
+      ("PENDING 1", "OK 3\n1\n2\n3"),
+      ("GOT 1 3 {edits_a}", "OK"),
+      ("GOT 1 1 {adds_a}", "OK"),
+      ("ERASE 1", "ERR pending"),
+      ("GOT 1 2 {adds_b}", "OK"),
+      ("PENDING 1", "OK 0"),
+      ("ERASE 1", "OK"),
+    ])
+
+    expect_gone("earlier", "GET a")
+    expect_gone("later", "AUTH {token_of("ann")}")
+    kill_and_restart()
+    expect_gone("later", "AUTH {token_of("ann")}")
+
+    wait(2s)
+    sign_in("neighbor", "anna")
+    expect_replies("neighbor", [("GET a", "OK 1\nx"), ("PENDING 1", "OK 2\n1\n2")])
+    expect restore("neighbor", 1) == records([("a", "x"), ("b", "y")])
+  })
+}
+
+test "an empty account can leave" {
+  with_server(() => {
+    sign_in("ann")
+    expect_replies("ann", [
+      ("ERASE 1", "ERR missing"),
+      ("EXPORT 1", "OK 1 0"),
+      ("LEAVE 1", "OK 0"),
+      ("PENDING 1", "OK 0"),
+      ("ERASE 1", "OK"),
+    ])
+
+    expect_gone("ann", "STAY")
+  })
+}
+
+test "every request to an erased account gets ERR gone, and so does AUTH at the limit" {
+  requests: List<Text> = [
+    "PUT a 1\nx",
+    "GET a",
+    "GET nothing",
+    "DELETE a",
+    "EXPORT 1",
+    "EXPORTS",
+    "MANIFEST 1",
+    "FETCH 1 1",
+    "FETCH 2 1",
+    "FETCH 9 1",
+    "CLOSE 2",
+    "DROP 1",
+    "GOT 1 1 {adds_a}",
+    "PENDING 1",
+    "LEAVE 1",
+    "STAY",
+    "ERASE 1",
+    "HELLO",
+    "GET {"k".repeat(2_000)}",
+  ]
+
+  with_server(() => {
+    export_a_and_b()
+    expect send("ann", "EXPORT 1\n") == "OK 2 2\n"
+    for at in 0..99 { sign_in("ann {at}") }
+    expect send("ann 98", "PUT slow 4\nha") == ""
+    get_ready_to_erase()
+    expect send("ann", "ERASE 1\n") == "OK\n"
+
+    expect_gone("extra", "AUTH {token_of("ann")}")
+    expect_gone("ann 98", "lf")
+    for at, request in requests { expect_gone("ann {at}", request) }
+  })
+}
+
+test "ERASE waits for the receipts of parts that an interrupted LEAVE didn't plan" {
+  is_edited = each(false, true)
+  with_server(() => {
+    export_a_and_b()
+    expect_replies("ann", [("GOT 1 1 {adds_a}", "OK"), ("GOT 1 2 {adds_b}", "OK")])
+    if is_edited { put("ann", "a", "z") }
+    interrupt_planning("LEAVE 1\n")
+
+    if is_edited {
+      expect_replies("ann", [("ERASE 1", "ERR pending"), ("GOT 1 3 {edits_a}", "OK")])
+    }
+
+    expect send("ann", "ERASE 1\n") == "OK\n"
+  })
+}
+
+test "ERASE cuts off a download of any export, with no error line among its bytes" {
+  id = each(1, 2)
+  with_server(() => {
+    body = "x".repeat(300_000)
+    sign_in("ann")
+    for key in ["a", "b", "c"] { put("ann", key, body) }
+    part = ["a", "b", "c"].map(key => entry("ADD", key, body)).join("")
+    expect_replies("ann", [
+      ("EXPORT 1000000", "OK 1 1"),
+      ("EXPORT 1000000", "OK 2 1"),
+      ("LEAVE 1", "OK 0"),
+      ("GOT 1 1 {checksum(part)}", "OK"),
+    ])
+
+    sign_in("slow")
+    beginning = write_bytes("slow", "FETCH {id} 1\n", 0s)
+    wait(1s)  // The server sends until the client's buffer is full.
+    expect send("ann", "ERASE 1\n") == "OK\n"
+    rest = write_bytes("slow", "", 10s)
+
+    received = beginning.bytes() + rest.bytes()
+    expect rest.is_closed() and 300_000 < received.size < part.size
+    expect framed(part).bytes.starts_with(received)
   })
 }
 

@@ -20,6 +20,7 @@ pub type Request =
   | pending(id: ExportId)
   | leave(id: ExportId)
   | stay
+  | erase(id: ExportId)
 
 // Returns the token in a connection's first line.
 pub fn parse_sign_in(line: [u8]) -> Text? { Text(try (try line.utf8()).strip_prefix("AUTH ")) }
@@ -42,6 +43,7 @@ pub fn parse(line: [u8]) -> Request? {
     ["PENDING", id] => :pending(try parse_number(id))
     ["LEAVE", id] => :leave(try parse_number(id))
     ["STAY"] => :stay
+    ["ERASE", id] => :erase(try parse_number(id))
     else => none
   }
 }

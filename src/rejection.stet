@@ -7,4 +7,7 @@ pub type Rejection =
   | mismatch  // The checksum isn't the manifest's for that part.
   // The account is leaving, so its records and the export that it leaves with can't change.
   | frozen
-  | stale  // There has been a write since the export was closed.
+  | stale    // There has been a write since the export was closed.
+  | order    // The account isn't leaving with that export.
+  | pending  // One of the export's parts has no receipt.
+  | gone     // The account has been erased.

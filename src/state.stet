@@ -26,6 +26,7 @@ const max_pruned_bytes = 2 * records.max_body_size
 pub type Standing =
   | active
   | leaving(ExportId)  // Frozen at this export's closing time.
+  | erased             // The row stays, so that the name isn't used again.
 
 pub data Account {
   revision: Revision = 0,  // At revision 0, every account is empty.
@@ -35,7 +36,12 @@ pub data Account {
   standing: Standing = :active,
 }
 
+pub fn Account.check_present(self) {
+  if @standing is :erased { fail Rejection.gone }
+}
+
 fn Account.check_writable(self) {
+  @check_present()
   if @standing is :leaving(_) { fail Rejection.frozen }
 }
 
@@ -68,6 +74,12 @@ pub fn State.new() -> State { State {} }
 // ## Records
 
 pub fn State.account(self, owner: Str) -> Account { @accounts.get(owner) else Account {} }
+
+pub fn State.is_erased(self, owner: Str) -> Bool { @account(owner).standing is :erased }
+
+pub fn State.mark_erased(edit self, owner: Str) {
+  @accounts.put(owner, Account { ..@account(owner), records: 0, bytes: 0, standing: :erased })
+}
 
 pub fn State.set_standing(edit self, owner: Str, standing: Standing) {
   @accounts.put(owner, Account { ..@account(owner), standing })
@@ -127,7 +139,9 @@ pub fn State.current(self, owner: Str, key: RecordKey) -> Version {
     fails
   }
 
-  @history_of(owner, key).at(@account(owner).revision) else fail Rejection.missing
+  account = @account(owner)
+  account.check_present()
+  @history_of(owner, key).at(account.revision) else fail Rejection.missing
 }
 
 pub fn State.put(edit self, owner: Str, key: RecordKey, bytes: [u8]) {
@@ -339,12 +353,19 @@ pub fn State.prune(edit self, owner: Str, start: RecordKey, batch_size: Int) -> 
 // ## Exports
 
 pub fn State.export(self, owner: Str, id: ExportId) -> Export {
-  @exports.get((owner, id)) else fail Rejection.missing
+  if @exports.get((owner, id)) is some(export) { return export }
+  @account(owner).check_present()
+  fail Rejection.missing
 }
 
 pub fn State.part(self, owner: Str, id: ExportId, number: PartNumber) -> Part {
   _ = @export(owner, id)  // A dropped export's parts stay in the table until they're swept.
   @parts.get((owner, id, number)) else fail Rejection.missing
+}
+
+// Whether each part that has been planned has a receipt. Counting them doesn't read the rows.
+pub fn State.has_all_receipts(self, owner: Str, id: ExportId, export: Export) -> Bool {
+  @receipts.all().under((owner, id)).count() == export.part_count()
 }
 
 // The revisions that the account's exports read.

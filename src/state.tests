@@ -305,3 +305,36 @@ test "being frozen comes ahead of a quota" {
   leaving.leave(edit state, "ann", 1, Moment.epoch())
   expect state.put("ann", "extra", "") fails :frozen
 }
+
+// Ann is leaving with export 1, and has given receipts for these of its parts.
+fn leaving_at(stage: Stage, numbers: [PartNumber]) -> State {
+  var state = export_at(stage)
+  leaving.leave(edit state, "ann", 1, Moment.epoch())
+  for number in numbers { give_receipt(edit state, 1, number) }
+  state
+}
+
+fn may_erase(before: State) -> Bool {
+  is_allowed(before, state => {
+    state.mark_erased("ann")
+    sweeping.drop_export(edit state, "ann", 1)
+  })
+}
+
+test "an account is only erased while it's frozen, with a whole plan and every receipt" {
+  var ready = leaving_at(:closed, [1, 2])
+  expect may_erase(ready)
+  expect not is_allowed(ready, state => state.mark_erased("ann"))  // Its export has to go too.
+  expect not may_erase(leaving_at(:closed, [each(1, 2)]))
+  expect not may_erase(leaving_at(:closing, [1]))
+
+  leaving.stay(edit ready, "ann")
+  expect not may_erase(ready)
+}
+
+test "an erased account can't be brought back" {
+  var before = leaving_at(:closed, [1, 2])
+  expect leaving.erase(edit before, "ann", 1, 10)
+  expect not is_allowed(before, state => state.set_standing("ann", :active))
+  expect not is_allowed(before, state => { _ = state.new_export_id("ann") })
+}

@@ -56,6 +56,16 @@ pub State is saved_state.Stored {
       frozen_at_closing and exports_stay,
     )
 
+    erasures_are_due = after.accounts.all_changes(before.accounts, (owner, _, _) => {
+      not after.is_erased(owner)
+        or (before.may_be_erased(owner) and after.exports.count_under(owner) == 0)
+    })
+
+    tx.guard_rule("erasing needs every receipt, and leaves no export", erasures_are_due)
+
+    erased_stay = after.accounts.all_old_rows(before.accounts, was => was.standing is not :erased)
+    tx.guard_rule("an erased account never comes back", erased_stay)
+
     past_is_fixed = after.histories.all_changes(before.histories, ((owner, _), was, now) => {
       after.pins(owner).all(pin => was?.at(pin) == now?.at(pin))
     })
@@ -101,6 +111,12 @@ fn State.is_frozen_at_closing(self, owner: Str) -> Bool {
   account = @account(owner)
   :leaving(id) = account.standing else return true
   @exports.get((owner, id))?.supplement?.to == account.revision
+}
+
+fn State.may_be_erased(self, owner: Str) -> Bool {
+  :leaving(id) = @account(owner).standing else return false
+  export = @exports.get((owner, id)) else return false
+  export.planning is none and @has_all_receipts(owner, id, export)
 }
 
 // The versions that a change took out of their histories, each as its owner and its revision.

@@ -43,13 +43,14 @@ pub fn handle_connection(edit connection: Connection, tokens: config.Tokens) {
     any auth_throttle.verify_token_text(_, _, _) returned :valid(verified) { verified == served }
   }
 
-  claim never uses saved_state.Store except [serve_account]
+  claim never uses saved_state.Store except [serve_account, is_gone]
 
   connection.mark_idle()
   token = protocol.parse_sign_in(connection.read_line(protocol.max_line_size))
     else return connection.send("ERR denied\n")
 
   match auth_throttle.verify_token_text(connection.socket, token, tokens) {
+    :valid(owner) if is_gone(owner) => connection.send("ERR gone\n")
     :valid(owner) => {
       served = slots.try_run(connections_per_account, owner, () => {
         connection.send("OK\n")
@@ -62,6 +63,8 @@ pub fn handle_connection(edit connection: Connection, tokens: config.Tokens) {
     :try_later => connection.send("ERR busy\n")
   }
 }
+
+fn is_gone(owner: Str) -> Bool { database.state().is_erased(owner) }
 
 // No request names an account, so a client can only reach the one that it signed in to.
 fn serve_account(edit connection: Connection, owner: Str) {
@@ -79,12 +82,16 @@ fn serve_account(edit connection: Connection, owner: Str) {
   claim before receipts.pending(owner: named) { named == owner }
   claim before leaving.leave(owner: named) { named == owner }
   claim before leaving.stay(owner: named) { named == owner }
+  claim before leaving.erase(owner: named) { named == owner }
 
   loop {
     connection.flush()      // The next request may have arrived already, and may take long.
     connection.mark_idle()  // A shutdown doesn't wait for a connection that is between requests.
     respond(edit connection, owner, read_request(edit connection)) catch e {
       match e {
+        Rejection(:gone) => return connection.send("ERR gone\n")
+        Malformed(_) | EndReason(:too_long) if is_gone(owner) =>
+          return connection.send("ERR gone\n")
         Rejection(reason) => connection.send("ERR {reason.name}\n")
         // What follows may be a record's body, which mustn't be run as commands.
         Malformed(_) => return connection.send("ERR bad\n")
@@ -192,6 +199,21 @@ fn respond(edit connection: Connection, owner: Str, request: Request) {
 
       connection.send("OK\n")
     }
+    :erase(id) => {
+      erase_account(owner, id)
+      connection.send("OK\n")
+    }
+  }
+}
+
+fn erase_account(owner: Str, id: ExportId) {
+  loop {
+    is_erased = database.change(rules.no_caller(), (state, tx) => {
+      tx.allow_when_full()
+      leaving.erase(edit state, owner, id, usual_batch_size)
+    })
+
+    if is_erased { return }
   }
 }
 
