@@ -4,6 +4,7 @@ import sha256
 import ./download
 import ./export { ExportId, PartNumber }
 import ./exporting
+import ./leaving
 import ./receipts
 import ./state { State }
 import ./sweeping
@@ -22,6 +23,13 @@ pub fn planned_export(edit state: State, part_limit: Int) -> ExportId {
 
 pub fn give_receipt(edit state: State, id: ExportId, number: PartNumber) {
   receipts.save(edit state, "ann", id, number, state.part("ann", id, number).checksum)
+}
+
+pub fn erase_with(edit state: State, id: ExportId) {
+  leaving.leave(edit state, "ann", id, Moment.epoch())
+  plan(edit state, id)
+  for number in 1..=state.export("ann", id).part_count() { give_receipt(edit state, id, number) }
+  expect leaving.erase(edit state, "ann", id, 2)
 }
 
 pub fn sweep_all(edit state: State) {

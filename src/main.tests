@@ -1,8 +1,8 @@
 // These tests run the real main on a simulated network, disk and clock.
 import tasks
 import server/scenarios {
-  checkpoint, close, kill, power_loss, send_sigterm, set_disk_fault, start, write_bytes,
-  write_bytes_until, wait,
+  checkpoint, close, count_files_containing, kill, power_loss, send_sigterm, set_disk_fault, start,
+  write_bytes, write_bytes_until, wait,
 }
 import ./helpers { apply, checksum, entry }
 import ./state { usual_batch_size }
@@ -630,6 +630,37 @@ test "ERASE cuts off a download of any export, with no error line among its byte
     received = beginning.bytes() + rest.bytes()
     expect rest.is_closed() and 300_000 < received.size < part.size
     expect framed(part).bytes.starts_with(received)
+  })
+}
+
+test "an erased account's bytes are out of the data folder in a day, even with restarts" {
+  restarts = each(1, 6)
+  with_server(() => {
+    sign_in("ann")
+    sign_in("anna", "anna")
+    put("anna", "note", "neighbor's body")
+    put("ann", "private-key", "older body")
+    expect send("ann", "EXPORT 1\n") == "OK 1 1\n"
+    put("ann", "private-key", "current body")
+    receipt = checksum(entry("ADD", "private-key", "current body"))
+    expect_replies("ann", [
+      ("EXPORT 1", "OK 2 1"),
+      ("LEAVE 2", "OK 0"),
+      ("GOT 2 1 {receipt}", "OK"),
+    ])
+    traces = ["private-key", "older body", "current body"]
+    for text in traces { expect count_files_containing(text) > 0 }
+
+    expect send("ann", "ERASE 2\n") == "OK\n"
+    for _ in 0..restarts {
+      kill()
+      start([])
+      wait(24h / restarts, jumps: 24 / restarts)
+    }
+
+    for text in traces { expect count_files_containing(text) == 0 }
+    expect count_files_containing("neighbor's body") > 0
+    expect_gone("later", "AUTH {token_of("ann")}")
   })
 }
 

@@ -309,8 +309,9 @@ fn State.save_history(
   }
 }
 
-// Removes the versions that are no longer needed from a batch of records. Returns the key at which
-// the next batch starts, or none if this one reached the account's last record.
+// Removes the versions that are no longer needed from a batch of records, which in an erased
+// account is all of them. Returns the key at which the next batch starts, or none if this one
+// reached the account's last record.
 pub fn State.prune(edit self, owner: Str, start: RecordKey, batch_size: Int) -> RecordKey? {
   // **A sweep keeps the current records.**
   claim if (old self).has_valid_records(owner) {
@@ -325,23 +326,27 @@ pub fn State.prune(edit self, owner: Str, start: RecordKey, batch_size: Int) -> 
   claim @follows(old self, owner) by { change_of_records_follows(self, old self, owner) }
 
   proof nothing_is_pruned_yet(self, owner)
+  account = @account(owner)
   pins = @pins(owner)
   rows = @histories.all().under(owner).from((owner, start)).limit(batch_size + 1).to_list()
   var room = max_pruned_bytes
-  for visited, ((_, key), past) in rows {
+  for visited, ((_, key), stored) in rows {
     invariant @is_pruned_from(old self, owner)
     invariant every i in visited..rows.size {
       identical(@histories.row(rows[i].0), some(rows[i].1))
     }
 
     if visited == batch_size { return key }
+    var past = stored
+    if account.standing is :erased { past.delete(account.revision) }
     unneeded = past.unneeded(pins)
     if unneeded.is_empty() { continue }
 
     spec ready = self
-    prove identical(@histories.row((owner, key)), some(past))
+    spec unpruned = past
+    prove identical(@histories.row((owner, key)), some(stored))
     @save_history(owner, key, past, room)
-    proof pruning_goes_on(self, ready, old self, owner, key, past)
+    proof pruning_goes_on(self, ready, old self, owner, key, unpruned)
 
     room -= unneeded.sum(version => Int(version.size))
     if room < 0 { return key }  // Some of its versions are left for the next batch.

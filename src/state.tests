@@ -1,6 +1,6 @@
 import ./exporting
 import ./leaving
-import ./helpers { give_receipt, planned_export }
+import ./helpers { erase_with, give_receipt, planned_export }
 
 fn State.get(self, owner: Str, key: RecordKey) -> List<u8> { @body(owner, @current(owner, key)) }
 
@@ -80,10 +80,7 @@ fn State.remove_some(edit self, removal: Removal) {
   expect removed.sum(((_, chunk)) => chunk.bytes.size) <= 8 << 20
 }
 
-test "no change removes over 8 MiB of bodies, and yet all the old ones go" (
-  exports: Exports,
-  removals: List<Removal>,
-) {
+fn state_after(exports: [Edits]) -> State {
   var state = State.new()
   for edits in exports {
     state.put_zeros(edits.key, edits.before_export)
@@ -92,11 +89,27 @@ test "no change removes over 8 MiB of bodies, and yet all the old ones go" (
     exporting.close(edit state, "ann", id, Moment.epoch())
   }
 
+  state
+}
+
+test "no change removes over 8 MiB of bodies, and yet all the old ones go" (
+  exports: Exports,
+  removals: List<Removal>,
+) {
+  var state = state_after(exports)
   for key in FilmKey.all { state.put_zeros(key, 0) }
   for id in 1..=exports.size { sweeping.drop_export(edit state, "ann", id) }
   for removal in removals { state.remove_some(removal) }
   while state.sweeps.size() > 0 { state.remove_some(:sweep) }
   expect state.bodies.size() == state.account("ann").records
+}
+
+test "nor does the sweep of an erased account, and every body goes" (exports: Exports) {
+  if exports.is_empty() { return }
+  var state = state_after(exports)
+  erase_with(edit state, exports.size)
+  while state.sweeps.size() > 0 { state.remove_some(:sweep) }
+  expect state.bodies.size() == 0 and state.histories.size() == 0
 }
 
 test "an account at its quota of records can still edit one" {

@@ -1,5 +1,6 @@
 // Dropping an export. It's gone for clients at once, and a background sweep then removes its plan,
-// its receipts and the old versions that only it needed.
+// its receipts and the old versions that only it needed. In an erased account, it removes the
+// records too.
 import server/jobs
 import server/store
 import ./export { ExportId }

@@ -1,5 +1,5 @@
 import ./exporting
-import ./helpers { entry, fetch, give_receipt, planned_export, sweep_all }
+import ./helpers { entry, erase_with, fetch, give_receipt, planned_export, sweep_all }
 
 test "a sweep removes what only the dropped export needed" {
   var state = State.new()
@@ -44,4 +44,27 @@ test "a sweep removes the dropped export's receipts, and no others" {
   expect give_receipt(edit state, dropped, 1) fails :missing
   sweep_all(edit state)
   expect state.receipts.all().keys() == [("ann", kept, 2)]
+}
+
+test "the sweeps of an erased account leave none of its rows, even with an older sweep under way" {
+  var state = State.new()
+  for key in ["!", "a", "b", "c", "~"] {
+    for owner in ["an", "ann", "anna"] { state.put(owner, key, "first") }
+  }
+
+  (dropped, other) = (planned_export(edit state, 1), planned_export(edit state, 1))
+  for id in [dropped, other] { give_receipt(edit state, id, 5) }
+  state.put("ann", "a", "second")
+  state.delete("ann", "b")
+  drop_export(edit state, "ann", dropped)
+  for _ in 0..each(0..=2) { sweep_batch(edit state, "ann", dropped, 2) }
+
+  last = planned_export(edit state, 1_000)
+  erase_with(edit state, last)
+  sweep_all(edit state)
+  expect (state.exports.size(), state.parts.size(), state.receipts.size()) == (0, 0, 0)
+  expect (state.histories.size(), state.bodies.size()) == (10, 10)
+  for owner in ["an", "anna"] {
+    expect (state.histories.count_under(owner), state.bodies.count_under(owner)) == (5, 5)
+  }
 }
