@@ -675,6 +675,9 @@ type Action =
   | close(id: Few)
   | drop(id: Few)
   | use_up_exports
+  | got(id: Few, number: Few)
+  | leave(id: Few)
+  | stay
 
 data Turn { own: Action, neighbors: Action }
 type Turns = List<Turn> where it.size <= 8
@@ -688,17 +691,27 @@ fn act(owner: Str, action: Action, word: Str) -> Text {
     :close(id) => "CLOSE {id}\n"
     :drop(id) => "DROP {id}\n"
     :use_up_exports => "EXPORT 1\n".repeat(9)
+    :got(id, number) => "GOT {id} {number} {listed_checksum(owner, id, number)}\n"
+    :leave(id) => "LEAVE {id}\n"
+    :stay => "STAY\n"
   })
 
   if action is :drop(_) { wait(2s) }  // for the sweep
   reply
 }
 
+// If there's no such part, it's some other part's.
+fn listed_checksum(owner: Str, id: Int, number: Int) -> Text {
+  manifest = send(owner, "MANIFEST {id}\n")
+  line = manifest.lines().first_where(it => it.starts_with("part {number} ")) else return adds_a
+  line.last_bytes(64)
+}
+
 // The replies to every request that only reads, without their times.
 fn look_around(owner: Str) -> Text {
   var requests = "EXPORTS\n"
   for few in 1..=2 {
-    requests.add("GET {few}\nMANIFEST {few}\nFETCH {few} 1 80\n")
+    requests.add("GET {few}\nMANIFEST {few}\nFETCH {few} 1 80\nPENDING {few}\n")
     for number in 1..=4 { requests.add("FETCH {few} {number}\n") }
   }
 
@@ -733,12 +746,15 @@ test "no reply in an export's life depends on how far a neighbor's has got" {
     :export(1),
     :delete(1),
     :close(1),
+    :got(1, 2),
+    :leave(1),
     :use_up_exports,
+    :stay,
     :drop(1),
     :delete(1),
   ]
 
-  lead = each(0, 2, 5, 7)
+  lead = each(0, 2, 5, 7, 10)
   expect_neighbors_are_unseen(List.filled_by(life.size, at => {
     Turn { own: life[at], neighbors: life[(at + lead) % life.size] }
   }))
@@ -858,7 +874,7 @@ test "an export whose reply was lost is listed, even if it's still being saved" 
 }
 
 test "EXPORTS settles what became of any request about exports that got no reply" {
-  request = each("EXPORT 1", "CLOSE 1", "DROP 1")
+  request = each("EXPORT 1", "CLOSE 1", "DROP 1", "LEAVE 1")
   patience = each(0.2s, 1.2s, 2.2s)
   is_behind_a_neighbor = each(false, true)
   with_server(() => {
@@ -889,6 +905,75 @@ test "whatever fails, closing can be repeated, and a sweep spares other exports"
     sign_in("after")
     expect send("after", "CLOSE 2\n") == "OK 3\n"
     expect restore("after", 2) == racing_moments()[3]
+  })
+}
+
+test "whatever fails, a confirmed receipt, freeze or erasure is kept" {
+  with_server(() => {
+    export_a_and_b()
+    export_a_and_b("anna")
+    requests = "GOT 1 1 {adds_a}\nLEAVE 1\nGOT 1 2 {adds_b}\nERASE 1\n"
+    confirmed = simulate(() => {
+      reply = write_bytes_until("ann", requests, 10s, it => it.bytes() == "OK\nOK 0\nOK\nOK\n")
+      wait(2s)  // for the sweep
+      reply.bytes().utf8_lossy().count("OK")
+    })
+
+    // What the account looks like after each of those requests in turn.
+    stages: List<Text> = [
+      "OK\nOK 2\n1\n2\nERR missing\n",
+      "OK\nOK 1\n2\nERR missing\n",
+      "OK\nOK 1\n2\nERR frozen\n",
+      "OK\nOK 0\nERR frozen\n",
+      "ERR gone\n",
+    ]
+
+    probe = "AUTH {token_of("ann")}\nPENDING 1\nDELETE nothing\n"
+    seen = write_bytes_until("after", probe, 10s, _ => false).bytes().utf8_lossy()
+    expect stages[confirmed..].has(seen)
+    if seen != "ERR gone\n" {
+      expect restore("after", 1) == records([("a", "x"), ("b", "y")])
+    }
+
+    sign_in("neighbor", "anna")
+    expect restore("neighbor", 1) == records([("a", "x"), ("b", "y")])
+  })
+}
+
+test "whatever fails, a confirmed STAY is kept" {
+  with_server(() => {
+    export_a_and_b()
+    get_ready_to_erase()
+    reply = simulate(() => send("ann", "STAY\n"))
+
+    sign_in("after")
+    deleted = send("after", "DELETE a\n")
+    expect deleted == "OK\n" or (deleted == "ERR frozen\n" and reply != "OK\n")
+    expect send("after", "PENDING 1\n") == "OK 0\n"
+  })
+}
+
+test "if ERASE races with STAY and a write, either it wins or they do" {
+  with_server(() => {
+    export_a_and_b()
+    get_ready_to_erase()
+    sign_in("doubter")
+    if each(false, true) { set_disk_fault(:slow(1s)) }
+    replies = simulate(
+      only: [],
+      () => tasks.all(
+        () => send("ann", "ERASE 1\n"),
+        () => write_bytes_until("doubter", "STAY\nPUT c 1\nw\n", 10s, _ => false)
+          .bytes()
+          .utf8_lossy(),
+      ),
+    )
+
+    if replies.0 == "OK\n" {
+      expect replies.1 == "ERR gone\n"
+    } else {
+      expect replies == ("ERR order\n", "OK\nOK\n") and send("ann", "GET c\n") == "OK 1\nw\n"
+    }
   })
 }
 

@@ -3,8 +3,10 @@
 import sim
 import server/saved_state
 import ./exporting
-import ./helpers { apply, checksum, fetch, plan, sweep_all }
+import ./helpers { apply, checksum, fetch, give_receipt, plan, sweep_all }
+import ./leaving
 import ./manifest
+import ./receipts
 import ./rejection { Rejection }
 import ./state { State }
 import ./sweeping
@@ -16,38 +18,64 @@ data ModelExport {
   limit: Int,
   at_moment: Records,
   at_closing: Records? = none,
-  fetched: List<Text> = [],  // What each part was the first time.
+  fetched: List<Text> = [],          // What each part was the first time.
+  received: Map<Int, Text> = Map(),  // The parts that the customer has given receipts for.
+  is_stale: Bool = false,
 }
 
-type World { state: State, records: Records = Map(), exports: List<ModelExport> = [] }
+type World {
+  state: State,
+  records: Records = Map(),
+  exports: List<ModelExport> = [],
+  leaving_with: Int? = none,
+}
 
 const keys: List<Text> = ["!", "a", "ab", "b", "c", "~"]
 
 fn World.take_random_step(edit self, step: Int) {
   key = keys[Sim.below(keys.size)]
-  match Sim.below(12) {
+  match Sim.below(16) {
+    0..=5 if @leaving_with is not none => {
+      expect @state.put("ann", key, "refused") fails :frozen
+      expect @state.delete("ann", key) fails :frozen
+    }
     0..=3 => {
       body = "{step}\n".repeat(Sim.below(4) * 15)
       @state.put("ann", key, body)
       @records[key] = body
+      @note_write()
     }
-    4 | 5 => if @records.swap_remove(key) is not none { @state.delete("ann", key) }
+    4 | 5 => if @records.swap_remove(key) is not none {
+      @state.delete("ann", key)
+      @note_write()
+    } else {
+      expect @state.delete("ann", key) fails :missing
+    }
     6 => @state.put(["an", "anna"][Sim.below(2)], key, "someone else's")
-    7 => if @exports.size + @state.sweeps.size() < 8 {
-      limit = [1, 75, 160, 300, 10_000][Sim.below(5)]
-      id = exporting.begin(edit @state, "ann", limit, Moment.epoch())
-      @exports.push(ModelExport { id, limit, at_moment: @records })
-    }
+    7 => if @exports.size + @state.sweeps.size() < 8 { @begin_export() }
     8 => for (owner, id) in @state.sweeps.all().keys() {
       sweeping.sweep_batch(edit @state, owner, id, 2)
     }
-    else => if not @exports.is_empty() { @advance_export(Sim.below(@exports.size)) }
+    9 => @stay()
+    10..=12 => if not @exports.is_empty() { @advance_export(Sim.below(@exports.size)) }
+    else => if not @exports.is_empty() { @advance_leaving(Sim.below(@exports.size)) }
   }
+}
+
+fn World.note_write(edit self) {
+  for edit export in @exports { export.is_stale = export.at_closing is not none }
+}
+
+fn World.begin_export(edit self) {
+  limit = [1, 75, 160, 300, 10_000][Sim.below(5)]
+  id = exporting.begin(edit @state, "ann", limit, Moment.epoch())
+  @exports.push(ModelExport { id, limit, at_moment: @records })
 }
 
 fn World.advance_export(edit self, index: Int) {
   id = @exports[index].id
   match Sim.below(6) {
+    0 if @leaving_with == id => expect sweeping.drop_export(edit @state, "ann", id) fails :frozen
     0 => {
       sweeping.drop_export(edit @state, "ann", id)
       _ = @exports.remove(index)
@@ -62,6 +90,66 @@ fn World.close(edit self, index: Int) {
   plan(edit @state, export.id)
   exporting.close(edit @state, "ann", export.id, Moment.epoch())
   if export.at_closing is none { export.at_closing = @records }
+}
+
+fn World.advance_leaving(edit self, index: Int) {
+  id = @exports[index].id
+  part_count = @state.export("ann", id).part_count()
+  match Sim.below(5) {
+    0 => @leave(index)
+    // It's tried on a copy, so that the run goes on.
+    1 => {
+      var fork = copy self
+      _ = fork.erase(index)
+    }
+    else => if part_count > 0 { @receive(index, 1 + Sim.below(part_count)) }
+  }
+}
+
+fn World.receive(edit self, index: Int, number: Int) {
+  edit export = @exports[index]
+  expect receipts.save(edit @state, "ann", export.id, number, [0; 32]) fails :mismatch
+  export.received[number] = fetch(@state, export.id, number)
+  give_receipt(edit @state, export.id, number)
+}
+
+fn World.leave(edit self, index: Int) {
+  edit export = @exports[index]
+  plan(edit @state, export.id)
+  if @leaving_with is some(other) and other != export.id {
+    expect leaving.leave(edit @state, "ann", export.id, Moment.epoch()) fails :frozen
+  } else if export.is_stale {
+    expect leaving.leave(edit @state, "ann", export.id, Moment.epoch()) fails :stale
+  } else {
+    leaving.leave(edit @state, "ann", export.id, Moment.epoch())
+    @leaving_with = export.id
+    if export.at_closing is none { export.at_closing = @records }
+  }
+}
+
+fn World.stay(edit self) {
+  leaving.stay(edit @state, "ann")
+  @leaving_with = none
+}
+
+// Returns whether the account was erased.
+fn World.erase(edit self, index: Int) -> Bool {
+  export = copy @exports[index]
+  if @leaving_with != export.id {
+    expect leaving.erase(edit @state, "ann", export.id, 2) fails :order
+    return false
+  }
+
+  while not (leaving.erase(edit @state, "ann", export.id, 2) catch :pending {
+    expect export.received.size < @state.export("ann", export.id).part_count()
+    return false
+  }) {}
+
+  // What the customer holds is all that they had.
+  var copied = Records()
+  for number in export.received.keys().sorted() { _ = apply(edit copied, export.received[number]) }
+  expect copied == @records
+  true
 }
 
 // Fetches every part that has been planned, and checks it against the rules in NOTES.md.
@@ -84,6 +172,9 @@ fn ModelExport.check(edit self, state: State) {
     }
   }
 
+  numbers = List.filled_by(saved.part_count(), at => at + 1)
+  expect receipts.pending(state, "ann", @id, 1, numbers.size)
+    == numbers.filter(number => not @received.has(number))
   expect saved.snapshot.records == @at_moment.size
   expect saved.supplement?.records == @at_closing?.size
   if saved.planning is none { expect copied == (@at_closing else @at_moment) }
@@ -106,7 +197,7 @@ fn World.check(edit self) {
 test "every export agrees with plain copies of the account, whatever happens around it" {
   simulate(() => {
     var world = World { state: State.new() }
-    for step in 0..80 {
+    for step in 0..110 {
       world.take_random_step(step)
       world.check()
     }
@@ -119,11 +210,12 @@ test "every export agrees with plain copies of the account, whatever happens aro
     world.check()
 
     // Once every export is dropped and swept, only the current records are left.
+    world.stay()
     for export in world.exports { sweeping.drop_export(edit world.state, "ann", export.id) }
     sweep_all(edit world.state)
     expect world.state.bodies.count_under("ann") == world.records.size
     expect world.state.histories.count_under("ann") == world.records.size
-    expect world.state.parts.size() == 0
+    expect world.state.parts.size() == 0 and world.state.receipts.size() == 0
     for key, body in world.records {
       expect world.state.body("ann", world.state.current("ann", key)) == body
     }
@@ -134,7 +226,7 @@ test "every export agrees with plain copies of the account, whatever happens aro
 test "the rules allow every step" {
   simulate(() => {
     var world = World { state: State.new() }
-    for step in 0..80 {
+    for step in 0..110 {
       world.expect_allowed(it => it.take_random_step(step))
 
       // The server never plans and closes in one change, so don't leave that to the next step.
@@ -145,6 +237,52 @@ test "the rules allow every step" {
       }
     }
   })
+}
+
+test "an account can always leave, and only its own rows go" {
+  simulate(() => {
+    var world = World { state: State.new() }
+    for step in 0..Sim.below(110) { world.take_random_step(step) }
+    index = world.get_ready_to_erase()
+    neighbors = world.neighbors_records()
+
+    world.expect_allowed(it => { expect it.erase(index) })
+    while not world.state.sweeps.all().keys().is_empty() {
+      sweeps = world.state.sweeps.all().keys()
+      (owner, id) = sweeps[Sim.below(sweeps.size)]
+      world.expect_allowed(it => sweeping.sweep_batch(edit it.state, owner, id, 2))
+      for key in keys { expect world.state.current("ann", key) fails :gone }
+    }
+
+    expect world.neighbors_records() == neighbors
+    expect world.state.histories.size() == neighbors.size
+    expect world.state.bodies.size() == neighbors.size
+    expect world.state.exports.size() + world.state.parts.size() + world.state.receipts.size() == 0
+  })
+}
+
+// Returns the index of the export to erase with.
+fn World.get_ready_to_erase(edit self) -> Int {
+  @stay()
+  if @exports.all(export => export.is_stale) {
+    if @exports.pop() is some(stale) { sweeping.drop_export(edit @state, "ann", stale.id) }
+    if @exports.size + @state.sweeps.size() >= 8 { sweep_all(edit @state) }
+    @begin_export()
+  }
+
+  index = @exports.find_where(export => not export.is_stale) else panic("one was just begun")
+  id = @exports[index].id
+  @leave(index)
+  plan(edit @state, id)
+  for number in 1..=@state.export("ann", id).part_count() { @receive(index, number) }
+  index
+}
+
+fn World.neighbors_records(self) -> List<(Text, Text, List<u8>)> {
+  @state.histories.all()
+    .keys()
+    .filter(((owner, _)) => owner != "ann")
+    .map(((owner, key)) => { (owner, key, @state.body(owner, @state.current(owner, key))) })
 }
 
 fn World.expect_allowed(edit self, make_change: fn(edit World) fails Rejection) {
