@@ -12,7 +12,7 @@ import sys
 import time
 from concurrent.futures import ThreadPoolExecutor
 
-SMALL_RECORDS, LARGE_RECORDS = map(int, sys.argv[1:] or (3000, 24))
+SMALL_RECORDS, LARGE_RECORDS = map(int, sys.argv[1:3] or (3000, 24))
 PORT = int(os.environ["PORT"])
 TOKEN, NEIGHBOR_TOKEN = os.urandom(16).hex(), os.urandom(16).hex()
 MAX_BODY = 4 << 20

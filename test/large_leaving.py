@@ -1,0 +1,107 @@
+#!/usr/bin/env python3
+"""A large account leaves, and the server is killed just after it confirms ERASE. The account has to
+stay gone and its disk space has to come free, while a neighbor is served throughout.
+
+usage: PROGRAM=… PORT=… large_leaving.py [SMALL_RECORDS LARGE_RECORDS BYTES_LEFT], in an empty
+folder. It ends once the store is down to BYTES_LEFT. The store takes a minute to merge its last
+files, so only slow/full_account.sh waits for those.
+"""
+import glob
+import os
+import sys
+import time
+from concurrent.futures import ThreadPoolExecutor
+
+from export import MAX_BODY, NEIGHBOR_TOKEN, TOKEN, Client, report, start_server, write_all
+
+SMALL_RECORDS, LARGE_RECORDS, BYTES_LEFT = map(int, sys.argv[1:] or (200_000, 60, 100 << 20))
+CLIENTS = 64
+
+
+def ask_all(requests):
+    """Sends them on many connections at once, so that they share syncs. Each has to get OK."""
+
+    def ask_share(first):
+        client, share = Client(), requests[first::CLIENTS]
+        for at in range(0, len(share), 100):
+            batch = share[at : at + 100]
+            client.socket.sendall("".join(batch).encode())
+            assert [client.input.readline() for _ in batch] == [b"OK\n"] * len(batch)
+
+    with ThreadPoolExecutor(CLIENTS) as pool:
+        list(pool.map(ask_share, range(CLIENTS)))
+
+
+def pending(client, export):
+    (count,) = client.ask(f"PENDING {export}")
+    return [int(client.input.readline()) for _ in range(count)]
+
+
+def stored_bytes():
+    """The size of the files that hold records, plans and receipts. It leaves out the store's
+    journal, which is only rewritten a few times a day."""
+    try:
+        return sum(map(os.path.getsize, glob.glob("data/store/*.table")))
+    except FileNotFoundError:  # It has just been merged into another.
+        return stored_bytes()
+
+
+def serve_neighbor(client):
+    """Returns how long it took."""
+    began = time.monotonic()
+    client.put("visit", b"again")
+    assert client.reply_to("GET kept") + client.input.readline() == b"OK 4\nmine\n"
+    return time.monotonic() - began
+
+
+os.environ["STET_MEMORY"] = "256M"
+server = start_server()
+try:
+    Client(NEIGHBOR_TOKEN).put("kept", b"mine")
+    ask_all([f"PUT small/{i} 10\n{i:010}\n" for i in range(SMALL_RECORDS)])
+    large = [f"large/{i}" for i in range(LARGE_RECORDS)]
+    write_all({}, large, MAX_BODY, clients=4)
+    client = Client()
+    older, _ = client.ask("EXPORT 1000000000")
+    write_all({}, large, MAX_BODY, clients=4)
+    report("wrote the account", server)
+
+    export, part_count = client.ask("EXPORT 1")
+    client.put("late", b"x")
+    assert part_count == SMALL_RECORDS + LARGE_RECORDS and client.ask(f"LEAVE {export}") == [1]
+    report("left, with a part for each record", server)
+    assert pending(client, export) == list(range(1, part_count + 2))
+    report("listed them all as pending", server)
+
+    parts = enumerate(client.parts(export), 1)
+    receipts = [f"GOT {export} {number} {part['checksum']}\n" for number, part in parts]
+    held_back = [1, 1000, 1001, len(receipts)]
+    ask_all([line for number, line in enumerate(receipts, 1) if number not in held_back])
+    report("gave nearly every receipt", server)
+    assert pending(client, export) == held_back
+    report("listed the rest", server)
+    for number in held_back:
+        assert client.reply_to(f"ERASE {export}") == b"ERR pending\n"
+        ask_all([receipts[number - 1]])
+
+    assert stored_bytes() > LARGE_RECORDS * MAX_BODY
+    began = time.monotonic()
+    client.ask(f"ERASE {export}")
+    assert time.monotonic() - began < 5, "ERASE wasn't prompt"
+    report("erased", server)
+    server.kill()
+    server.wait()
+
+    server = start_server()
+    assert Client(None).reply_to(f"AUTH {TOKEN}") == b"ERR gone\n"
+    neighbor, slowest, deadline = Client(NEIGHBOR_TOKEN), 0, time.monotonic() + 300
+    while stored_bytes() > BYTES_LEFT:
+        assert time.monotonic() < deadline, f"{stored_bytes()} bytes are left"
+        slowest = max(slowest, serve_neighbor(neighbor))
+        time.sleep(0.05)
+    report(f"freed the disk, and the neighbor waited {slowest:.2f} s at most", server)
+    assert slowest < 10
+    serve_neighbor(neighbor)
+    assert Client(None).reply_to(f"AUTH {TOKEN}") == b"ERR gone\n"
+finally:
+    server.kill()
