@@ -50,6 +50,8 @@ pub fn Export.latest_section(self) -> edit Section {
 // The supplement's parts are numbered on from the snapshot's.
 pub fn Export.part_count(self) -> Int { @snapshot.parts + (@supplement?.parts else 0) }
 
+pub spec fn Export.last_part(self) -> Int { @snapshot.parts + (@supplement?.parts else 0) }
+
 pub fn Export.section_of(self, number: PartNumber) -> Section {
   if number <= @snapshot.parts { @snapshot } else { @latest_section() }
 }

@@ -47,6 +47,7 @@ spec fn State.has_same_export(self, other: State, owner: Str, id: ExportId) -> B
   identical(@exports.row((owner, id)), other.exports.row((owner, id)))
     and identical(@sweeps.row((owner, id)), other.sweeps.row((owner, id)))
     and @has_same_parts(other, owner, id)
+    and @has_same_receipts(other, owner, id)
 }
 
 pub proof fn account_begins_empty(state: State, owner: Str) {
@@ -56,6 +57,7 @@ pub proof fn account_begins_empty(state: State, owner: Str) {
 
 proof fn change_of_records_follows(after: State, before: State, owner: Str) {
   require if before.has_valid_records(owner)
+      and not before.is_erased(owner)
       and after.account(owner).revision == before.account(owner).revision {
     every key: RecordKey { after.keeps_current(before, owner, key) }
   }
@@ -63,8 +65,13 @@ proof fn change_of_records_follows(after: State, before: State, owner: Str) {
   require after.changes_only(before, owner), after.account(owner).continues(before.account(owner))
   require identical(after.exports, before.exports),
     identical(after.parts, before.parts),
+    identical(after.receipts, before.receipts),
     identical(after.sweeps, before.sweeps)
-  require every key: RecordKey { after.keeps_exported(before, owner, key) }
+  require after.account(owner).standing == before.account(owner).standing
+  require before.account(owner).standing is :active
+    or after.account(owner).revision == before.account(owner).revision
+  require before.is_erased(owner)
+    or every key: RecordKey { after.keeps_exported(before, owner, key) }
   require if before.has_valid_records(owner) {
     after.has_valid_records(owner) and after.keeps_bodies(before, owner)
   }
@@ -85,7 +92,9 @@ proof fn write_follows(after: State, before: State, owner: Str, key: RecordKey) 
   require after.changes_only(before, owner), after.account(owner).continues(before.account(owner))
   require identical(after.exports, before.exports),
     identical(after.parts, before.parts),
+    identical(after.receipts, before.receipts),
     identical(after.sweeps, before.sweeps)
+  require before.account(owner).standing is :active, after.account(owner).standing is :active
   require after.keeps_exported(before, owner, key),
     after.histories.differs_only_at(before.histories, (owner, key))
   require if before.has_valid_records(owner) {
@@ -101,6 +110,8 @@ pub proof fn change_of_export_follows(after: State, before: State, owner: Str, i
   require after.changes_only(before, owner), after.account(owner).continues(before.account(owner))
   require after.account(owner).revision == before.account(owner).revision
   require identical(after.histories, before.histories), identical(after.bodies, before.bodies)
+  require after.account(owner).standing == before.account(owner).standing
+  require if before.has_valid_standing(owner) { after.has_valid_standing(owner) }
   require every other: ExportId { other == id or after.has_same_export(before, owner, other) }
   require if before.is_valid(owner) { after.has_valid_export(owner, id) }
   require if before.is_valid(owner)

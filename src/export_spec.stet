@@ -7,7 +7,8 @@ pub spec fn State.follows(self, earlier: State, owner: Str) -> Bool {
   @changes_only(earlier, owner)
     and if earlier.is_valid(owner) {
       @is_valid(owner)
-        and @counts_its_writes(earlier, owner)
+        and (earlier.is_erased(owner) or @counts_its_writes(earlier, owner))
+        and @respects_standing(earlier, owner)
         and every id: ExportId { @keeps_export(earlier, owner, id) }
     } else {
       true
@@ -22,7 +23,9 @@ spec fn State.counts_its_writes(self, earlier: State, owner: Str) -> Bool {
 
 // What's true of an account in every state that the server can reach.
 pub spec fn State.is_valid(self, owner: Str) -> Bool {
-  @has_valid_records(owner) and every id: ExportId { @has_valid_export(owner, id) }
+  @has_valid_records(owner)
+    and @has_valid_standing(owner)
+    and every id: ExportId { @has_valid_export(owner, id) }
 }
 
 pub proof fn new_state_is_valid(owner: Str) { claim State {}.is_valid(owner) }
@@ -35,9 +38,11 @@ pub spec fn State.has_valid_export(self, owner: Str, id: ExportId) -> Bool {
     (some(export), none) => id <= account.last_export
       and export.ends_by(account.revision)
       and @has_plan(owner, id, export)
-      and @has_no_parts_after(owner, id, export.snapshot.parts + (export.supplement?.parts else 0))
+      and @has_no_parts_after(owner, id, export.last_part())
+      and @has_true_receipts(owner, id)
     (none, some(_)) => id <= account.last_export
-    (none, none) => id <= account.last_export or @has_no_parts_after(owner, id, 0)
+    (none, none) => id <= account.last_export
+      or (@has_no_parts_after(owner, id, 0) and @has_true_receipts(owner, id))
     (some(_), some(_)) => false
   }
 }
@@ -49,7 +54,7 @@ pub spec fn State.keeps_export(self, earlier: State, owner: Str, id: ExportId) -
   now.continues(was) and @keeps_parts(earlier, owner, id) and @keeps_pinned(earlier, owner, was)
 }
 
-// **Only DROP ends an export.** `keeps_export` says nothing of one that has gone.
+// **Only DROP and ERASE end an export.** `keeps_export` says nothing of one that has gone.
 pub spec fn State.drops_nothing(self, earlier: State, owner: Str) -> Bool {
   every id: ExportId {
     earlier.exports.row((owner, id)) is none or @exports.row((owner, id)) is not none

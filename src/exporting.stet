@@ -14,7 +14,7 @@ const max_exports = 8  // For each account. A dropped one still counts while it 
 pub fn begin(edit state: State, owner: Str, part_limit: PartLimit, now: Moment) -> ExportId {
   spec in_use =
     (old state).exports.count_in(:under(owner)) + (old state).sweeps.count_in(:under(owner))
-  claim fails == (in_use >= 8)
+  claim fails == (in_use >= 8 or (old state).is_erased(owner))
 
   // **The chosen moment is now.**
   spec account = (old state).account(owner)
@@ -28,6 +28,7 @@ pub fn begin(edit state: State, owner: Str, part_limit: PartLimit, now: Moment) 
 
   claim state.account(owner) == Account { ..account, last_export: state.account(owner).last_export }
   claim state.drops_nothing(old state, owner)
+  claim identical(state.receipts, old state.receipts)
   claim state.follows(old state, owner) by {
     change_of_export_follows(state, old state, owner, state.account(owner).last_export)
   }
@@ -60,6 +61,7 @@ pub fn close(edit state: State, owner: Str, id: ExportId, now: Moment) {
 
   claim state.account(owner) == account
   claim state.drops_nothing(old state, owner)
+  claim identical(state.receipts, old state.receipts)
   claim state.follows(old state, owner) by { change_of_export_follows(state, old state, owner, id) }
 
   export = state.export(owner, id)
@@ -89,6 +91,7 @@ pub fn plan_batch(edit state: State, owner: Str, id: ExportId, batch_size: Int) 
   claim fails == ((old state).exports.row((owner, id)) is none)
   claim state.account(owner) == (old state).account(owner)
   claim state.drops_nothing(old state, owner)
+  claim identical(state.receipts, old state.receipts)
   claim state.follows(old state, owner) by { change_of_export_follows(state, old state, owner, id) }
 
   var export = state.export(owner, id)
@@ -161,6 +164,8 @@ fn save_parts(edit state: State, owner: Str, id: ExportId, last: PartNumber, par
 }
 
 pub fn list(state: State, owner: Str) -> List<Text> {
+  claim fails == state.is_erased(owner)
+
   account = state.account(owner)
   account.check_present()
   state.exports.all().under(owner).to_list().map((((_, id), export)) => {

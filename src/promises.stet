@@ -171,3 +171,73 @@ pub proof fn others_make_no_difference(
   entries_stay(a, b, owner, from, to)
   run_bytes_stay(a, b, owner, b.part_entries(owner, id, number))
 }
+
+// ## 8. Nothing is erased that the customer doesn't have
+
+pub proof fn erased_account_was_delivered(
+  after: State,
+  before: State,
+  actor: Str,
+  owner: Str,
+  key: RecordKey,
+) {
+  require after.follows(before, actor), before.is_valid(owner)
+  require after.is_erased(owner), not before.is_erased(owner)
+
+  claim before.account(owner).standing is :leaving(id)
+    and before.exports.row((owner, id)) is some(export)
+    and export.supplement is some(closed)
+    and (every number: PartNumber {
+      if 1 <= number <= export.last_part() {
+        before.receipts.row((owner, id, number)) is some(receipt)
+          and before.parts.row((owner, id, number))?.checksum == receipt.checksum
+      }
+    })
+    and restored(
+      fetched(before, owner, id, 0, export.snapshot.parts)
+        + fetched(before, owner, id, export.snapshot.parts, closed.parts),
+      key,
+    ) == before.record_now(owner, key)
+
+  :leaving(leaving_id) = before.account(owner).standing else return
+  saved = before.exports.row((owner, leaving_id)) else return
+  supplement = saved.supplement else return
+  prove before.is_delivered(owner, leaving_id) and before.has_valid_export(owner, leaving_id)
+  parts_restore_closing_time(before, owner, leaving_id, saved, supplement, key)
+}
+
+// ## 9. A frozen account's records don't change
+
+pub proof fn frozen_records_stay(
+  after: State,
+  before: State,
+  actor: Str,
+  owner: Str,
+  key: RecordKey,
+) {
+  require after.follows(before, actor), before.is_valid(owner)
+  require before.account(owner).standing is :leaving(_)
+
+  claim after.record_now(owner, key) == before.record_now(owner, key)
+  claim if after.record_now(owner, key) is some(version) {
+    after.stored_body(owner, version) == before.stored_body(owner, version)
+  }
+
+  if owner != actor { untouched_account_is_kept(after, before, owner) }
+  prove after.keeps_revision(before, owner, before.account(owner).revision)
+}
+
+// ## 10. An erased account can't be read, and nobody else loses anything
+
+// `State.current` and `exporting.list` fail for an erased account, and every other read needs an
+// export.
+pub proof fn erased_account_stays_gone(after: State, before: State, actor: Str, owner: Str) {
+  require after.follows(before, actor), before.is_valid(owner), before.is_erased(owner)
+  claim after.is_erased(owner) and every id: ExportId { after.exports.row((owner, id)) is none }
+}
+
+// That includes ERASE and the sweeps that follow it.
+pub proof fn others_lose_nothing(after: State, before: State, actor: Str, owner: Str) {
+  require after.follows(before, actor), owner != actor
+  claim after.has_same_account(before, owner)
+}

@@ -1,5 +1,5 @@
 // The stored data. state_rules.stet has the rules that every change to it has to follow.
-part state_rules, state_spec, state_lemmas, export_spec, export_lemmas
+part state_rules, state_spec, state_lemmas, export_spec, export_lemmas, leaving_spec, leaving_lemmas
 
 import sha256
 import server/saved_state
@@ -133,7 +133,7 @@ fn State.remove_body(edit self, owner: Str, version: Version) {
 }
 
 pub fn State.current(self, owner: Str, key: RecordKey) -> Version {
-  claim if @record_now(owner, key) is some(version) {
+  claim if not @is_erased(owner) and @record_now(owner, key) is some(version) {
     succeeds and result == version
   } else {
     fails
@@ -145,10 +145,11 @@ pub fn State.current(self, owner: Str, key: RecordKey) -> Version {
 }
 
 pub fn State.put(edit self, owner: Str, key: RecordKey, bytes: [u8]) {
-  // **A write takes effect,** unless it would take the account over a quota.
+  // **A write takes effect,** unless the account is frozen or erased, or would go over a quota.
   spec previous = (old self).record_now(owner, key)
   claim fails
-    == ((old self).account(owner).records + (if previous is none { 1 } else { 0 }) > 1_000_000
+    == ((old self).account(owner).standing is not :active
+      or (old self).account(owner).records + (if previous is none { 1 } else { 0 }) > 1_000_000
       or (old self).account(owner).bytes - (previous?.size else 0) + bytes.size > (16 << 30))
   claim if fails { identical(self, old self) }
   claim if succeeds and (old self).has_valid_records(owner) {
@@ -174,6 +175,8 @@ pub fn State.put(edit self, owner: Str, key: RecordKey, bytes: [u8]) {
 
   claim @changes_only(old self, owner)
   claim @drops_nothing(old self, owner)
+  claim identical(@receipts, old @receipts)
+  claim @account(owner).standing == (old self).account(owner).standing
   claim @keeps_exported(old self, owner, key)
   claim @histories.differs_only_at(old @histories, (owner, key))
   claim if succeeds { @follows(old self, owner) } by { write_follows(self, old self, owner, key) }
@@ -211,11 +214,13 @@ pub fn State.put(edit self, owner: Str, key: RecordKey, bytes: [u8]) {
 }
 
 pub fn State.delete(edit self, owner: Str, key: RecordKey) {
-  // **A deletion takes effect,** if there's such a record.
-  claim fails == ((old self).record_now(owner, key) is none)
+  // **A deletion takes effect,** if there's such a record and the account isn't frozen or erased.
+  claim fails
+    == ((old self).account(owner).standing is not :active
+      or (old self).record_now(owner, key) is none)
   claim if fails { identical(self, old self) }
-  claim if (old self).has_valid_records(owner) { @record_now(owner, key) is none }
-  claim if (old self).record_now(owner, key) is some(deleted) {
+  claim if succeeds and (old self).has_valid_records(owner) { @record_now(owner, key) is none }
+  claim if succeeds and (old self).record_now(owner, key) is some(deleted) {
     @account(owner).records == (old self).account(owner).records - 1
       and @account(owner).bytes == (old self).account(owner).bytes - deleted.size
   }
@@ -228,6 +233,8 @@ pub fn State.delete(edit self, owner: Str, key: RecordKey) {
 
   claim @changes_only(old self, owner)
   claim @drops_nothing(old self, owner)
+  claim identical(@receipts, old @receipts)
+  claim @account(owner).standing == (old self).account(owner).standing
   claim @keeps_exported(old self, owner, key)
   claim @histories.differs_only_at(old @histories, (owner, key))
   claim if succeeds { @follows(old self, owner) } by { write_follows(self, old self, owner, key) }
@@ -313,16 +320,17 @@ fn State.save_history(
 // account is all of them. Returns the key at which the next batch starts, or none if this one
 // reached the account's last record.
 pub fn State.prune(edit self, owner: Str, start: RecordKey, batch_size: Int) -> RecordKey? {
-  // **A sweep keeps the current records.**
+  // **A sweep keeps the current records,** unless the account has been erased.
+  spec is_erased = (old self).is_erased(owner)
   claim if (old self).has_valid_records(owner) {
     @has_valid_records(owner)
       and @keeps_bodies(old self, owner)
-      and every key: RecordKey { @keeps_current(old self, owner, key) }
+      and (is_erased or every key: RecordKey { @keeps_current(old self, owner, key) })
   }
 
   claim identical(self, State { ..old self, histories: @histories, bodies: @bodies })
   claim @changes_only(old self, owner)
-  claim every key: RecordKey { @keeps_exported(old self, owner, key) }
+  claim is_erased or every key: RecordKey { @keeps_exported(old self, owner, key) }
   claim @follows(old self, owner) by { change_of_records_follows(self, old self, owner) }
 
   proof nothing_is_pruned_yet(self, owner)
@@ -370,7 +378,20 @@ pub fn State.part(self, owner: Str, id: ExportId, number: PartNumber) -> Part {
 
 // Whether each part that has been planned has a receipt. Counting them doesn't read the rows.
 pub fn State.has_all_receipts(self, owner: Str, id: ExportId, export: Export) -> Bool {
-  @receipts.all().under((owner, id)).count() == export.part_count()
+  // The store's counts stop at 2^50, which is far beyond the quotas.
+  spec last = export.last_part()
+  spec is_saved =
+    @has_valid_export(owner, id) and identical(@exports.row((owner, id)), some(export))
+  claim if is_saved and last < 1 << 50 { result == @has_receipts_through(owner, id, last) }
+  claim if is_saved and result { @has_receipts_through(owner, id, last) }
+
+  walk = @receipts.all().under((owner, id))
+  spec rows = walk.rows_left()
+  proof {
+    if is_saved { counting_finds_any_gap(self, owner, id, last, rows) }
+  }
+
+  walk.count() == export.part_count()
 }
 
 // The revisions that the account's exports read.

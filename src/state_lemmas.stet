@@ -94,11 +94,12 @@ proof fn saving_keeps_bodies(
 
 spec fn State.is_pruned_from(self, earlier: State, owner: Str) -> Bool {
   opaque
-  (every key: RecordKey { @keeps_exported(earlier, owner, key) })
+  (earlier.is_erased(owner) or every key: RecordKey { @keeps_exported(earlier, owner, key) })
     and (not earlier.has_valid_records(owner)
       or (@has_valid_records(owner)
         and @keeps_bodies(earlier, owner)
-        and (every key: RecordKey { @keeps_current(earlier, owner, key) })
+        and (earlier.is_erased(owner)
+          or every key: RecordKey { @keeps_current(earlier, owner, key) })
         and every key: RecordKey, version: Version {
           if @holds(owner, key, version) { earlier.holds(owner, key, version) }
         }))
@@ -108,7 +109,9 @@ proof fn nothing_is_pruned_yet(state: State, owner: Str) {
   claim state.is_pruned_from(state, owner)
 }
 
-// Going from `ready` to `after` saves the record's history again, without its unneeded versions.
+// Going from `ready` to `after` saves `past` as the record's history, without its unneeded
+// versions. It's the history that was stored, except that in an erased account the last version has
+// ended.
 proof fn pruning_goes_on(
   after: State,
   ready: State,
@@ -117,20 +120,23 @@ proof fn pruning_goes_on(
   key: RecordKey,
   past: History,
 ) {
-  require ready.is_pruned_from(before, owner),
-    identical(ready.histories.row((owner, key)), some(past))
+  require ready.is_pruned_from(before, owner)
+  require every version: Version { past.holds(version) == ready.holds(owner, key, version) }
+  require if ready.has_valid_history(owner, key) { past.is_valid(ready.account(owner).revision) }
   require identical(ready.accounts, before.accounts), identical(after.accounts, before.accounts)
-  require identical(ready.exports, before.exports), after.keeps_exported(ready, owner, key)
+  require identical(ready.exports, before.exports),
+    before.is_erased(owner) or after.keeps_exported(ready, owner, key)
   require after.histories.differs_only_at(ready.histories, (owner, key))
   require if past.is_valid(ready.account(owner).revision) {
     after.keeps_some(ready, owner, key, past)
-      and after.keeps_current(ready, owner, key)
+      and (before.is_erased(owner) or after.keeps_current(ready, owner, key))
       and after.has_valid_history(owner, key)
   }
 
   claim after.is_pruned_from(before, owner)
 
-  prove every other: RecordKey { after.keeps_exported(before, owner, other) }
+  prove before.is_erased(owner)
+    or every other: RecordKey { after.keeps_exported(before, owner, other) }
 
   if before.has_valid_records(owner) { saving_keeps_bodies(after, ready, ready, owner, key, past) }
 }

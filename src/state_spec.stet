@@ -10,6 +10,7 @@ pub spec fn State.has_same_account(self, other: State, owner: Str) -> Bool {
     and (every written: Revision { @has_same_chunks(other, owner, written) })
     and (every id: ExportId { @exports.row((owner, id)) == other.exports.row((owner, id)) })
     and (every id: ExportId { @has_same_parts(other, owner, id) })
+    and (every id: ExportId { @has_same_receipts(other, owner, id) })
     and (every id: ExportId { @sweeps.row((owner, id)) == other.sweeps.row((owner, id)) })
 }
 

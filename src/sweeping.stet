@@ -23,13 +23,17 @@ pub SweepIndexes is store.Indexes<(Text, ExportId), Sweep> {
 }
 
 pub fn drop_export(edit state: State, owner: Str, id: ExportId) {
-  claim fails == ((old state).exports.row((owner, id)) is none)
-  claim state.exports.row((owner, id)) is none
+  claim fails
+    == ((old state).exports.row((owner, id)) is none
+      or (old state).account(owner).standing == :leaving(id))
+  claim if fails { identical(state, old state) }
   claim if succeeds {
-    state.exports.differs_only_at(old state.exports, (owner, id))
+    state.exports.row((owner, id)) is none
+      and state.exports.differs_only_at(old state.exports, (owner, id))
   }
 
   claim state.account(owner) == (old state).account(owner)
+  claim identical(state.receipts, old state.receipts)
   claim state.follows(old state, owner) by { change_of_export_follows(state, old state, owner, id) }
 
   _ = state.export(owner, id)
@@ -40,6 +44,12 @@ pub fn drop_export(edit state: State, owner: Str, id: ExportId) {
 
 pub fn sweep_batch(edit state: State, owner: Str, id: ExportId, batch_size: Int) {
   claim identical(state.exports, old state.exports)
+  claim every kept: ExportId {
+    if (old state).is_valid(owner) and state.exports.row((owner, kept)) is not none {
+      state.has_same_receipts(old state, owner, kept)
+    }
+  }
+
   claim state.account(owner) == (old state).account(owner)
   claim state.follows(old state, owner)
 

@@ -43,6 +43,10 @@ pub fn handle_connection(edit connection: Connection, tokens: config.Tokens) {
     any auth_throttle.verify_token_text(_, _, _) returned :valid(verified) { verified == served }
   }
 
+  claim before is_gone(asked) {
+    any auth_throttle.verify_token_text(_, _, _) returned :valid(verified) { verified == asked }
+  }
+
   claim never uses saved_state.Store except [serve_account, is_gone]
 
   connection.mark_idle()
@@ -209,6 +213,8 @@ fn respond(edit connection: Connection, owner: Str, request: Request) {
 fn erase_account(owner: Str, id: ExportId) {
   loop {
     is_erased = database.change(rules.no_caller(), (state, tx) => {
+      claim before leaving.erase(_, _, _, _) { saved_state.Tx.allow_when_full called }
+
       tx.allow_when_full()
       leaving.erase(edit state, owner, id, usual_batch_size)
     })
