@@ -20,9 +20,6 @@ proof fn counting_finds_any_gap(
   claim if keys.size == last { state.has_receipts_through(owner, id, last) }
   claim if state.has_receipts_through(owner, id, last) and last < 1 << 50 { keys.size == last }
 
-  prove every key in keys { 1 <= key.2 <= last }
-  prove keys.all_distinct(key => key.2)
-
   pigeonhole_in_range(keys, key => key.2, 1, last + 1)
   if state.has_receipts_through(owner, id, last) and last < 1 << 50 {
     spec numbers = keys.map(key => key.2)
@@ -83,8 +80,4 @@ pub proof fn erasure_follows(after: State, before: State, owner: Str) {
   require if before.is_valid(owner) { after.respects_standing(before, owner) }
 
   claim after.follows(before, owner)
-
-  if not before.is_valid(owner) { return }
-  same_rows_give_same_records(after, before, owner)
-  prove every id: ExportId { after.has_valid_export(owner, id) }
 }

@@ -224,7 +224,6 @@ pub proof fn frozen_records_stay(
   }
 
   if owner != actor { untouched_account_is_kept(after, before, owner) }
-  prove after.keeps_revision(before, owner, before.account(owner).revision)
 }
 
 // ## 10. An erased account can't be read, and nobody else loses anything

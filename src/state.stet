@@ -339,6 +339,7 @@ pub fn State.prune(edit self, owner: Str, start: RecordKey, batch_size: Int) -> 
   rows = @histories.all().under(owner).from((owner, start)).limit(batch_size + 1).to_list()
   var room = max_pruned_bytes
   for visited, ((_, key), stored) in rows {
+    // What the claims say of the whole batch is true after each record.
     invariant @is_pruned_from(old self, owner)
     invariant every i in visited..rows.size {
       identical(@histories.row(rows[i].0), some(rows[i].1))
