@@ -2,7 +2,7 @@
 
 A TCP server that keeps customers' records, and lets each customer download them all while the account stays in use.
 
-`EXPORT` fixes a moment and plans numbered parts of a size that you choose. Each part is built only when it's fetched, in any order and from any byte, and it's the same every time, even after edits or a restart. `CLOSE` adds a supplement with what has been added, edited or deleted since. `MANIFEST` gives the counts and checksums.
+`EXPORT` fixes a moment and plans numbered parts of a size that you choose. Each part is built only when it's fetched, in any order and from any byte, and it's the same every time, even after edits or a restart. `CLOSE` adds a supplement with what has been added, edited or deleted since. `MANIFEST` gives the counts and checksums. A customer who has every part can then leave for good.
 
 ## Running it
 
@@ -45,11 +45,16 @@ A request is a line of words with one space between them. The first has to be `A
 | `GET key` | `OK size`, then that many bytes and a line ending |
 | `DELETE key` | `OK` |
 | `EXPORT limit` | `OK id parts`, the number in the snapshot. The limit is in bytes, and includes the header lines. |
-| `EXPORTS` | `OK n`, then n lines of `id open\|closed time=… limit=…` |
+| `EXPORTS` | `OK n`, then n lines of `id open\|closed\|leaving time=… limit=…` |
 | `MANIFEST id` | `OK n`, then n lines as above |
 | `FETCH id part [offset]` | `OK size`, then that many bytes: the part from the offset to its end |
 | `CLOSE id` | `OK parts`, the number in the supplement. They're numbered on from the others. |
 | `DROP id` | `OK`. The export is gone, and the old versions that it kept are freed. |
+| `GOT id part checksum` | `OK`, also if repeated. It saves a receipt for the part. The checksum is the manifest's, in 64 lowercase hex digits. |
+| `PENDING id` | `OK n`, then n lines with the numbers of the parts that have no receipt, ascending |
+| `LEAVE id` | As `CLOSE`, and the account is frozen at the same moment |
+| `STAY` | `OK`. The account isn't frozen any more. The export stays closed, and keeps its receipts. |
+| `ERASE id` | `OK`. The account is gone for good, with all its records and exports. |
 
 A key is 1 to 256 printable ASCII characters with no spaces, and a body is any bytes, up to 4 MiB. An account can hold a million records, 16 GiB and eight exports, and have 100 connections at once.
 
@@ -58,6 +63,12 @@ A key is 1 to 256 printable ASCII characters with no spaces, and a body is any b
 | `ERR missing` | There's no such record, export or part. | stays open |
 | `ERR offset` | The offset is past the end of the part. | stays open |
 | `ERR quota` | The account is at one of its limits. | stays open |
+| `ERR mismatch` | The checksum isn't the manifest's for that part. | stays open |
+| `ERR frozen` | The account is frozen. That stops `PUT`, `DELETE`, `DROP` of the export that it's leaving with, and `LEAVE` with another. | stays open |
+| `ERR stale` | A `PUT` or `DELETE` has succeeded since the export was closed, so leave with a newer one. | stays open |
+| `ERR order` | The account isn't frozen by `LEAVE` with that export. | stays open |
+| `ERR pending` | One of the export's parts has no receipt. | stays open |
+| `ERR gone` | The account has been erased. `AUTH` gets this too. | closes |
 | `ERR busy` | Try again shortly. `AUTH` gets this if the account has all its connections open. | may close |
 | `ERR denied` | The first line wasn't `AUTH` with a valid token. | closes |
 | `ERR bad` | The request is malformed or out of range. | closes |
@@ -78,34 +89,49 @@ A part is over the limit only if it's a single entry that can't fit. That never 
 
 To verify a part, check each body against the SHA-256 in its header line. Then check that the SHA-256 of all the header lines, with their line endings, is the manifest's `checksum`. test/export.py has a client that does so.
 
+### Leaving
+1. `EXPORT`, and fetch the parts while the account stays in use. Send `GOT` for each one that you've verified and kept. `PENDING` lists the rest.
+2. `LEAVE`, which stops all writes and adds the supplement. Fetch its parts and send `GOT` for them too.
+3. `ERASE`, or `STAY` if you've changed your mind. If `ERASE` gets no reply, sign in again: `ERR gone` means that it worked, and otherwise you can repeat it.
+
+After `ERASE`, nothing of the account's can be read, and its name can't be used again. A background sweep removes its records, old versions, plans and receipts, which takes about a minute for a million records and goes on after a restart.
+
+**The bytes may stay in the data folder for up to a day after that sweep,** until the store has rewritten its files. That needs the server to be running, with room on the disk. The account's name stays for good. Backups and the disk's freed blocks aren't wiped.
+
 ## How sure it is
 **Proved,** for any order of requests and sweeps. src/promises.stet has the main statements.
 - Once a part is planned, its bytes stay the same until its export is dropped. Each piece of a download is that part's next bytes, from any offset, whatever is changed between pieces.
-- Writing, deleting, exporting, planning, closing and sweeping never remove an export, and `DROP` removes only the one that it names.
+- Only `DROP` and `ERASE` remove an export, and `DROP` removes only the one that it names.
 - Once the snapshot is planned, each record of the chosen moment is in exactly one of its parts, with its whole body, and nothing else is.
 - Once the supplement is planned, applying all the parts in order gives the account at closing time.
 - No part is empty, or over the limit unless it has just one entry. The size, counts and checksum that are saved for the manifest are those of the part that's built. Each body has the size and checksum in its header.
 - `EXPORT` and the first `CLOSE` fix the account as it is then. Those moments, the limit, and a planned section's count of parts never change. An account's count of writes never goes back, and no export's ID is used again.
-- `PUT` saves the bytes that it's given, and `DELETE` removes the record. They're rejected only at a quota or for a missing record, and leave the other records alone. Exporting, dropping and sweeping keep every current record and its body.
+- `PUT` saves the bytes that it's given, and `DELETE` removes the record. They're rejected just at a quota, for a missing record, or if the account is frozen or erased, and leave the other records alone. Exporting, dropping and sweeping keep every current record and its body, unless the account has been erased.
 - Each `PUT` and `DELETE` changes the account's totals of records and bytes by just what it adds or removes. Exporting, dropping and sweeping leave them alone. The quotas and the manifest's `records=` use those totals.
-- A connection is served as the account whose token the library verified. A request or a sweep changes no other account's records, bodies, exports or plans. What `GET` finds, and a part's bytes, depend only on the account's own data.
+- An account is only erased while it's frozen, with a receipt for every part of the export that it's leaving with. Applying those parts in order gives the account as it then stands. `ERASE` isn't refused once that's so.
+- Only `GOT` adds a receipt, just if it has a planned part's checksum. A receipt stays as long as its export.
+- `LEAVE` freezes the account at the export's closing time. It's refused just if the export is missing or stale, or the account is leaving with another. No record or body of a frozen account changes, and only `STAY` and `ERASE` end the freeze.
+- An erased account stays erased and has no exports, and looking up a record or listing the exports fails. Erasing changes nothing of anyone else's.
+- A connection is served as the account whose token the library verified. A request or a sweep changes no other account's records, bodies, exports, plans or receipts. What `GET` finds, and a part's bytes, depend only on the account's own data.
 
 **Where the proofs stop:**
-- They take the store on trust: that its tables work as it says, and that a change is saved whole and reads back the same. The proof of a checksum covers up to an exabyte of header lines.
+- They take the store on trust: that its tables work as it says, and that a change is saved whole and reads back the same. The proof of a checksum covers up to an exabyte of header lines, and that of `ERASE` not being refused up to 2^50 parts.
 - Most of them start from an empty data folder, and follow this code's changes. Data that an earlier build saved is assumed to be as valid, and isn't checked at startup.
 - They cover the calls that return. That planning, downloads and sweeps finish without a panic, and that a sweep frees everything, at most 8 MiB of bodies at a time, is only tested.
-- They end at the functions that the connection calls. Parsing requests, checking tokens, sending the pieces in order, and writing the replies, such as the lines of `MANIFEST` and the counts that `EXPORT` and `CLOSE` give, are only tested. So is that a client can split a part's bytes back into its entries.
+- They end at the functions that the connection calls. Parsing requests, checking tokens, sending the pieces in order, and writing the replies, such as the lines of `MANIFEST` and `PENDING`, the counts that `EXPORT`, `CLOSE` and `LEAVE` give, and which error a refusal gets, are only tested. So is that a client can split a part's bytes back into its entries.
+- `ERASE` is proved to ask for the store's reserve, as `DROP` does. Neither has been run on a disk that's really full, and the simulated one refuses every write.
 - That the other replies give away nothing about another account is only tested. Accounts share a disk, memory and a processor, so one can notice another's load, by delays, `ERR busy` or `ERR down`.
 
 **Checked as it runs,** which also covers older data:
 - A change isn't saved if it would edit a stored body, remove a body without its version, alter a planned part, or alter which version an export sees.
 - Nor is it saved if it would alter an export's moments or finished counts, use an ID again, or turn an account's count of writes back.
+- Nor if it would move a frozen account past its export's closing time, erase one that lacks a receipt, bring an erased one back, save a receipt that doesn't match its part, or remove one before its export.
 - Planning only finishes if the parts add up to the account's count of records.
 - A download's last piece is only sent if its header lines match the manifest's checksum. The server doesn't hash the bodies again.
 
 **Tested:**
-- Random writes, exports, closings and drops are compared with a model that copies the whole account. That covers identical bytes, resuming, each record in one part, the supplement and the manifest.
+- Random writes, exports, closings, drops, receipts, freezes and erasures are compared with a model that copies the whole account. That covers identical bytes, resuming, each record in one part, the supplement, the manifest, and that an erased account's sweep leaves none of its records, bodies, plans or receipts.
 - Each check on a change refuses a bad one, and allows all of the model's.
-- The whole server runs in a simulation with racing clients, crashes, power failures and disk faults. That's the only evidence, along with the scripts, that what's confirmed survives a crash. Other tests there cover signing in, the limit on connections, prompt replies, and `EXPORTS` after a lost reply.
+- The whole server runs in a simulation with racing clients, crashes, power failures and disk faults. That's the only evidence, along with the scripts, that what's confirmed survives a crash. Other tests there cover signing in, the limit on connections, prompt replies, `EXPORTS` after a lost reply, writes that race with `LEAVE`, and that an erased account's bytes are out of the files in a day.
 - The same random requests get the same replies, apart from their times, whether an account has the server to itself or has neighbors that use the same keys and IDs.
-- Scripts run the built server with the largest records, a kill in the middle of a download, too little memory, closings that overtake an `EXPORT`, and an account that leaves all its connections stuck. slow/full_account.sh exports a million records and 1 GiB with 256 MB of memory. A full 16 GiB account has been exported once, by hand, with the same limit.
+- Scripts run the built server with the largest records, a kill in the middle of a download, too little memory, closings that overtake an `EXPORT`, an account that leaves all its connections stuck, and a kill just after a large account is erased. slow/full_account.sh exports and erases a million records and 1 GiB with 256 MB of memory. A full 16 GiB account has been exported once, by hand, with the same limit.
