@@ -110,7 +110,7 @@ After `ERASE`, nothing of the account's can be read, and its name can't be used 
 - Each `PUT` and `DELETE` changes the account's totals of records and bytes by just what it adds or removes. Exporting, dropping and sweeping leave them alone. The quotas and the manifest's `records=` use those totals.
 - An account is only erased while it's frozen, with a receipt for every part of the export that it's leaving with. Applying those parts in order gives the account as it then stands. `ERASE` isn't refused once that's so.
 - Only `GOT` adds a receipt, just if it has a planned part's checksum. A receipt stays as long as its export.
-- `LEAVE` freezes the account at the export's closing time. It's refused just if the export is missing or stale, or the account is leaving with another. No record or body of a frozen account changes, and only `STAY` and `ERASE` end the freeze.
+- `LEAVE` freezes the account at the export's closing time. It's refused just if the export is missing or stale, or the account is leaving with another. A frozen account's current records and their bodies don't change, and only `STAY` and `ERASE` end the freeze.
 - An erased account stays erased and has no exports, and looking up a record or listing the exports fails. Erasing changes nothing of anyone else's.
 - A connection is served as the account whose token the library verified. A request or a sweep changes no other account's records, bodies, exports, plans or receipts. What `GET` finds, and a part's bytes, depend only on the account's own data.
 

@@ -940,6 +940,27 @@ test "whatever fails, a confirmed receipt, freeze or erasure is kept" {
   })
 }
 
+test "nobody is told OK, frozen or gone on the strength of a change that isn't on disk yet" {
+  receipt = "GOT 1 1 {adds_a}"
+  (request, question, answer) = each(
+    ("LEAVE 1", "LEAVE 1", "OK 0\n"),
+    ("LEAVE 1", "DELETE nothing", "ERR frozen\n"),
+    (receipt[..], receipt[..], "OK\n"),
+    ("STAY", "STAY", "OK\n"),
+    ("ERASE 1", "ERASE 1", "ERR gone\n"),
+  )
+
+  with_server(() => {
+    export_a_and_b()
+    if request is "STAY" | "ERASE 1" { get_ready_to_erase() }
+    sign_in("other")
+    set_disk_fault(:slow(1s))
+    expect write_bytes("ann", "{request}\n", 0.2s).bytes().is_empty()
+    expect write_bytes("other", "{question}\n", 0.5s).bytes().is_empty()
+    expect send("other", "") == answer
+  })
+}
+
 test "whatever fails, a confirmed STAY is kept" {
   with_server(() => {
     export_a_and_b()
