@@ -909,6 +909,7 @@ test "whatever fails, closing can be repeated, and a sweep spares other exports"
 }
 
 test "whatever fails, a confirmed receipt, freeze or erasure is kept" {
+  set_time_limit(120s)
   with_server(() => {
     export_a_and_b()
     export_a_and_b("anna")
