@@ -1,12 +1,12 @@
 # Notes
 
 ## Open questions about the spec
-- **Which error does a `GOT` get if its checksum is malformed and its part is unknown?** The ticket says that `ERR missing` comes first, and also that such a checksum is `ERR bad`. Here it's `ERR bad`, since a line is parsed before anything is looked up, as for every other request.
+- **May a customer leave with an export that has a prefix?** The ticket doesn't say, but `ERASE` would then destroy the records outside the prefix, which they never got, against rule 8. So `LEAVE` refuses such an export with a new error, `ERR partial`. It does so even if every record happens to match, so that the answer doesn't depend on what the account holds.
 
 ## Rules that must always hold
 1. If I fetch a part twice, or resume it, I get the same bytes, whatever was edited in between.
-2. Every record that I had at the chosen moment is in exactly one part, whole.
-3. My parts plus the supplement are exactly my account at closing time.
+2. Every record that I had at the chosen moment is in exactly one part, whole. If I gave a prefix, that's every record under it, and no part has a record from outside it.
+3. My parts plus the supplement are exactly my account at closing time, or if I gave a prefix, exactly my records under it.
 4. No part is larger than the limit that I chose, unless it's one record that can't fit.
 5. The manifest's counts, sizes and checksums match what I download.
 6. Nobody else can read or change my records or my exports.
@@ -16,7 +16,7 @@
 10. Once `ERASE` is confirmed, no new request can read anything of mine, and nobody else has lost anything.
 
 ## Other rules
-- An export never expires. It keeps its old versions, including those of deleted records, until it's dropped or the account is erased. They don't count toward the account's quota.
+- An export never expires. It keeps its old versions, including those of deleted records, until it's dropped or the account is erased. One with a prefix keeps those outside the prefix too. They don't count toward the account's quota.
 - Only the first `CLOSE` fixes the closing time. Later ones give the same reply, and later edits need a new export. `CLOSE` alone ends nothing, and the account stays in use.
 - The supplement has each record's net change. One that was added and then deleted isn't in it. One that was written again with the same bytes, or deleted and then added, is an `EDIT`.
 - An empty account has no parts, and nor does an empty supplement.
@@ -24,6 +24,8 @@
 - A dropped export counts toward the eight until it has been swept, which usually takes seconds. Meanwhile `EXPORT` may get `ERR busy`.
 - `DROP` cuts off any download of that export, and `ERASE` any download of the account's.
 - `PENDING` lists the parts that lacked a receipt at one moment, whatever receipts arrive while it's being read.
+- A `GOT` with a malformed checksum gets `ERR bad`, whatever its export and part.
+- A `LEAVE` that gets `ERR partial` doesn't close the export. `ERR frozen` and `ERR stale` come ahead of that error.
 - `STAY` works on a full disk, so that a customer can go back to deleting records. `GOT` and `LEAVE` need room, as a write does.
 - An erased account gets `ERR gone` in place of `ERR bad` too, and at `AUTH` in place of `ERR busy`. A `PUT`'s body is read first.
 - All that's kept of an erased account is its name and its counts of writes and exports. A new token for that name gets `ERR gone` too.
