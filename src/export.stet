@@ -2,7 +2,7 @@
 import ./entries { Entry, index_of }
 import ./history { Revision }
 import ./planner { PartLimit, Planner }
-import ./records { RecordKey }
+import ./records { KeyPrefix, RecordKey }
 
 pub type ExportId = Int    // Each account's exports count from 1.
 pub type PartNumber = Int  // So do each export's parts.
@@ -13,8 +13,14 @@ pub data Section {
   from: Revision,
   to: Revision,
   fixed_at: Moment,
-  records: Int,    // How many the account had at `to`.
+  prefix: KeyPrefix? = none,  // If there is one, records whose keys begin otherwise are left out.
+  // How many there were at `to`. With a prefix, it's none until they're all planned.
+  records: Int?,
   parts: Int = 0,  // How many have been planned.
+}
+
+pub fn Section.record_count(self) -> Int {
+  @records else panic("a section that's been planned has a count of records")
 }
 
 // How far the planning of a section has got.
@@ -64,20 +70,25 @@ pub fn Export.continues(self, earlier: Export) -> Bool {
   @part_limit == earlier.part_limit and match (earlier.supplement, @supplement) {
     (none, none) => is_planning and @snapshot.continues(earlier.snapshot)
     (none, some(now)) =>
-      not is_planning and @snapshot == earlier.snapshot and now.from == @snapshot.to
+      not is_planning and @snapshot == earlier.snapshot and now.comes_after(@snapshot)
     (some(was), some(now)) => is_planning and @snapshot == earlier.snapshot and now.continues(was)
     (some(_), none) => false
   }
 }
 
 fn Section.continues(self, earlier: Section) -> Bool {
-  self == Section { ..earlier, parts: @parts } and @parts >= earlier.parts
+  self == Section { ..earlier, records: earlier.records else @records, parts: @parts }
+    and @parts >= earlier.parts
+}
+
+fn Section.comes_after(self, snapshot: Section) -> Bool {
+  @from == snapshot.to and @prefix == snapshot.prefix
 }
 
 // Whether its sections run from the empty account to at most this revision, with no gap.
 pub spec fn Export.ends_by(self, revision: Revision) -> Bool {
   @snapshot.from == 0 and @snapshot.to <= revision and match @supplement {
-    some(supplement) => supplement.from == @snapshot.to and supplement.to <= revision
+    some(supplement) => supplement.comes_after(@snapshot) and supplement.to <= revision
     none => true
   }
 }

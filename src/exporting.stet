@@ -3,6 +3,7 @@ import ./entries { count_done, Entry }
 import ./export { Export, ExportId, PartNumber, Planning, Section }
 import ./history { Revision }
 import ./planner { are_cut_from, end_of_first, Part, PartLimit, Planner }
+import ./records { KeyPrefix }
 import ./rejection { Rejection }
 import ./state {
   Account, Batch, batch_extends_plan, change_of_export_follows, section_plan_begins, State,
@@ -11,7 +12,13 @@ import ./state {
 const max_exports = 8  // For each account. A dropped one still counts while it holds old versions.
 
 // Fixes the moment. This copies nothing, so it's as quick for a large account as for a small one.
-pub fn begin(edit state: State, owner: Str, part_limit: PartLimit, now: Moment) -> ExportId {
+pub fn begin(
+  edit state: State,
+  owner: Str,
+  part_limit: PartLimit,
+  now: Moment,
+  prefix: KeyPrefix? = none,
+) -> ExportId {
   spec in_use =
     (old state).exports.count_in(:under(owner)) + (old state).sweeps.count_in(:under(owner))
   claim fails == (in_use >= 8 or (old state).is_erased(owner))
@@ -38,12 +45,13 @@ pub fn begin(edit state: State, owner: Str, part_limit: PartLimit, now: Moment) 
   if held >= max_exports { fail Rejection.quota }
   if held + state.sweeps.count_under(owner) >= max_exports { fail Rejection.busy }
 
-  snapshot = section_since(0, state.account(owner), now)
+  snapshot = section_since(0, prefix, state.account(owner), now)
   id = state.new_export_id(owner)
   planning = Planning { planner: Planner(part_limit), record_count: 0 }
   spec fresh = planning
+  spec section = snapshot
   state.exports.insert((owner, id), Export { part_limit, snapshot, planning })
-  proof section_plan_begins(state, owner, id, 0, snapshot, fresh, part_limit)
+  proof section_plan_begins(state, owner, id, 0, section, fresh, part_limit)
   id
 }
 
@@ -69,20 +77,23 @@ pub fn close(edit state: State, owner: Str, id: ExportId, now: Moment) {
   if export.planning is not none { panic("the snapshot is planned before it's closed") }
 
   Export { part_limit, snapshot, .. } = export
-  supplement = section_since(snapshot.to, state.account(owner), now)
-  planning = Planning { planner: Planner(part_limit), record_count: snapshot.records }
+  supplement = section_since(snapshot.to, snapshot.prefix, state.account(owner), now)
+  planning = Planning { planner: Planner(part_limit), record_count: snapshot.record_count() }
   spec fresh = planning
+  spec section = supplement
   state.exports.put((owner, id), Export { part_limit, snapshot, supplement, planning })
 
-  proof section_plan_begins(state, owner, id, snapshot.parts, supplement, fresh, part_limit)
+  proof section_plan_begins(state, owner, id, export.snapshot.parts, section, fresh, part_limit)
 }
 
 spec fn is_fixed_at(section: Section, account: Account, now: Moment) -> Bool {
   section.to == account.revision and section.records == account.records and section.fixed_at == now
 }
 
-fn section_since(from: Revision, account: Account, now: Moment) -> Section {
-  Section { from, to: account.revision, fixed_at: now, records: account.records }
+// An account only has a total of all its records, so those under a prefix are counted by planning.
+fn section_since(from: Revision, prefix: KeyPrefix?, account: Account, now: Moment) -> Section {
+  total = if prefix is none { account.records } else { none }
+  Section { from, to: account.revision, fixed_at: now, prefix, records: total }
 }
 
 // Plans one more batch, if any is left. Its place is saved with its parts, so any client can carry
@@ -108,6 +119,8 @@ pub fn plan_batch(edit state: State, owner: Str, id: ExportId, batch_size: Int) 
 
   if batch.next_key is some(next_key) {
     export.planning = Planning { ..planning, next_key }
+  } else if section.records is none {
+    export.latest_section().records = planning.record_count
   } else if planning.record_count != section.records {
     panic("the parts don't add up to the account's count of records")
   }

@@ -77,3 +77,31 @@ test "a supplement is empty if nothing changed, and is cut into parts if it's la
   expect outline(state, quiet).is_empty()
   expect outline(state, busy) == ["a +2 ~0 -0", "c +1 ~0 -0"]
 }
+
+test "an export with a prefix has just the records under it, and counts them" {
+  batch_size = each(1..=5)
+  var state = State.new()
+  for key in ["M/a", "m", "m/", "m/a", "m/~", "m0"] { state.put("ann", key, "old") }
+  id = begin(edit state, "ann", 1_000, now, prefix: "m/")
+  for key in ["m.", "m/a", "m/b", "m/c", "m0"] { state.put("ann", key, "new") }
+  for key in ["m", "m/"] { state.delete("ann", key) }
+  plan(edit state, id, batch_size)
+  close(edit state, "ann", id, now)
+  plan(edit state, id, batch_size)
+
+  export = state.export("ann", id)
+  expect outline(state, id) == ["m/ +3 ~0 -0", "m/ +2 ~1 -1"]
+  expect export.snapshot.records == 3 and export.supplement?.records == 4
+  expect fetch(state, id, 1) == ["m/", "m/a", "m/~"].map(key => entry("ADD", key, "old")).join("")
+}
+
+test "planning spends no batches on the records before or after the prefix" {
+  var state = State.new()
+  for folder in ["a", "b", "c"] {
+    for at in 0..3 { state.put("ann", "{folder}/{at}", "x") }
+  }
+
+  id = begin(edit state, "ann", 1_000, now, prefix: "b/")
+  plan_batch(edit state, "ann", id, 3)
+  expect state.export("ann", id).planning is none and outline(state, id) == ["b/0 +3 ~0 -0"]
+}

@@ -6,6 +6,7 @@ import ./export { ExportId, PartNumber }
 import ./exporting
 import ./leaving
 import ./receipts
+import ./records { KeyPrefix }
 import ./state { State }
 import ./sweeping
 
@@ -15,8 +16,8 @@ pub fn plan(edit state: State, id: ExportId, batch_size: Int = 2) {
   }
 }
 
-pub fn planned_export(edit state: State, part_limit: Int) -> ExportId {
-  id = exporting.begin(edit state, "ann", part_limit, Moment.epoch())
+pub fn planned_export(edit state: State, part_limit: Int, prefix: KeyPrefix? = none) -> ExportId {
+  id = exporting.begin(edit state, "ann", part_limit, Moment.epoch(), prefix)
   plan(edit state, id)
   id
 }

@@ -4,7 +4,7 @@ import ./export { ExportId, PartNumber, Section }
 import ./state { State }
 
 pub fn section_line(name: Str, section: Section) -> Text {
-  "{name} time={section.fixed_at} records={section.records} parts={section.parts}"
+  "{name} time={section.fixed_at} records={section.record_count()} parts={section.parts}"
 }
 
 // Both numbers are included.

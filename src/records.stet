@@ -5,6 +5,7 @@ const max_key_size = 256
 pub const max_body_size = 4 << 20
 
 pub type RecordKey = Text where is_key(it)
+pub type KeyPrefix = RecordKey  // It's written as a key is.
 pub type BodySize = Int where 0 <= it <= max_body_size
 pub type Checksum = [u8; 32]  // A SHA-256 digest.
 

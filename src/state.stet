@@ -414,7 +414,7 @@ pub fn State.new_export_id(edit self, owner: Str) -> ExportId {
   account.last_export
 }
 
-// `next_key` is where the next batch starts, or none if this one reached the account's last record.
+// `next_key` is where the next batch starts, or none if this one reached the section's last record.
 pub data Batch { entries: List<Entry>, next_key: RecordKey? }
 
 // Returns a section's entries for up to `batch_size` records, in the order of their keys. It stops
@@ -444,8 +444,10 @@ pub fn State.scan(
 
   claim if batch_size > 0 and enough_bytes > 0 and result.next_key is some(next) { next > start }
 
+  // The keys that have a prefix are next to each other, from the prefix itself on.
+  first = if section.prefix is some(prefix) and prefix > start { prefix } else { start }
   var found = List<Entry>(), visited = 0, bytes = 0
-  for row in @histories.all().under(owner).from((owner, start)) {
+  for row in @histories.all().under(owner).from((owner, first)) {
     invariant is_in_key_order(found)
     invariant every entry in found {
       entry.key >= start and @change_of(owner, entry.key, section.from, section.to) == entry.change
@@ -471,6 +473,7 @@ pub fn State.scan(
 
     (_, key) = row.key()
     prove key >= start
+    if section.prefix is some(prefix) and not key.starts_with(prefix) { break }
     if visited == batch_size or bytes >= enough_bytes {
       return Batch { entries: found, next_key: key }
     }

@@ -237,14 +237,16 @@ fn may_edit_export(stage: Stage, make_edit: fn(edit Export)) -> Bool {
   })
 }
 
-test "an export's moments, times, limit and counts of records can't be changed" {
+test "an export's moments, times, limit, prefix and counts of records can't be changed" {
   stage = each(Stage.all)
   expect not may_edit_export(stage, export => { export.part_limit += 1 })
   expect not may_edit_export(stage, export => { export.snapshot.to += 1 })
   expect not may_edit_export(stage, export => { export.latest_section().from += 1 })
   expect not may_edit_export(stage, export => { export.latest_section().to += 1 })
   expect not may_edit_export(stage, export => { export.latest_section().fixed_at += 1s })
-  expect not may_edit_export(stage, export => { export.latest_section().records += 1 })
+  expect not may_edit_export(stage, export => { export.latest_section().records = 2 })
+  expect not may_edit_export(stage, export => { export.latest_section().records = none })
+  expect not may_edit_export(stage, export => { export.latest_section().prefix = "n" })
   expect may_edit_export(stage, export => { export.supplement = none })
     == (stage is :begun | :planned)
 }
@@ -262,6 +264,11 @@ test "a supplement runs from a planned snapshot's moment to the present" {
   supplement = Section { from, to, fixed_at: Moment.epoch(), records: 1 }
   expect may_edit_export(stage, export => { export.supplement = supplement })
     == (stage is :planned and from == 1 and to == 2)
+}
+
+test "a supplement has its snapshot's prefix" {
+  supplement = Section { from: 1, to: 2, fixed_at: Moment.epoch(), prefix: "n", records: none }
+  expect not may_edit_export(:planned, export => { export.supplement = supplement })
 }
 
 test "a new export is of the present, and has a new ID" {
