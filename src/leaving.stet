@@ -28,6 +28,9 @@ pub fn leave(edit state: State, owner: Str, id: ExportId, now: Moment) {
   if account.standing is :leaving(other) and other != id { fail Rejection.frozen }
   if export.supplement is some(closed) and closed.to != account.revision { fail Rejection.stale }
 
+  // ERASE would take the records outside the prefix too, which are in none of its parts.
+  if export.snapshot.prefix is not none { fail Rejection.partial }
+
   exporting.close(edit state, owner, id, now)
   spec ready = state
   state.set_standing(owner, :leaving(id))

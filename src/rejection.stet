@@ -8,6 +8,7 @@ pub type Rejection =
   // The account is leaving, so its records and the export that it leaves with can't change.
   | frozen
   | stale    // There has been a write since the export was closed.
+  | partial  // The export has a prefix, so the account can't leave with it.
   | order    // The account isn't leaving with that export.
   | pending  // One of the export's parts has no receipt.
   | gone     // The account has been erased.

@@ -1,6 +1,6 @@
 import ./exporting
 import ./leaving
-import ./helpers { erase_with, give_receipt, planned_export }
+import ./helpers { erase_with, give_receipt, plan, planned_export }
 
 fn State.get(self, owner: Str, key: RecordKey) -> List<u8> { @body(owner, @current(owner, key)) }
 
@@ -350,6 +350,20 @@ test "an account is only erased while it's frozen, with a whole plan and every r
 
   leaving.stay(edit ready, "ann")
   expect not may_erase(ready)
+}
+
+test "an account can't leave with an export that has a prefix, or be erased on its receipts" {
+  var state = State.new()
+  for key in ["mail/a", "photo/a"] { state.put("ann", key, "x") }
+  id = planned_export(edit state, 100, prefix: "mail/")
+  exporting.close(edit state, "ann", id, Moment.epoch())
+  plan(edit state, id)
+  give_receipt(edit state, id, 1)
+  expect leaving.leave(edit state, "ann", id, Moment.epoch()) fails :partial
+  expect leaving.erase(edit state, "ann", id, 10) fails :order
+
+  state.set_standing("ann", :leaving(id))
+  expect not may_erase(state)
 }
 
 test "an erased account can't be brought back" {

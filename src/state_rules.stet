@@ -61,7 +61,10 @@ pub State is saved_state.Stored {
         or (before.may_be_erased(owner) and after.exports.count_under(owner) == 0)
     })
 
-    tx.guard_rule("erasing needs every receipt, and leaves no export", erasures_are_due)
+    tx.guard_rule(
+      "erasing needs every receipt for a whole account, and leaves no export",
+      erasures_are_due,
+    )
 
     erased_stay = after.accounts.all_old_rows(before.accounts, was => was.standing is not :erased)
     tx.guard_rule("an erased account never comes back", erased_stay)
@@ -116,7 +119,9 @@ fn State.is_frozen_at_closing(self, owner: Str) -> Bool {
 fn State.may_be_erased(self, owner: Str) -> Bool {
   :leaving(id) = @account(owner).standing else return false
   export = @exports.get((owner, id)) else return false
-  export.planning is none and @has_all_receipts(owner, id, export)
+  export.snapshot.prefix is none
+    and export.planning is none
+    and @has_all_receipts(owner, id, export)
 }
 
 // The versions that a change took out of their histories, each as its owner and its revision.
