@@ -2,7 +2,7 @@
 
 A TCP server that keeps customers' records, and lets each customer download them all while the account stays in use.
 
-`EXPORT` fixes a moment and plans numbered parts of a size that you choose. Each part is built only when it's fetched, in any order and from any byte, and it's the same every time, even after edits or a restart. `CLOSE` adds a supplement with what has been added, edited or deleted since. `MANIFEST` gives the counts and checksums. A customer who has every part can then leave for good.
+`EXPORT` fixes a moment and plans numbered parts of a size that you choose. Each part is built only when it's fetched, in any order and from any byte, and it's the same every time, even after edits or a restart. `CLOSE` adds a supplement with what has been added, edited or deleted since. `MANIFEST` gives the counts and checksums. An export can be of just one folder, or any other prefix of the keys. A customer who has every part of their whole account can then leave for good.
 
 ## Running it
 
@@ -45,7 +45,8 @@ A request is a line of words with one space between them. The first has to be `A
 | `GET key` | `OK size`, then that many bytes and a line ending |
 | `DELETE key` | `OK` |
 | `EXPORT limit` | `OK id parts`, the number in the snapshot. The limit is in bytes, and includes the header lines. |
-| `EXPORTS` | `OK n`, then n lines of `id open\|closed\|leaving time=… limit=…` |
+| `EXPORT limit prefix` | The same, for just the records whose keys begin with the prefix |
+| `EXPORTS` | `OK n`, then n lines of `id open\|closed\|leaving time=… limit=…`, with `prefix=…` after that if it has one |
 | `MANIFEST id` | `OK n`, then n lines as above |
 | `FETCH id part [offset]` | `OK size`, then that many bytes: the part from the offset to its end |
 | `CLOSE id` | `OK parts`, the number in the supplement. They're numbered on from the others. |
@@ -66,6 +67,7 @@ A key is 1 to 256 printable ASCII characters with no spaces, and a body is any b
 | `ERR mismatch` | The checksum isn't the manifest's for that part. | stays open |
 | `ERR frozen` | The account is frozen. That stops `PUT`, `DELETE`, `DROP` of the export that it's leaving with, and `LEAVE` with another. | stays open |
 | `ERR stale` | A `PUT` or `DELETE` has succeeded since the export was closed, so leave with a newer one. | stays open |
+| `ERR partial` | The export has a prefix, so leave with one that has none. | stays open |
 | `ERR order` | The account isn't frozen by `LEAVE` with that export. | stays open |
 | `ERR pending` | One of the export's parts has no receipt. | stays open |
 | `ERR gone` | The account has been erased. `AUTH` gets this too. | closes |
@@ -89,8 +91,15 @@ A part is over the limit only if it's a single entry that can't fit. That never 
 
 To verify a part, check each body against the SHA-256 in its header line. Then check that the SHA-256 of all the header lines, with their line endings, is the manifest's `checksum`. test/export.py has a client that does so.
 
+### One folder
+`EXPORT 1000000 mail/` exports just the records whose keys begin with `mail/`. A prefix is written as a key is, and is compared byte for byte. So case matters, no character is special, and a key that equals the prefix matches.
+
+The snapshot has the matching records of the chosen moment, and the supplement has the changes to matching records, including new ones. Entries keep their whole keys. In the manifest, `records=` counts only the matching records, and the `snapshot` and `supplement` lines end with `prefix=mail/`.
+
+Otherwise it's like any export, and counts toward the eight. But you can't `LEAVE` with it, since `ERASE` would take the other records too.
+
 ### Leaving
-1. `EXPORT`, and fetch the parts while the account stays in use. Send `GOT` for each one that you've verified and kept. `PENDING` lists the rest.
+1. `EXPORT` with no prefix, and fetch the parts while the account stays in use. Send `GOT` for each one that you've verified and kept. `PENDING` lists the rest.
 2. `LEAVE`, which stops all writes and adds the supplement. Fetch its parts and send `GOT` for them too.
 3. `ERASE`, or `STAY` if you've changed your mind. If `ERASE` gets no reply, sign in again: `ERR gone` means that it worked, and otherwise you can repeat it.
 

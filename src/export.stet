@@ -23,6 +23,11 @@ pub fn Section.record_count(self) -> Int {
   @records else panic("a section that's been planned has a count of records")
 }
 
+// What ends the section's line in MANIFEST, and its export's in EXPORTS.
+pub fn Section.line_suffix(self) -> Text {
+  if @prefix is some(prefix) { " prefix={prefix}" } else { "" }
+}
+
 // How far the planning of a section has got.
 pub data Planning {
   planner: Planner,

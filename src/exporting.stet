@@ -190,6 +190,7 @@ pub fn list(state: State, owner: Str) -> List<Text> {
       "closed"
     }
 
-    "{id} {status} time={export.snapshot.fixed_at} limit={export.part_limit}"
+    snapshot = export.snapshot
+    "{id} {status} time={snapshot.fixed_at} limit={export.part_limit}{snapshot.line_suffix()}"
   })
 }

@@ -4,7 +4,8 @@ import ./export { ExportId, PartNumber, Section }
 import ./state { State }
 
 pub fn section_line(name: Str, section: Section) -> Text {
-  "{name} time={section.fixed_at} records={section.record_count()} parts={section.parts}"
+  counts = "records={section.record_count()} parts={section.parts}"
+  "{name} time={section.fixed_at} {counts}{section.line_suffix()}"
 }
 
 // Both numbers are included.

@@ -2,7 +2,7 @@
 import codec
 import ./export { ExportId, PartNumber }
 import ./planner { PartLimit }
-import ./records { BodySize, Checksum, RecordKey }
+import ./records { BodySize, Checksum, KeyPrefix, RecordKey }
 
 pub const max_line_size = 1_024
 
@@ -10,7 +10,7 @@ pub type Request =
   | put(key: RecordKey, size: BodySize)
   | get(key: RecordKey)
   | delete(key: RecordKey)
-  | export(part_limit: PartLimit)
+  | export(part_limit: PartLimit, prefix: KeyPrefix?)
   | exports
   | manifest(id: ExportId)
   | fetch(id: ExportId, number: PartNumber, offset: Int)
@@ -30,7 +30,9 @@ pub fn parse(line: [u8]) -> Request? {
     ["PUT", key, size] => :put(try RecordKey.of(key), try BodySize.of(try parse_number(size)))
     ["GET", key] => :get(try RecordKey.of(key))
     ["DELETE", key] => :delete(try RecordKey.of(key))
-    ["EXPORT", limit] => :export(try PartLimit.of(try parse_number(limit)))
+    ["EXPORT", limit] => :export(try PartLimit.of(try parse_number(limit)), none)
+    ["EXPORT", limit, prefix] =>
+      :export(try PartLimit.of(try parse_number(limit)), try KeyPrefix.of(prefix))
     ["EXPORTS"] => :exports
     ["MANIFEST", id] => :manifest(try parse_number(id))
     ["FETCH", id, part] => :fetch(try parse_number(id), try parse_number(part), 0)

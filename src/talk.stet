@@ -145,10 +145,10 @@ fn respond(edit connection: Connection, owner: Str, request: Request) {
 
       connection.send("OK\n")
     }
-    :export(part_limit) => {
+    :export(part_limit, prefix) => {
       id = database.change(
         rules.no_caller(),
-        (state, tx) => exporting.begin(edit state, owner, part_limit, tx.now),
+        (state, tx) => exporting.begin(edit state, owner, part_limit, tx.now, prefix),
       )
       connection.send("OK {id} {finish_planning(owner, id).snapshot.parts}\n")
     }
