@@ -820,6 +820,7 @@ type Action =
   | put(key: Few, copies: Few)
   | delete(key: Few)
   | export(hundreds: Few)
+  | export_under(prefix: Few)
   | close(id: Few)
   | drop(id: Few)
   | use_up_exports
@@ -836,6 +837,7 @@ fn act(owner: Str, action: Action, word: Str) -> Text {
     :put(key, copies) => "PUT {key} {copies * word.size}\n{word.repeat(copies)}\n"
     :delete(key) => "DELETE {key}\n"
     :export(hundreds) => "EXPORT {hundreds}00\n"
+    :export_under(prefix) => "EXPORT 100 {prefix}\n"
     :close(id) => "CLOSE {id}\n"
     :drop(id) => "DROP {id}\n"
     :use_up_exports => "EXPORT 1\n".repeat(9)
@@ -1008,6 +1010,31 @@ test "whatever fails, an export that was begun can be finished" {
     expect send("after", racing_writes) == "OK\nOK\nOK\n"
     expect send("after", "FETCH 1 2\n") == framed(entry("ADD", "b", "old"))
     expect restore("after", 1) == racing_moments()[0]
+  })
+}
+
+test "whatever fails, a folder's export keeps its prefix, and its counts come out right" {
+  with_server(() => {
+    sign_in("before")
+    for key in ["a", "b", "bb"] { put("before", key, "old") }
+    requests = "EXPORT 1 b\nDELETE b\nCLOSE 1\n"
+    reply = simulate(() => {
+      write_bytes_until("before", requests, 10s, it => it.bytes() == "OK 1 2\nOK\nOK 1\n")
+        .bytes()
+        .utf8_lossy()
+    })
+
+    sign_in("after")
+    if listing("after", "EXPORTS\n").is_empty() {
+      expect not reply.starts_with("OK")
+      expect send("after", "EXPORT 1 b\n") == "OK 1 2\n"
+    }
+
+    _ = send("after", "DELETE b\n")
+    expect_replies("after", [("DELETE a", "OK"), ("CLOSE 1", "OK 1")])
+    expect listing("after", "MANIFEST 1\n").filter(line => not line.starts_with("part "))
+      == ["snapshot records=2 parts=2 prefix=b", "supplement records=1 parts=1 prefix=b"]
+    expect restore("after", 1) == records([("bb", "old")])
   })
 }
 

@@ -7,6 +7,7 @@ import ./helpers { apply, checksum, fetch, give_receipt, plan, sweep_all }
 import ./leaving
 import ./manifest
 import ./receipts
+import ./records { KeyPrefix }
 import ./rejection { Rejection }
 import ./state { State }
 import ./sweeping
@@ -16,6 +17,7 @@ type Records = Map<Text, Text>
 data ModelExport {
   id: Int,
   limit: Int,
+  prefix: KeyPrefix?,
   at_moment: Records,
   at_closing: Records? = none,
   fetched: List<Text> = [],          // What each part was the first time.
@@ -31,6 +33,14 @@ type World {
 }
 
 const keys: List<Text> = ["!", "a", "ab", "b", "c", "~"]
+const prefixes: List<KeyPrefix> = ["!", "a", "aa", "ab", "b", "~"]
+
+fn under(prefix: KeyPrefix?, account: Records) -> Records {
+  wanted = prefix else return account
+  var matching = copy account
+  matching.retain((key, _) => key.first_bytes(wanted.size) == wanted)
+  matching
+}
 
 fn World.take_random_step(edit self, step: Int) {
   key = keys[Sim.below(keys.size)]
@@ -52,7 +62,9 @@ fn World.take_random_step(edit self, step: Int) {
       expect @state.delete("ann", key) fails :missing
     }
     6 => @state.put(["an", "anna"][Sim.below(2)], key, "someone else's")
-    7 => if @exports.size + @state.sweeps.size() < 8 { @begin_export() }
+    7 => if @exports.size + @state.sweeps.size() < 8 {
+      @begin_export(if Sim.below(3) == 0 { prefixes[Sim.below(prefixes.size)] } else { none })
+    }
     8 => for (owner, id) in @state.sweeps.all().keys() {
       sweeping.sweep_batch(edit @state, owner, id, 2)
     }
@@ -66,10 +78,10 @@ fn World.note_write(edit self) {
   for edit export in @exports { export.is_stale = export.at_closing is not none }
 }
 
-fn World.begin_export(edit self) {
+fn World.begin_export(edit self, prefix: KeyPrefix?) {
   limit = [1, 75, 160, 300, 10_000][Sim.below(5)]
-  id = exporting.begin(edit @state, "ann", limit, Moment.epoch())
-  @exports.push(ModelExport { id, limit, at_moment: @records })
+  id = exporting.begin(edit @state, "ann", limit, Moment.epoch(), prefix)
+  @exports.push(ModelExport { id, limit, prefix, at_moment: under(prefix, @records) })
 }
 
 fn World.advance_export(edit self, index: Int) {
@@ -89,7 +101,7 @@ fn World.close(edit self, index: Int) {
   edit export = @exports[index]
   plan(edit @state, export.id)
   exporting.close(edit @state, "ann", export.id, Moment.epoch())
-  if export.at_closing is none { export.at_closing = @records }
+  if export.at_closing is none { export.at_closing = under(export.prefix, @records) }
 }
 
 fn World.advance_leaving(edit self, index: Int) {
@@ -120,6 +132,8 @@ fn World.leave(edit self, index: Int) {
     expect leaving.leave(edit @state, "ann", export.id, Moment.epoch()) fails :frozen
   } else if export.is_stale {
     expect leaving.leave(edit @state, "ann", export.id, Moment.epoch()) fails :stale
+  } else if export.prefix is not none {
+    expect leaving.leave(edit @state, "ann", export.id, Moment.epoch()) fails :partial
   } else {
     leaving.leave(edit @state, "ann", export.id, Moment.epoch())
     @leaving_with = export.id
@@ -175,8 +189,11 @@ fn ModelExport.check(edit self, state: State) {
   numbers = List.filled_by(saved.part_count(), at => at + 1)
   expect receipts.pending(state, "ann", @id, 1, numbers.size)
     == numbers.filter(number => not @received.has(number))
-  expect saved.snapshot.records == @at_moment.size
-  expect saved.supplement?.records == @at_closing?.size
+
+  // The records under a prefix are only counted once their section is planned.
+  is_counted = @prefix is none or saved.planning is none
+  if is_counted or @at_closing is not none { expect saved.snapshot.records == @at_moment.size }
+  if is_counted { expect saved.supplement?.records == @at_closing?.size }
   if saved.planning is none { expect copied == (@at_closing else @at_moment) }
 }
 
@@ -261,16 +278,18 @@ test "an account can always leave, and only its own rows go" {
   })
 }
 
+fn ModelExport.suits_leaving(self) -> Bool { not @is_stale and @prefix is none }
+
 // Returns the index of the export to erase with.
 fn World.get_ready_to_erase(edit self) -> Int {
   @stay()
-  if @exports.all(export => export.is_stale) {
-    if @exports.pop() is some(stale) { sweeping.drop_export(edit @state, "ann", stale.id) }
+  if not @exports.any(export => export.suits_leaving()) {
+    if @exports.pop() is some(unfit) { sweeping.drop_export(edit @state, "ann", unfit.id) }
     if @exports.size + @state.sweeps.size() >= 8 { sweep_all(edit @state) }
-    @begin_export()
+    @begin_export(none)
   }
 
-  index = @exports.find_where(export => not export.is_stale) else panic("one was just begun")
+  index = @exports.find_where(export => export.suits_leaving()) else panic("one was just begun")
   id = @exports[index].id
   @leave(index)
   plan(edit @state, id)
