@@ -69,9 +69,9 @@ class Client:
         return self.input.read(size)
 
 
-def apply_part(copy, data, listed):
+def apply_part(copy, data, listed, part_limit=PART_LIMIT):
     """Checks a part against the manifest, and applies it to a map of keys to checksums."""
-    assert len(data) == int(listed["bytes"]) <= PART_LIMIT
+    assert len(data) == int(listed["bytes"]) <= part_limit
     at, headers, counts = 0, hashlib.sha256(), {"ADD": 0, "EDIT": 0, "DELETE": 0}
     while at < len(data):
         header = data[at : data.index(b"\n", at) + 1]
