@@ -36,13 +36,12 @@ pub spec fn Download.is_of(
   @owner == owner
     and @id == id
     and identical(state.parts.row((owner, id, number)), some(@part))
-    and @section.from == export.section_of(number).from
-    and @section.to == export.section_of(number).to
+    and @section.scope() == export.section_of(number).scope()
     and @has_place_in(@all_entries(state))
 }
 
 spec fn Download.all_entries(self, state: State) -> List<Entry> {
-  state.entries_between(@owner, @section.from, @section.to)
+  state.entries_between(@owner, @section.scope())
 }
 
 // Whether `next_key` and `position` are the same place in the part.

@@ -5,7 +5,7 @@ proof fn part_lies_in_section(state: State, owner: Str, id: ExportId, number: Pa
   claim if state.is_valid(owner)
       and state.exports.row((owner, id)) is some(export)
       and state.parts.row((owner, id, number)) is some(part) {
-    all = state.entries_between(owner, export.section_of(number).from, export.section_of(number).to)
+    all = state.entries_between(owner, export.section_of(number).scope())
     (first, end) = (part.contents.start(all), part.contents.end(all))
     first <= end <= all.size and part.contents.size == total_size(all[first..end])
   }
@@ -78,7 +78,7 @@ proof fn batch_gives_next_bytes(
 
   runs_join(state, owner, all, first, done, next)
   runs_join(state, owner, all, first, next, end)
-  entries_have_bodies(state, owner, before.section.from, before.section.to)
+  entries_have_bodies(state, owner, before.section.scope())
   bytes_have_planned_size(state, owner, all[first..done])
   bytes_have_planned_size(state, owner, batch)
 }

@@ -19,6 +19,11 @@ pub data Section {
   parts: Int = 0,  // How many have been planned.
 }
 
+// All that decides which entries a section has. Only claims use it.
+pub data Scope { prefix: KeyPrefix?, from: Revision, to: Revision }
+
+pub spec fn Section.scope(self) -> Scope { Scope { prefix: @prefix, from: @from, to: @to } }
+
 pub fn Section.record_count(self) -> Int {
   @records else panic("a section that's been planned has a count of records")
 }

@@ -150,21 +150,22 @@ pub proof fn two_changes_follow(after: State, between: State, before: State, own
 
 // ## Plans
 
-pub proof fn entries_stay(after: State, before: State, owner: Str, from: Revision, to: Revision) {
+pub proof fn entries_stay(after: State, before: State, owner: Str, scope: Scope) {
   require identical(after.histories, before.histories)
-    or (after.keeps_revision(before, owner, from) and after.keeps_revision(before, owner, to))
-  claim identical(after.entries_between(owner, from, to), before.entries_between(owner, from, to))
+    or (after.keeps_revision(before, owner, scope.from)
+      and after.keeps_revision(before, owner, scope.to))
+  claim identical(after.entries_between(owner, scope), before.entries_between(owner, scope))
 
   prove every key: RecordKey {
-    after.change_of(owner, key, from, to) == before.change_of(owner, key, from, to)
+    after.change_of(owner, key, scope) == before.change_of(owner, key, scope)
   }
 
   // Both lists have just those changes, in the order of their keys.
-  entries_are_complete(before, owner, from, to)
-  entries_are_complete(after, owner, from, to)
+  entries_are_complete(before, owner, scope)
+  entries_are_complete(after, owner, scope)
   entries.same_entries_are_one_run(
-    after.entries_between(owner, from, to),
-    before.entries_between(owner, from, to),
+    after.entries_between(owner, scope),
+    before.entries_between(owner, scope),
   )
 }
 
@@ -206,8 +207,8 @@ proof fn section_plan_stays(
       and after.keeps_revision(before, owner, section.to))
   claim after.has_section_plan(owner, id, base, section, planning, limit)
 
-  entries_stay(after, before, owner, section.from, section.to)
-  spec all = before.entries_between(owner, section.from, section.to)
+  entries_stay(after, before, owner, section.scope())
+  spec all = before.entries_between(owner, section.scope())
   parts_stay(after, before, owner, id, base, section.parts, all, limit)
 }
 
@@ -225,8 +226,8 @@ pub proof fn section_plan_begins(
     planning.next_key == records.lowest_key
   claim state.has_section_plan(owner, id, base, section, planning, limit)
 
-  entries_are_complete(state, owner, section.from, section.to)
-  spec all = state.entries_between(owner, section.from, section.to)
+  entries_are_complete(state, owner, section.scope())
+  spec all = state.entries_between(owner, section.scope())
   if all.size > 0 { records.no_key_is_lower(all[0].key) }
 }
 
@@ -271,7 +272,7 @@ pub proof fn batch_extends_plan(
 ) {
   spec section = was.supplement else was.snapshot
   spec base = if was.supplement is none { 0 } else { was.snapshot.parts }
-  spec all = before.entries_between(owner, section.from, section.to)
+  spec all = before.entries_between(owner, section.scope())
   spec start = before.end_of_parts(owner, id, base, section.parts, all)
   spec end = end_of_first(parts, parts.size, all, start)
 
@@ -305,11 +306,11 @@ pub proof fn batch_extends_plan(
 
 // ## Parts
 
-pub proof fn entries_have_bodies(state: State, owner: Str, from: Revision, to: Revision) {
+pub proof fn entries_have_bodies(state: State, owner: Str, scope: Scope) {
   require state.has_valid_records(owner)
-  claim state.has_bodies_of(owner, state.entries_between(owner, from, to))
+  claim state.has_bodies_of(owner, state.entries_between(owner, scope))
 
-  entries_are_complete(state, owner, from, to)
+  entries_are_complete(state, owner, scope)
 }
 
 pub proof fn bytes_have_planned_size(state: State, owner: Str, run: [Entry]) {
@@ -334,7 +335,7 @@ pub proof fn saved_part_is_planned(
   require identical(state.parts.row((owner, id, number)), some(part))
 
   spec section = export.section_of(number)
-  spec all = state.entries_between(owner, section.from, section.to)
+  spec all = state.entries_between(owner, section.scope())
   claim part.is_cut_from(all, part.contents.start(all), export.part_limit)
   claim 1 <= number <= export.snapshot.parts + (export.supplement?.parts else 0)
 

@@ -125,7 +125,7 @@ pub spec fn State.has_section_plan(
   limit: PartLimit,
 ) -> Bool {
   opaque
-  all = @entries_between(owner, section.from, section.to)
+  all = @entries_between(owner, section.scope())
   end = @end_of_parts(owner, id, base, section.parts, all)
   @has_parts_of(owner, id, base, section.parts, all, limit)
     and if planning is some(rest) { rest.goes_on_from(all, end, limit) } else { end == all.size }
@@ -170,7 +170,7 @@ pub spec fn State.part_entries(self, owner: Str, id: ExportId, number: PartNumbe
   export = @exports.row((owner, id)) else return []
   part = @parts.row((owner, id, number)) else return []
   section = export.section_of(number)
-  part.contents.run(@entries_between(owner, section.from, section.to))
+  part.contents.run(@entries_between(owner, section.scope()))
 }
 
 pub spec fn State.part_bytes(self, owner: Str, id: ExportId, number: PartNumber) -> List<u8> {

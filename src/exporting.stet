@@ -29,7 +29,7 @@ pub fn begin(
     (old state).exports.row((owner, result)) is none
       and state.exports.row((owner, result)) is some(export)
       and export.part_limit == part_limit
-      and is_fixed_at(export.snapshot, account, now)
+      and is_fixed_at(export.snapshot, prefix, account, now)
       and export.supplement is none
   }
 
@@ -62,9 +62,9 @@ pub fn close(edit state: State, owner: Str, id: ExportId, now: Moment) {
   claim match (old state).exports.row((owner, id)) {
     none => fails
     some(was) if was.supplement is not none => succeeds and identical(state, old state)
-    some(_) => succeeds
+    some(was) => succeeds
       and state.exports.row((owner, id))?.supplement is some(closed)
-      and is_fixed_at(closed, account, now)
+      and is_fixed_at(closed, was.snapshot.prefix, account, now)
   }
 
   claim state.account(owner) == account
@@ -86,8 +86,11 @@ pub fn close(edit state: State, owner: Str, id: ExportId, now: Moment) {
   proof section_plan_begins(state, owner, id, export.snapshot.parts, section, fresh, part_limit)
 }
 
-spec fn is_fixed_at(section: Section, account: Account, now: Moment) -> Bool {
-  section.to == account.revision and section.records == account.records and section.fixed_at == now
+spec fn is_fixed_at(section: Section, prefix: KeyPrefix?, account: Account, now: Moment) -> Bool {
+  section.to == account.revision
+    and section.fixed_at == now
+    and section.prefix == prefix
+    and (prefix is not none or section.records == account.records)
 }
 
 // An account only has a total of all its records, so those under a prefix are counted by planning.
@@ -109,7 +112,7 @@ pub fn plan_batch(edit state: State, owner: Str, id: ExportId, batch_size: Int) 
   spec was = export
   var planning = export.planning.take() else return
   section = export.latest_section()
-  spec all = state.entries_between(owner, section.from, section.to)
+  spec all = state.entries_between(owner, section.scope())
 
   batch = state.scan(owner, section, planning.next_key, batch_size)
   parts = cut_batch(edit planning.planner, batch, proof_only(all))

@@ -11,6 +11,7 @@ pub fn leave(edit state: State, owner: Str, id: ExportId, now: Moment) {
   spec was = (old state).account(owner)
   claim succeeds
     == ((old state).exports.row((owner, id)) is some(saved)
+      and saved.snapshot.prefix is none
       and (saved.supplement?.to else was.revision) == was.revision
       and not (was.standing is :leaving(other) and other != id))
   claim if fails { identical(state, old state) }

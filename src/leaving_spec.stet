@@ -1,12 +1,15 @@
 // What stays true of an account's standing and its receipts. None of this runs.
 part of state
 
-// A frozen account is at its export's closing time, and an erased one has no exports.
+// A frozen account is at the closing time of an export with no prefix, and an erased one has no
+// exports.
 pub spec fn State.has_valid_standing(self, owner: Str) -> Bool {
   account = @account(owner)
   match account.standing {
     :active => true
-    :leaving(id) => @exports.row((owner, id))?.supplement?.to == account.revision
+    :leaving(id) => @exports.row((owner, id)) is some(export)
+      and export.snapshot.prefix is none
+      and export.supplement?.to == account.revision
     :erased => every id: ExportId { @exports.row((owner, id)) is none }
   }
 }

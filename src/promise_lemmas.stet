@@ -1,13 +1,13 @@
 // Steps that the proofs in promises.stet share.
 part of promises
 
-proof fn entry_bytes_stay(after: State, before: State, owner: Str, from: Revision, to: Revision) {
-  require after.keeps_revision(before, owner, to)
-  claim every entry in before.entries_between(owner, from, to) {
+proof fn entry_bytes_stay(after: State, before: State, owner: Str, scope: Scope) {
+  require after.keeps_revision(before, owner, scope.to)
+  claim every entry in before.entries_between(owner, scope) {
     after.entry_bytes(owner, entry) == before.entry_bytes(owner, entry)
   }
 
-  entries_are_complete(before, owner, from, to)
+  entries_are_complete(before, owner, scope)
 }
 
 proof fn run_bytes_stay(after: State, before: State, owner: Str, run: [Entry]) {
@@ -27,7 +27,7 @@ proof fn parts_join_up(
   section: Section,
   count: Int,
 ) {
-  spec all = state.entries_between(owner, section.from, section.to)
+  spec all = state.entries_between(owner, section.scope())
   spec end = state.end_of_parts(owner, id, base, count, all)
 
   require identical(state.exports.row((owner, id)), some(export)), 0 <= count <= section.parts
@@ -48,12 +48,12 @@ proof fn parts_make_up_sections(state: State, owner: Str, id: ExportId, export: 
   spec snapshot = export.snapshot
   claim identical(
     fetched(state, owner, id, 0, snapshot.parts),
-    state.entries_between(owner, 0, snapshot.to),
+    state.entries_between(owner, snapshot.scope()),
   )
   claim if export.planning is none and export.supplement is some(closed) {
     identical(
       fetched(state, owner, id, snapshot.parts, closed.parts),
-      state.entries_between(owner, snapshot.to, closed.to),
+      state.entries_between(owner, closed.scope()),
     )
   }
 
@@ -72,19 +72,13 @@ proof fn key_comes_at_most_once(run: [Entry], key: RecordKey) {
   prove identical(run, run[..run.size - 1] + [last])
 }
 
-proof fn section_mentions_key_once(
-  state: State,
-  owner: Str,
-  from: Revision,
-  to: Revision,
-  key: RecordKey,
-) {
-  spec mentions = state.entries_between(owner, from, to).filter(entry => entry.key == key)
-  claim match state.change_of(owner, key, from, to) {
+proof fn section_mentions_key_once(state: State, owner: Str, scope: Scope, key: RecordKey) {
+  spec mentions = state.entries_between(owner, scope).filter(entry => entry.key == key)
+  claim match state.change_of(owner, key, scope) {
     some(change) => mentions.size == 1 and mentions[0].change == change
     none => mentions.size == 0
   }
 
-  entries_are_complete(state, owner, from, to)
-  key_comes_at_most_once(state.entries_between(owner, from, to), key)
+  entries_are_complete(state, owner, scope)
+  key_comes_at_most_once(state.entries_between(owner, scope), key)
 }

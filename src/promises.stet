@@ -8,9 +8,9 @@ part promise_lemmas
 
 import ./download { Download }
 import ./entries { Entry, is_in_key_order }
-import ./export { Export, ExportId, PartNumber, Section }
-import ./history { Revision, Version }
-import ./records { RecordKey }
+import ./export { Export, ExportId, PartNumber, Scope, Section }
+import ./history { Version }
+import ./records { is_under, RecordKey }
 import ./state {
   account_begins_empty, bytes_have_planned_size, entries_are_complete, entries_have_bodies,
   entries_stay, saved_part_is_planned, State, untouched_account_is_kept,
@@ -53,14 +53,14 @@ pub proof fn part_never_changes(
   was = before.exports.row((owner, id)) else return
   part = before.parts.row((owner, id, number)) else return
   saved_part_is_planned(before, owner, id, number, was, part)
-  Section { from, to, .. } = was.section_of(number)
+  scope = was.section_of(number).scope()
   prove after.keeps_export(before, owner, id) and was.ends_by(before.account(owner).revision)
-  entries_stay(after, before, owner, from, to)
-  entry_bytes_stay(after, before, owner, from, to)
+  entries_stay(after, before, owner, scope)
+  entry_bytes_stay(after, before, owner, scope)
   run_bytes_stay(after, before, owner, before.part_entries(owner, id, number))
 }
 
-// ## 2. Every record is in exactly one part
+// ## 2. Every record under the prefix is in exactly one part, and no other is in any
 
 // The entries that a client gets from `count` parts in a row, beginning after part `base`.
 pub spec fn fetched(
@@ -88,16 +88,17 @@ pub proof fn record_is_in_one_part(
   spec mentions =
     fetched(state, owner, id, 0, export.snapshot.parts).filter(entry => entry.key == key)
   claim match state.record_at(owner, key, export.snapshot.to) {
-    some(version) => mentions.size == 1 and mentions[0].change == :added(version)
-    none => mentions.size == 0
+    some(version) if is_under(key, export.snapshot.prefix) =>
+      mentions.size == 1 and mentions[0].change == :added(version)
+    else => mentions.size == 0
   }
 
   parts_make_up_sections(state, owner, id, export)
   account_begins_empty(state, owner)
-  section_mentions_key_once(state, owner, 0, export.snapshot.to, key)
+  section_mentions_key_once(state, owner, export.snapshot.scope(), key)
 }
 
-// ## 3. The parts plus the supplement are the account at closing time
+// ## 3. The parts plus the supplement are the records under the prefix at closing time
 
 // What a client has of a record once it has applied these entries in order. The last one wins.
 pub spec fn restored(run: [Entry], key: RecordKey) -> Version? {
@@ -117,11 +118,15 @@ pub proof fn parts_restore_closing_time(
 
   spec snapshot = fetched(state, owner, id, 0, export.snapshot.parts)
   spec supplement = fetched(state, owner, id, export.snapshot.parts, closed.parts)
-  claim restored(snapshot + supplement, key) == state.record_at(owner, key, closed.to)
+  claim if is_under(key, export.snapshot.prefix) {
+    restored(snapshot + supplement, key) == state.record_at(owner, key, closed.to)
+  } else {
+    every entry in snapshot + supplement { entry.key != key }
+  }
 
   parts_make_up_sections(state, owner, id, export)
   record_is_in_one_part(state, owner, id, export, key)
-  section_mentions_key_once(state, owner, export.snapshot.to, closed.to, key)
+  section_mentions_key_once(state, owner, closed.scope(), key)
 }
 
 // ## 4 and 5. A part is within the limit, and is as the manifest says
@@ -143,7 +148,7 @@ pub proof fn part_matches_its_plan(state: State, owner: Str, id: ExportId, numbe
   export = state.exports.row((owner, id)) else return
   part = state.parts.row((owner, id, number)) else return
   saved_part_is_planned(state, owner, id, number, export, part)
-  entries_have_bodies(state, owner, export.section_of(number).from, export.section_of(number).to)
+  entries_have_bodies(state, owner, export.section_of(number).scope())
   bytes_have_planned_size(state, owner, run)
 }
 
@@ -167,8 +172,8 @@ pub proof fn others_make_no_difference(
 
   untouched_account_is_kept(a, b, owner)
   export = b.exports.row((owner, id)) else return
-  Section { from, to, .. } = export.section_of(number)
-  entries_stay(a, b, owner, from, to)
+  scope = export.section_of(number).scope()
+  entries_stay(a, b, owner, scope)
   run_bytes_stay(a, b, owner, b.part_entries(owner, id, number))
 }
 

@@ -17,3 +17,21 @@ fn is_key(text: Str) -> Bool {
 }
 
 pub proof fn no_key_is_lower(key: RecordKey) { claim key >= lowest_key }
+
+// Whether the key begins with the prefix, byte for byte. With no prefix, every key is under it.
+pub spec fn is_under(key: RecordKey, prefix: KeyPrefix?) -> Bool {
+  wanted = prefix else return true
+  wanted.size <= key.size and every i in 0..wanted.size { key[i] == wanted[i] }
+}
+
+// The keys under a prefix are next to each other, from the prefix itself on.
+pub proof fn keys_under_are_adjacent(prefix: KeyPrefix) {
+  claim every key: RecordKey { key.starts_with(prefix) == is_under(key, prefix) }
+  claim every key: RecordKey {
+    if is_under(key, prefix) { key >= prefix }
+  }
+
+  claim every key: RecordKey, later: RecordKey {
+    if prefix <= key <= later and is_under(later, prefix) { is_under(key, prefix) }
+  }
+}

@@ -5,11 +5,11 @@ import sha256
 import server/saved_state
 import server/store
 import ./entries { Change, count_done, Entry, index_of, is_between, is_in_key_order, total_size }
-import ./export { Export, ExportId, PartNumber, Planning, Section }
+import ./export { Export, ExportId, PartNumber, Planning, Scope, Section }
 import ./history { History, Revision, Version }
 import ./planner { are_cut_from, end_of_first, Part, PartLimit }
 import ./receipts { Receipt }
-import ./records { RecordKey }
+import ./records { is_under, RecordKey }
 import ./rejection { Rejection }
 import ./sweeping { Sweep, SweepIndexes }
 
@@ -429,7 +429,7 @@ pub fn State.scan(
 ) -> Batch {
   // **No record is skipped or repeated.** A batch is the section's entries from `start` to where
   // the next batch starts.
-  spec all = @entries_between(owner, section.from, section.to)
+  spec all = @entries_between(owner, section.scope())
   claim index_of(all, start) <= count_done(all, result.next_key)
       and identical(
         result.entries,
@@ -446,11 +446,15 @@ pub fn State.scan(
 
   // The keys that have a prefix are next to each other, from the prefix itself on.
   first = if section.prefix is some(prefix) and prefix > start { prefix } else { start }
+  proof {
+    if section.prefix is some(prefix) { records.keys_under_are_adjacent(prefix) }
+  }
+
   var found = List<Entry>(), visited = 0, bytes = 0
   for row in @histories.all().under(owner).from((owner, first)) {
     invariant is_in_key_order(found)
     invariant every entry in found {
-      entry.key >= start and @change_of(owner, entry.key, section.from, section.to) == entry.change
+      entry.key >= start and @change_of(owner, entry.key, section.scope()) == entry.change
     }
 
     invariant every later: RecordKey {
@@ -464,7 +468,7 @@ pub fn State.scan(
     }
 
     invariant every other: RecordKey {
-      if other >= start and @change_of(owner, other, section.from, section.to) is not none {
+      if other >= start and @change_of(owner, other, section.scope()) is not none {
         _rest.rows_left().has((owner, other)) or any entry in found { entry.key == other }
       }
     }
@@ -472,7 +476,7 @@ pub fn State.scan(
     invariant bytes == total_size(found) and 0 <= found.size <= visited
 
     (_, key) = row.key()
-    prove key >= start
+    prove key >= first
     if section.prefix is some(prefix) and not key.starts_with(prefix) { break }
     if visited == batch_size or bytes >= enough_bytes {
       return Batch { entries: found, next_key: key }

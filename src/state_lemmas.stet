@@ -146,36 +146,35 @@ proof fn pruning_goes_on(
 proof fn rows_give_their_entries(
   state: State,
   owner: Str,
-  from: Revision,
-  to: Revision,
+  scope: Scope,
   rows: [((Text, RecordKey), History)],
 ) {
   require every i in 0..rows.size {
     every j in 0..i { rows[j].0 < rows[i].0 }
   }
 
-  spec run = state.entries_of_rows(owner, from, to, rows)
+  spec run = state.entries_of_rows(owner, scope, rows)
   claim every entry in run {
-    state.change_of(owner, entry.key, from, to) == entry.change
+    state.change_of(owner, entry.key, scope) == entry.change
       and any row in rows { row.0.0 == owner and row.0.1 == entry.key }
   }
 
   claim is_in_key_order(run)
   claim every row in rows {
-    if row.0.0 == owner and state.change_of(owner, row.0.1, from, to) is not none {
+    if row.0.0 == owner and state.change_of(owner, row.0.1, scope) is not none {
       any entry in run { entry.key == row.0.1 }
     }
   }
 
   if rows.size > 0 {
-    rows_give_their_entries(state, owner, from, to, rows[..rows.size - 1])
+    rows_give_their_entries(state, owner, scope, rows[..rows.size - 1])
   }
 }
 
-pub proof fn entries_are_complete(state: State, owner: Str, from: Revision, to: Revision) {
-  claim state.is_listed_by(owner, from, to, state.entries_between(owner, from, to))
+pub proof fn entries_are_complete(state: State, owner: Str, scope: Scope) {
+  claim state.is_listed_by(owner, scope, state.entries_between(owner, scope))
 
-  rows_give_their_entries(state, owner, from, to, state.histories.entries())
+  rows_give_their_entries(state, owner, scope, state.histories.entries())
 }
 
 proof fn batch_is_a_slice(
@@ -187,11 +186,11 @@ proof fn batch_is_a_slice(
 ) {
   require state.is_listed_in_part_by(owner, section, start, batch)
 
-  spec all = state.entries_between(owner, section.from, section.to)
+  spec all = state.entries_between(owner, section.scope())
   claim index_of(all, start) <= count_done(all, batch.next_key)
     and identical(batch.entries, all[index_of(all, start)..count_done(all, batch.next_key)])
 
-  entries_are_complete(state, owner, section.from, section.to)
+  entries_are_complete(state, owner, section.scope())
   spec first = index_of(all, start)
   spec slice = all[first..count_done(all, batch.next_key)]
 

@@ -109,32 +109,21 @@ pub spec fn State.keeps_bodies(self, earlier: State, owner: Str) -> Bool {
 
 // ## Sections
 
-pub spec fn State.change_of(
-  self,
-  owner: Str,
-  key: RecordKey,
-  from: Revision,
-  to: Revision,
-) -> Change? {
+pub spec fn State.change_of(self, owner: Str, key: RecordKey, scope: Scope) -> Change? {
   opaque
 
   claim if result is not none { @histories.row((owner, key)) is not none }
 
-  entries.change_between(@record_at(owner, key, from), @record_at(owner, key, to))
+  if not is_under(key, scope.prefix) { return none }
+  entries.change_between(@record_at(owner, key, scope.from), @record_at(owner, key, scope.to))
 }
 
-// Whether the run has one entry for each record that differs between two revisions, and no others.
-pub spec fn State.is_listed_by(
-  self,
-  owner: Str,
-  from: Revision,
-  to: Revision,
-  run: [Entry],
-) -> Bool {
+// Whether the run has one entry for each record in the scope that has changed, and no others.
+pub spec fn State.is_listed_by(self, owner: Str, scope: Scope, run: [Entry]) -> Bool {
   is_in_key_order(run)
-    and (every entry in run { @change_of(owner, entry.key, from, to) == entry.change })
+    and (every entry in run { @change_of(owner, entry.key, scope) == entry.change })
     and every key: RecordKey {
-      @change_of(owner, key, from, to) is none or any entry in run { entry.key == key }
+      @change_of(owner, key, scope) is none or any entry in run { entry.key == key }
     }
 }
 
@@ -150,32 +139,31 @@ spec fn State.is_listed_in_part_by(
     and (if batch.next_key is some(next) { next >= start } else { true })
     and (every entry in batch.entries {
       is_between(entry.key, start, batch.next_key)
-        and @change_of(owner, entry.key, section.from, section.to) == entry.change
+        and @change_of(owner, entry.key, section.scope()) == entry.change
     })
     and every key: RecordKey {
       if is_between(key, start, batch.next_key)
-          and @change_of(owner, key, section.from, section.to) is not none {
+          and @change_of(owner, key, section.scope()) is not none {
         any entry in batch.entries { entry.key == key }
       }
     }
 }
 
 // All the entries of a section. `entries_are_complete` proves that they list it.
-pub spec fn State.entries_between(self, owner: Str, from: Revision, to: Revision) -> List<Entry> {
+pub spec fn State.entries_between(self, owner: Str, scope: Scope) -> List<Entry> {
   opaque
-  @entries_of_rows(owner, from, to, @histories.entries())
+  @entries_of_rows(owner, scope, @histories.entries())
 }
 
 spec fn State.entries_of_rows(
   self,
   owner: Str,
-  from: Revision,
-  to: Revision,
+  scope: Scope,
   rows: [((Text, RecordKey), History)],
 ) -> List<Entry> {
   ((row_owner, key), _) = rows.last() else return []
-  earlier = @entries_of_rows(owner, from, to, rows[..rows.size - 1])
-  if row_owner == owner and @change_of(owner, key, from, to) is some(change) {
+  earlier = @entries_of_rows(owner, scope, rows[..rows.size - 1])
+  if row_owner == owner and @change_of(owner, key, scope) is some(change) {
     earlier + [Entry { key, change }]
   } else {
     earlier
