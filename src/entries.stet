@@ -79,6 +79,11 @@ pub spec fn Entry.byte_count(self) -> Int {
 
 pub spec fn total_size(run: [Entry]) -> Int { run.sum(entry => entry.byte_count()) }
 
+// How many more records a customer has once they've applied these entries.
+pub spec fn records_gained(run: [Entry]) -> Int {
+  run.count(entry => entry.change is :added(_)) - run.count(entry => entry.change is :deleted)
+}
+
 pub spec fn header_lines(run: [Entry]) -> List<u8> { run.flat_map(entry => entry.header_line()) }
 
 // No key comes twice in such a run.

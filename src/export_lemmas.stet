@@ -21,6 +21,8 @@ proof fn untouched_export_stays_valid(after: State, before: State, owner: Str, i
   } else {
     section_plan_stays(after, before, owner, id, 0, snapshot, planning, part_limit)
   }
+
+  counts_stay(after, before, owner, export)
 }
 
 pub proof fn untouched_account_is_kept(after: State, before: State, owner: Str) {
@@ -212,6 +214,16 @@ proof fn section_plan_stays(
   parts_stay(after, before, owner, id, base, section.parts, all, limit)
 }
 
+pub proof fn counts_stay(after: State, before: State, owner: Str, export: Export) {
+  require identical(after.histories, before.histories)
+    or (after.keeps_pinned(before, owner, export)
+      and export.ends_by(before.account(owner).revision))
+  claim after.has_true_counts(owner, export) == before.has_true_counts(owner, export)
+
+  entries_stay(after, before, owner, export.snapshot.scope())
+  if export.supplement is some(closed) { entries_stay(after, before, owner, closed.scope()) }
+}
+
 pub proof fn section_plan_begins(
   state: State,
   owner: Str,
@@ -302,6 +314,34 @@ pub proof fn batch_extends_plan(
   if was.supplement is not none {
     section_plan_stays(after, before, owner, id, 0, was.snapshot, none, was.part_limit)
   }
+}
+
+// The same batch keeps the counts of records right.
+pub proof fn batch_extends_counts(
+  state: State,
+  owner: Str,
+  was: Export,
+  now: Export,
+  planning: Planning,
+  parts: [Part],
+) {
+  spec all = state.entries_between(owner, (was.supplement else was.snapshot).scope())
+  spec start = planning.planner.start(all)
+  spec end = end_of_first(parts, parts.size, all, start)
+  spec count =
+    planning.record_count + parts.sum(part => part.contents.added - part.contents.deleted)
+
+  require state.has_true_counts(owner, was), was.planning == planning, now.continues(was)
+  require are_cut_from(parts, all, start, was.part_limit)
+  require if now.planning is some(rest) {
+    rest.planner.start(all) == end and rest.record_count == count
+  } else {
+    end == all.size and (now.supplement else now.snapshot).records is some(total) and total == count
+  }
+
+  claim state.has_true_counts(owner, now)
+
+  planner.parts_add_up(parts, all, start, was.part_limit)
 }
 
 // ## Parts

@@ -38,6 +38,7 @@ pub spec fn State.has_valid_export(self, owner: Str, id: ExportId) -> Bool {
     (some(export), none) => id <= account.last_export
       and export.ends_by(account.revision)
       and @has_plan(owner, id, export)
+      and @has_true_counts(owner, export)
       and @has_no_parts_after(owner, id, export.last_part())
       and @has_true_receipts(owner, id)
     (none, some(_)) => id <= account.last_export
@@ -111,6 +112,24 @@ pub spec fn State.has_plan(self, owner: Str, id: ExportId, export: Export) -> Bo
     none => @has_section_plan(owner, id, 0, snapshot, planning, part_limit)
     some(closed) => @has_section_plan(owner, id, 0, snapshot, none, part_limit)
       and @has_section_plan(owner, id, snapshot.parts, closed, planning, part_limit)
+  }
+}
+
+// **The counts of records are right.** Each is how many the customer has after that section.
+pub spec fn State.has_true_counts(self, owner: Str, export: Export) -> Bool {
+  opaque
+  Export { snapshot, supplement, planning, .. } = export
+  first = @entries_between(owner, snapshot.scope())
+  closed = supplement else return is_counted(snapshot, planning, first, 0)
+  is_counted(snapshot, none, first, 0)
+    and is_counted(closed, planning, @entries_between(owner, closed.scope()), records_gained(first))
+}
+
+// The customer has `held` records before the section, whose entries are `all`.
+spec fn is_counted(section: Section, planning: Planning?, all: [Entry], held: Int) -> Bool {
+  match planning {
+    some(rest) => rest.record_count == held + records_gained(all[..rest.planner.start(all)])
+    none => section.records is some(count) and count == held + records_gained(all)
   }
 }
 

@@ -6,7 +6,8 @@ import ./planner { are_cut_from, end_of_first, Part, PartLimit, Planner }
 import ./records { KeyPrefix }
 import ./rejection { Rejection }
 import ./state {
-  Account, Batch, batch_extends_plan, change_of_export_follows, section_plan_begins, State,
+  Account, Batch, batch_extends_counts, batch_extends_plan, change_of_export_follows, counts_stay,
+  section_plan_begins, State,
 }
 
 const max_exports = 8  // For each account. A dropped one still counts while it holds old versions.
@@ -84,6 +85,7 @@ pub fn close(edit state: State, owner: Str, id: ExportId, now: Moment) {
   state.exports.put((owner, id), Export { part_limit, snapshot, supplement, planning })
 
   proof section_plan_begins(state, owner, id, export.snapshot.parts, section, fresh, part_limit)
+  proof counts_stay(state, old state, owner, export)
 }
 
 spec fn is_fixed_at(section: Section, prefix: KeyPrefix?, account: Account, now: Moment) -> Bool {
@@ -111,6 +113,7 @@ pub fn plan_batch(edit state: State, owner: Str, id: ExportId, batch_size: Int) 
   var export = state.export(owner, id)
   spec was = export
   var planning = export.planning.take() else return
+  spec resumed = planning
   section = export.latest_section()
   spec all = state.entries_between(owner, section.scope())
 
@@ -133,6 +136,11 @@ pub fn plan_batch(edit state: State, owner: Str, id: ExportId, batch_size: Int) 
   prove now.continues(was)
   prove if (old state).has_plan(owner, id, was) { state.has_plan(owner, id, now) } by {
     batch_extends_plan(state, old state, owner, id, was, now, parts)
+  }
+
+  prove if (old state).has_valid_export(owner, id) { state.has_true_counts(owner, now) } by {
+    batch_extends_counts(old state, owner, was, now, resumed, parts)
+    counts_stay(state, old state, owner, now)
   }
 }
 

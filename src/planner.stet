@@ -4,7 +4,7 @@
 // In claims, `all` is the whole section's entries. The code never holds that list.
 import sha256 { Sha256 }
 import server/store
-import ./entries { Entry, header_lines, index_of, is_in_key_order, total_size }
+import ./entries { Entry, header_lines, index_of, is_in_key_order, records_gained, total_size }
 import ./records { Checksum, RecordKey }
 
 pub type PartLimit = Int where it >= 1  // In bytes.
@@ -97,6 +97,23 @@ pub spec fn are_cut_from(parts: [Part], all: [Entry], start: Int, limit: PartLim
   every i, part in parts {
     part.is_cut_from(all, end_of_first(parts, i, all, start), limit)
   }
+}
+
+pub proof fn parts_add_up(parts: [Part], all: [Entry], start: Int, limit: PartLimit) {
+  require are_cut_from(parts, all, start, limit), 0 <= start <= all.size
+
+  spec end = end_of_first(parts, parts.size, all, start)
+  claim start <= end <= all.size
+    and records_gained(all[..end])
+      == records_gained(all[..start])
+        + parts.sum(part => part.contents.added - part.contents.deleted)
+
+  last = parts.last() else return
+  parts_add_up(parts[..parts.size - 1], all, start, limit)
+  prove last.is_cut_from(all, end_of_first(parts, parts.size - 1, all, start), limit)
+  prove last.contents.counts(last.contents.run(all))
+  prove identical(all[..end], all[..last.contents.start(all)] + last.contents.run(all))
+  prove identical(parts, parts[..parts.size - 1] + [last])
 }
 
 // The part that's being filled.

@@ -7,7 +7,7 @@
 part promise_lemmas
 
 import ./download { Download }
-import ./entries { Entry, is_in_key_order }
+import ./entries { Entry, is_in_key_order, records_gained }
 import ./export { Export, ExportId, PartNumber, Scope, Section }
 import ./history { Version }
 import ./records { is_under, RecordKey }
@@ -150,6 +150,25 @@ pub proof fn part_matches_its_plan(state: State, owner: Str, id: ExportId, numbe
   saved_part_is_planned(state, owner, id, number, export, part)
   entries_have_bodies(state, owner, export.section_of(number).scope())
   bytes_have_planned_size(state, owner, run)
+}
+
+// `records=` is how many records the parts give, up to the end of that section.
+pub proof fn record_counts_match_parts(state: State, owner: Str, id: ExportId, export: Export) {
+  require state.is_valid(owner), identical(state.exports.row((owner, id)), some(export))
+  require export.planning is none
+
+  spec snapshot = fetched(state, owner, id, 0, export.snapshot.parts)
+  claim export.snapshot.records is some(count) and count == snapshot.size
+  claim if export.supplement is some(closed) {
+    supplement = fetched(state, owner, id, export.snapshot.parts, closed.parts)
+    closed.records is some(total) and total == snapshot.size + records_gained(supplement)
+  }
+
+  parts_make_up_sections(state, owner, id, export)
+  account_begins_empty(state, owner)
+  entries_are_complete(state, owner, export.snapshot.scope())
+  prove state.has_true_counts(owner, export)
+  prove every entry in snapshot { entry.change is :added(_) }
 }
 
 // ## 6. Accounts are private

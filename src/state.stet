@@ -4,7 +4,9 @@ part state_rules, state_spec, state_lemmas, export_spec, export_lemmas, leaving_
 import sha256
 import server/saved_state
 import server/store
-import ./entries { Change, count_done, Entry, index_of, is_between, is_in_key_order, total_size }
+import ./entries {
+  Change, count_done, Entry, index_of, is_between, is_in_key_order, records_gained, total_size,
+}
 import ./export { Export, ExportId, PartNumber, Planning, Scope, Section }
 import ./history { History, Revision, Version }
 import ./planner { are_cut_from, end_of_first, Part, PartLimit }
