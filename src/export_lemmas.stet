@@ -12,7 +12,6 @@ proof fn untouched_export_stays_valid(after: State, before: State, owner: Str, i
 
   export = before.exports.row((owner, id)) else return
   Export { part_limit, snapshot, supplement, planning } = export
-  prove export.ends_by(before.account(owner).revision) and before.has_plan(owner, id, export)
 
   // Each section reads only pinned revisions, so its entries and its plan are as they were.
   if supplement is some(closed) {
@@ -158,6 +157,7 @@ pub proof fn entries_stay(after: State, before: State, owner: Str, scope: Scope)
       and after.keeps_revision(before, owner, scope.to))
   claim identical(after.entries_between(owner, scope), before.entries_between(owner, scope))
 
+  // A record's change only depends on the scope's two revisions.
   prove every key: RecordKey {
     after.change_of(owner, key, scope) == before.change_of(owner, key, scope)
   }

@@ -111,9 +111,6 @@ pub proof fn parts_add_up(parts: [Part], all: [Entry], start: Int, limit: PartLi
   last = parts.last() else return
   parts_add_up(parts[..parts.size - 1], all, start, limit)
   prove last.is_cut_from(all, end_of_first(parts, parts.size - 1, all, start), limit)
-  prove last.contents.counts(last.contents.run(all))
-  prove identical(all[..end], all[..last.contents.start(all)] + last.contents.run(all))
-  prove identical(parts, parts[..parts.size - 1] + [last])
 }
 
 // The part that's being filled.

@@ -257,7 +257,6 @@ pub fn State.delete(edit self, owner: Str, key: RecordKey) {
   }
 
   @save_history(owner, key, past)
-  prove @keeps_exported(old self, owner, key)
   prove if (old self).has_valid_records(owner) {
     @has_valid_bodies(owner) and @keeps_bodies(old self, owner)
   } by {
@@ -335,7 +334,6 @@ pub fn State.prune(edit self, owner: Str, start: RecordKey, batch_size: Int) -> 
   claim is_erased or every key: RecordKey { @keeps_exported(old self, owner, key) }
   claim @follows(old self, owner) by { change_of_records_follows(self, old self, owner) }
 
-  proof nothing_is_pruned_yet(self, owner)
   account = @account(owner)
   pins = @pins(owner)
   rows = @histories.all().under(owner).from((owner, start)).limit(batch_size + 1).to_list()

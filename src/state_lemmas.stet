@@ -105,10 +105,6 @@ spec fn State.is_pruned_from(self, earlier: State, owner: Str) -> Bool {
         }))
 }
 
-proof fn nothing_is_pruned_yet(state: State, owner: Str) {
-  claim state.is_pruned_from(state, owner)
-}
-
 // Going from `ready` to `after` saves `past` as the record's history, without its unneeded
 // versions. It's the history that was stored, except that in an erased account the last version has
 // ended.
