@@ -111,15 +111,15 @@ After `ERASE`, nothing of the account's can be read, and its name can't be used 
 **Proved,** for any order of requests and sweeps. src/promises.stet has the main statements.
 - Once a part is planned, its bytes stay the same until its export is dropped. Each piece of a download is that part's next bytes, from any offset, whatever is changed between pieces.
 - Only `DROP` and `ERASE` remove an export, and `DROP` removes only the one that it names.
-- Once the snapshot is planned, each record of the chosen moment is in exactly one of its parts, with its whole body, and nothing else is.
-- Once the supplement is planned, applying all the parts in order gives the account at closing time.
-- No part is empty, or over the limit unless it has just one entry. The size, counts and checksum that are saved for the manifest are those of the part that's built. Each body has the size and checksum in its header.
-- `EXPORT` and the first `CLOSE` fix the account as it is then. Those moments, the limit, and a planned section's count of parts never change. An account's count of writes never goes back, and no export's ID is used again.
+- Once the snapshot is planned, each record of the chosen moment is in exactly one of its parts, with its whole body, and nothing else is. With a prefix, that's each record under it.
+- Once the supplement is planned, applying all the parts in order gives the account at closing time. With a prefix, it gives the records under it, and no part mentions any other.
+- No part is empty, or over the limit unless it has just one entry. The size, counts and checksum that are saved for the manifest are those of the part that's built. Each body has the size and checksum in its header. A planned section's `records=` is how many records the parts give, up to its end.
+- `EXPORT` and the first `CLOSE` fix the account as it is then. Those moments, the limit, the prefix, and a planned section's count of parts never change. An account's count of writes never goes back, and no export's ID is used again.
 - `PUT` saves the bytes that it's given, and `DELETE` removes the record. They're rejected just at a quota, for a missing record, or if the account is frozen or erased, and leave the other records alone. Exporting, dropping and sweeping keep every current record and its body, unless the account has been erased.
-- Each `PUT` and `DELETE` changes the account's totals of records and bytes by just what it adds or removes. Exporting, dropping and sweeping leave them alone. The quotas and the manifest's `records=` use those totals.
+- Each `PUT` and `DELETE` changes the account's totals of records and bytes by just what it adds or removes. Exporting, dropping and sweeping leave them alone. The quotas use those totals.
 - An account is only erased while it's frozen, with a receipt for every part of the export that it's leaving with. Applying those parts in order gives the account as it then stands. `ERASE` isn't refused once that's so.
 - Only `GOT` adds a receipt, just if it has a planned part's checksum. A receipt stays as long as its export.
-- `LEAVE` freezes the account at the export's closing time. It's refused just if the export is missing or stale, or the account is leaving with another. A frozen account's current records and their bodies don't change, and only `STAY` and `ERASE` end the freeze.
+- `LEAVE` freezes the account at the export's closing time. It's refused just if the export is missing, is stale or has a prefix, or the account is leaving with another. A frozen account's current records and their bodies don't change, and only `STAY` and `ERASE` end the freeze.
 - An erased account stays erased and has no exports, and looking up a record or listing the exports fails. Erasing changes nothing of anyone else's.
 - A connection is served as the account whose token the library verified. A request or a sweep changes no other account's records, bodies, exports, plans or receipts. What `GET` finds, and a part's bytes, depend only on the account's own data.
 
@@ -127,20 +127,20 @@ After `ERASE`, nothing of the account's can be read, and its name can't be used 
 - They take the store on trust: that its tables work as it says, and that a change is saved whole and reads back the same. The proof of a checksum covers up to an exabyte of header lines, and that of `ERASE` not being refused up to 2^50 parts.
 - Most of them start from an empty data folder, and follow this code's changes. Data that an earlier build saved is assumed to be as valid, and isn't checked at startup.
 - They cover the calls that return. That planning, downloads and sweeps finish without a panic, and that a sweep frees everything, at most 8 MiB of bodies at a time, is only tested.
-- They end at the functions that the connection calls. Parsing requests, checking tokens, sending the pieces in order, and writing the replies, such as the lines of `MANIFEST` and `PENDING`, the counts that `EXPORT`, `CLOSE` and `LEAVE` give, and which error a refusal gets, are only tested. So is that a client can split a part's bytes back into its entries.
+- They end at the functions that the connection calls. Parsing requests, checking tokens, sending the pieces in order, and writing the replies, such as the lines of `MANIFEST`, `EXPORTS` and `PENDING`, the counts that `EXPORT`, `CLOSE` and `LEAVE` give, and which error a refusal gets, are only tested. So is that a client can split a part's bytes back into its entries.
 - `ERASE` is proved to ask for the store's reserve, as `DROP` does. Neither has been run on a disk that's really full, and the simulated one refuses every write.
 - That the other replies give away nothing about another account is only tested. Accounts share a disk, memory and a processor, so one can notice another's load, by delays, `ERR busy` or `ERR down`.
 
 **Checked as it runs,** which also covers older data:
 - A change isn't saved if it would edit a stored body, remove a body without its version, alter a planned part, or alter which version an export sees.
-- Nor is it saved if it would alter an export's moments or finished counts, use an ID again, or turn an account's count of writes back.
-- Nor if it would move a frozen account past its export's closing time, erase one that lacks a receipt, bring an erased one back, save a receipt that doesn't match its part, or remove one before its export.
-- Planning only finishes if the parts add up to the account's count of records.
+- Nor is it saved if it would alter an export's moments, prefix or finished counts, use an ID again, or turn an account's count of writes back.
+- Nor if it would move a frozen account past its export's closing time, erase one that lacks a receipt or whose export has a prefix, bring an erased one back, save a receipt that doesn't match its part, or remove one before its export.
+- Planning an export with no prefix only finishes if the parts add up to the account's count of records.
 - A download's last piece is only sent if its header lines match the manifest's checksum. The server doesn't hash the bodies again.
 
 **Tested:**
-- Random writes, exports, closings, drops, receipts, freezes and erasures are compared with a model that copies the whole account. That covers identical bytes, resuming, each record in one part, the supplement, the manifest, and that an erased account's sweep leaves none of its records, bodies, plans or receipts.
+- Random writes, exports with and without prefixes, closings, drops, receipts, freezes and erasures are compared with a model that copies the whole account. That covers identical bytes, resuming, each record in one part, the supplement, the manifest, and that an erased account's sweep leaves none of its records, bodies, plans or receipts.
 - Each check on a change refuses a bad one, and allows all of the model's.
 - The whole server runs in a simulation with racing clients, crashes, power failures and disk faults. That's the only evidence, along with the scripts, that what's confirmed survives a crash. Other tests there cover signing in, the limit on connections, prompt replies, `EXPORTS` after a lost reply, writes that race with `LEAVE`, and that an erased account's bytes are out of the files in a day.
 - The same random requests get the same replies, apart from their times, whether an account has the server to itself or has neighbors that use the same keys and IDs.
-- Scripts run the built server with the largest records, a kill in the middle of a download, too little memory, closings that overtake an `EXPORT`, an account that leaves all its connections stuck, and a kill just after a large account is erased. slow/full_account.sh exports and erases a million records and 1 GiB with 256 MB of memory. A full 16 GiB account has been exported once, by hand, with the same limit.
+- Scripts run the built server with the largest records, a kill in the middle of a download, too little memory, closings that overtake an `EXPORT`, an account that leaves all its connections stuck, a folder in the middle of a large account, and a kill just after a large account is erased. slow/full_account.sh exports and erases a million records and 1 GiB with 256 MB of memory, and exports a folder of 998,000 records. A full 16 GiB account has been exported once, by hand, with the same limit.
