@@ -95,10 +95,13 @@ fn Section.comes_after(self, snapshot: Section) -> Bool {
   @from == snapshot.to and @prefix == snapshot.prefix
 }
 
-// Whether its sections run from the empty account to at most this revision, with no gap.
+// Whether its sections run from the empty account to at most this revision, with no gap and
+// with one prefix.
 pub spec fn Export.ends_by(self, revision: Revision) -> Bool {
   @snapshot.from == 0 and @snapshot.to <= revision and match @supplement {
-    some(supplement) => supplement.comes_after(@snapshot) and supplement.to <= revision
+    some(supplement) => supplement.from == @snapshot.to
+      and supplement.prefix == @snapshot.prefix
+      and supplement.to <= revision
     none => true
   }
 }
