@@ -113,23 +113,25 @@ After `ERASE`, nothing of the account's can be read, and its name can't be used 
 - Only `DROP` and `ERASE` remove an export, and `DROP` removes only the one that it names.
 - Once the snapshot is planned, each record of the chosen moment is in exactly one of its parts, with its whole body, and nothing else is. With a prefix, that's each record under it.
 - Once the supplement is planned, applying all the parts in order gives the account at closing time. With a prefix, it gives the records under it, and no part mentions any other.
-- No part is empty, or over the limit unless it has just one entry. The size, counts and checksum that are saved for the manifest are those of the part that's built. Each body has the size and checksum in its header. A planned section's `records=` is how many records the parts give, up to its end.
-- `EXPORT` and the first `CLOSE` fix the account as it is then. Those moments, the limit, the prefix, and a planned section's count of parts never change. An account's count of writes never goes back, and no export's ID is used again.
-- `PUT` saves the bytes that it's given, and `DELETE` removes the record. They're rejected just at a quota, for a missing record, or if the account is frozen or erased, and leave the other records alone. Exporting, dropping and sweeping keep every current record and its body, unless the account has been erased.
+- No part is empty, or over the limit unless it has just one entry. The size, counts and checksum that are saved for the manifest are those of the part that's built. Each body has the size and checksum in its header. `records=` is how many records you have once you've applied the snapshot, or the supplement too.
+- `EXPORT` and the first `CLOSE` fix the account as it is then. Those moments, the limit, the prefix, and the count of parts in a planned snapshot or supplement never change. An account's count of writes never goes back, and no export's ID is used again.
+- `PUT` saves the bytes that it's given, and `DELETE` removes the record. Both leave the other records alone. They're refused if the account is frozen or erased, a `PUT` would pass a quota or the record to delete is missing, and not otherwise. Exporting, dropping and sweeping keep every current record and its body, unless the account has been erased.
 - Each `PUT` and `DELETE` changes the account's totals of records and bytes by just what it adds or removes. Exporting, dropping and sweeping leave them alone. The quotas use those totals.
 - An account is only erased while it's frozen, with a receipt for every part of the export that it's leaving with. Applying those parts in order gives the account as it then stands. `ERASE` isn't refused once that's so.
-- Only `GOT` adds a receipt, just if it has a planned part's checksum. A receipt stays as long as its export.
-- `LEAVE` freezes the account at the export's closing time. It's refused just if the export is missing, is stale or has a prefix, or the account is leaving with another. A frozen account's current records and their bodies don't change, and only `STAY` and `ERASE` end the freeze.
+- Only `GOT` adds a receipt, and only with that part's checksum. A receipt stays as long as its export.
+- `LEAVE` freezes the account at the export's closing time. It's refused if the export is missing, is stale or has a prefix, or the account is leaving with another, and not otherwise. A frozen account's current records and their bodies don't change, and only `STAY` and `ERASE` end the freeze.
 - An erased account stays erased and has no exports, and looking up a record or listing the exports fails. Erasing changes nothing of anyone else's.
-- A connection is served as the account whose token the library verified. A request or a sweep changes no other account's records, bodies, exports, plans or receipts. What `GET` finds, and a part's bytes, depend only on the account's own data.
+- A connection is served only as the account that it signed in to. A request or a sweep changes no other account's records, bodies, exports, plans or receipts. What `GET` finds, and a part's bytes, depend only on the account's own data.
 
 **Where the proofs stop:**
+- A receipt doesn't show that you have the part. Its checksum is in the manifest, so an account can be erased with nothing fetched. Send `GOT` only for a part that you've verified and kept.
+- A request that's proved not to be refused can still fail because the disk is full or failing, or memory is short. It also has to pass the checks under "Checked as it runs". For the checks on records, bodies, parts, receipts, freezing and erasing, it's only tested that they let every valid change through.
 - They take the store on trust: that its tables work as it says, and that a change is saved whole and reads back the same. The proof of a checksum covers up to an exabyte of header lines, and that of `ERASE` not being refused up to 2^50 parts.
 - Most of them start from an empty data folder, and follow this code's changes. Data that an earlier build saved is assumed to be as valid, and isn't checked at startup.
 - They cover the calls that return. That planning, downloads and sweeps finish without a panic, and that a sweep frees everything, at most 8 MiB of bodies at a time, is only tested.
-- They end at the functions that the connection calls. Parsing requests, checking tokens, sending the pieces in order, and writing the replies, such as the lines of `MANIFEST`, `EXPORTS` and `PENDING`, the counts that `EXPORT`, `CLOSE` and `LEAVE` give, and which error a refusal gets, are only tested. So is that a client can split a part's bytes back into its entries.
-- `ERASE` is proved to ask for the store's reserve, as `DROP` does. Neither has been run on a disk that's really full, and the simulated one refuses every write.
-- That the other replies give away nothing about another account is only tested. Accounts share a disk, memory and a processor, so one can notice another's load, by delays, `ERR busy` or `ERR down`.
+- They don't cover reading requests or writing replies. So it's only tested that tokens are checked, that a request's key, prefix and numbers are read and passed on rightly, and that a download's pieces are sent in order. The same goes for what every reply says, including its counts and which error it gives, and for a client's being able to split a part back into its entries.
+- That `ERASE` and `DROP` work on a full disk isn't proved. They use space that the store sets aside for removals, and `ERASE` is proved to ask for it. They've been tried by hand with an imitation of a full disk, but never with a real one.
+- That the other replies give away nothing about another account is only tested. Accounts share a disk, memory and a processor, so one can notice another's load, by delays, `ERR busy`, `ERR down` or a reset connection.
 
 **Checked as it runs,** which also covers older data:
 - A change isn't saved if it would edit a stored body, remove a body without its version, alter a planned part, or alter which version an export sees.
