@@ -14,6 +14,7 @@
 8. My account is erased only after I've given a receipt for every part of one export, and those parts add up to exactly my account as it then stands, with every confirmed write.
 9. Once `LEAVE` is confirmed, my records don't change until `STAY` or `ERASE`, whoever is writing, even across a crash.
 10. Once `ERASE` is confirmed, no new request can read anything of mine, and nobody else has lost anything.
+11. With 1 GB, one other account can't get my download cut off.
 
 ## Other rules
 - An export never expires. It keeps its old versions, including those of deleted records, until it's dropped or the account is erased. One with a prefix keeps those outside the prefix too. They don't count toward the account's quota.
@@ -31,7 +32,8 @@
 - All that's kept of an erased account is its name and its counts of writes and exports. A new token for that name gets `ERR gone` too.
 - If planning is interrupted, the moment stays fixed, and the next request that needs the plan finishes it.
 - The manifest's times come from the server's clock, and are only labels. What's in an export depends on the order of the writes.
-- A connection is closed after five idle minutes. A request may take five minutes to arrive, with no pause over 30 seconds.
+- A connection is closed after five idle minutes. A request may take five minutes to arrive, with no pause over 30 seconds. If a `PUT` waits for its turn, the five minutes begin then.
+- A large `PUT` or `GET` waits for its turn for as long as it takes. Such a `GET` gives the record as it is when its turn comes.
 - A download is cut off if the client reads nothing for a minute, or for as little as two seconds while memory is short. It can be resumed.
 - `EXPORTS` waits for the changes that are being saved, so it shows any export that the server has begun.
 - Deleting a record, dropping an export or erasing an account doesn't remove its bytes from the data folder at once. They stay until the store rewrites those files.

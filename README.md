@@ -11,8 +11,6 @@ A TCP server that keeps customers' records, and lets each customer download them
 
 `TOKENS` lists each account as `name:token`, with commas between them. Make real tokens from 16 random bytes. The server has no TLS, so put a TLS proxy in front of it if clients are on other machines.
 
-The memory limit is `STET_MEMORY`, or else the machine's. 256 MB is enough for the largest account, but one account's slow transfers of large records can hold about 450 MB. So give it 1 GB or more if its customers mustn't hold each other up.
-
 Then, in bash:
 
     exec 3<>/dev/tcp/127.0.0.1/7000
@@ -35,6 +33,11 @@ The replies end like this, with the checksums shortened here:
     part 2 bytes=81 added=1 edited=0 deleted=0 checksum=…
     supplement time=… records=1 parts=1
     part 3 bytes=95 added=0 edited=1 deleted=1 checksum=…
+
+### Memory
+The memory limit is `STET_MEMORY`, or else the machine's. 256 MB is enough for the largest account, but under 1 GB a neighbor's large transfers may be reset. With 1 GB, nothing that one other account does gets a download cut off. **Add 512 MB for each further account** that may fill its connections with large transfers at the same time. Such an account holds up to 150 MB, and the server begins to cut off slow clients well before its memory is full.
+
+To keep to that, an account's `PUT`s of over 128 KiB take turns, 16 MiB at a time, and so do its `GET`s of such records. One that's stuck keeps its turn until it times out, so use each connection independently of the others. `FETCH` never waits for a turn.
 
 ## The protocol
 A request is a line of words with one space between them. The first has to be `AUTH token`, and the rest apply to that token's account.
@@ -145,4 +148,4 @@ After `ERASE`, nothing of the account's can be read, and its name can't be used 
 - Each check on a change refuses a bad one, and allows all of the model's.
 - The whole server runs in a simulation with racing clients, crashes, power failures and disk faults. That's the only evidence, along with the scripts, that what's confirmed survives a crash. Other tests there cover signing in, the limit on connections, prompt replies, `EXPORTS` after a lost reply, writes that race with `LEAVE`, and that an erased account's bytes are out of the files in a day.
 - The same random requests get the same replies, apart from their times, whether an account has the server to itself or has neighbors that use the same keys and IDs.
-- Scripts run the built server with the largest records, a kill in the middle of a download, too little memory, closings that overtake an `EXPORT`, an account that leaves all its connections stuck, a folder in the middle of a large account, and a kill just after a large account is erased. slow/full_account.sh exports and erases a million records and 1 GiB with 256 MB of memory, and exports a folder of 998,000 records. A full 16 GiB account has been exported once, by hand, with the same limit.
+- Scripts run the built server with the largest records, a kill in the middle of a download, too little memory, closings that overtake an `EXPORT`, accounts that leave all their connections stuck or slow, a folder in the middle of a large account, and a kill just after a large account is erased. slow/full_account.sh exports and erases a million records and 1 GiB with 256 MB of memory, and exports a folder of 998,000 records. A full 16 GiB account has been exported once, by hand, with the same limit.

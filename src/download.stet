@@ -8,9 +8,11 @@ import ./export { ExportId, PartNumber, Section }
 import ./planner { Part }
 import ./records { RecordKey }
 import ./rejection { Rejection }
-import ./state { bytes_have_planned_size, entries_have_bodies, saved_part_is_planned, State }
+import ./state {
+  bytes_have_planned_size, chunk_size, entries_have_bodies, saved_part_is_planned, State,
+}
 
-// A piece ends with the entry that takes it to this size.
+// A piece ends with the entry that takes it to this size, or with one chunk of a larger body.
 const piece_size = 256 << 10
 
 pub type Download {
@@ -87,9 +89,7 @@ pub fn Download.remaining(self) -> Int {
 }
 
 // Roughly the most that the next piece can hold.
-pub fn Download.max_piece_size(self) -> Int {
-  min(@remaining(), piece_size + records.max_body_size)
-}
+pub fn Download.max_piece_size(self) -> Int { min(@remaining(), piece_size + chunk_size) }
 
 // The piece is empty if this batch of records had nothing to send.
 pub fn Download.next_piece(edit self, state: State, batch_size: Int) -> List<u8> {
@@ -129,46 +129,44 @@ pub fn Download.next_piece(edit self, state: State, batch_size: Int) -> List<u8>
   piece
 }
 
-// Returns whatever the client lacks of these entries.
+// Returns whatever the client lacks of these entries, up to where one is left unfinished.
 fn Download.write_all(edit self, state: State, batch: [Entry]) -> List<u8> {
-  claim identical(self, Download { ..old self, position: @position, header_hash: @header_hash })
-  claim @position == old @position + total_size(batch)
-  claim if state.has_bodies_of(@owner, batch) {
-    result == unsent(state.run_bytes(@owner, batch), old @position, @offset)
-  }
-
   var piece = List<u8>()
-  for at, entry in batch {
-    invariant @position == old @position + total_size(batch[..at])
-    invariant if state.has_bodies_of(@owner, batch) {
-      written = state.run_bytes(@owner, batch[..at])
-      @position == old @position + written.size and piece == unsent(written, old @position, @offset)
+  for entry in batch {
+    if not @write(state, entry, edit piece) {
+      @next_key = entry.key
+      break
     }
-
-    @write(state, entry, edit piece)
   }
 
   piece
 }
 
-// Adds whatever the client lacks of an entry. The body isn't read if it has all of it.
-fn Download.write(edit self, state: State, entry: Entry, edit piece: List<u8>) {
-  spec whole = state.entry_bytes(old @owner, entry)
-  claim @position == old @position + entry.byte_count()
-  claim if state.has_bodies_of(@owner, [entry]) {
-    whole.size == entry.byte_count() and piece == old piece + unsent(whole, old @position, @offset)
-  }
-
-  header = entry.header()
+// Adds the next bytes that the client lacks of an entry, and returns whether that finishes it. The
+// body isn't read if the client has all of it.
+fn Download.write(edit self, state: State, entry: Entry, edit piece: List<u8>) -> Bool {
+  size = entry.size()
   already_sent = max(@offset - @position, 0)
-  @header_hash.add(header)
-  @position += entry.size()
-  if @position <= @offset { return }
-
-  bytes = match entry.version() {
-    some(version) => concat([header, state.body(@owner, version), "\n"])
-    none => header.into_bytes()
+  if already_sent < size {
+    bytes = entry_from(state, @owner, entry, already_sent)
+    piece.extend(bytes)
+    if already_sent + bytes.size < size {
+      @offset = @position + already_sent + bytes.size
+      return false
+    }
   }
 
-  piece.extend(bytes[already_sent..])
+  @header_hash.add(entry.header())
+  @position += size
+  true
+}
+
+// An entry's bytes from `start` on, as far as one chunk of its body goes.
+fn entry_from(state: State, owner: Str, entry: Entry, start: Int) -> List<u8> {
+  header = entry.header()
+  version = entry.version() else return copy header.bytes[start..]
+  body_start = max(start - header.size, 0)
+  body = state.body_from(owner, version, body_start)
+  ending = if body_start + body.size == version.size { "\n" } else { "" }
+  concat([header.bytes[start - body_start..], body, ending])
 }

@@ -26,6 +26,28 @@ test "a part can be resumed at any byte" {
   expect fetch(state, id, 1, whole.size + 1) fails :offset
 }
 
+test "a large record is sent a chunk at a time, and can be resumed around any chunk's edge" {
+  size = each(chunk_size - 1, chunk_size, chunk_size + 1, 2 * chunk_size + 5)
+  large = "0123456".repeat(size).first_bytes(size)
+  var state = account_with([("a", "small"), ("b", large), ("c", "small")])
+  id = planned_export(edit state, 1 << 30)
+  whole = entry("ADD", "a", "small") + entry("ADD", "b", large) + entry("ADD", "c", "small")
+  body_start = whole.size - entry("ADD", "c", "small").size - size - 1
+
+  for edge in [1, body_start, body_start + min(size, chunk_size), body_start + size] {
+    for offset in edge - 1..=edge + 1 {
+      var transfer = start(state, "ann", id, 1, offset), received = List<u8>()
+      while transfer.remaining() > 0 {
+        piece = transfer.next_piece(state, 10)
+        expect piece.size < chunk_size + 1_000
+        received.append(piece)
+      }
+
+      expect received == whole[offset..]
+    }
+  }
+}
+
 test "an edit between two pieces doesn't reach the download" {
   large = "x".repeat(piece_size)
   var state = account_with([("a", large), ("b", large), ("c", "small")])

@@ -296,6 +296,112 @@ test "no reply waits for the request after it" {
   })
 }
 
+// ## Large and slow transfers
+
+const largest_put = "PUT film 4194304\n"
+
+// Sends a byte of each connection's body every 20 seconds.
+fn trickle(connections: [Text], byte_count: Int) {
+  for _ in 0..byte_count {
+    for connection in connections { expect write_bytes(connection, "x", 0s).bytes().is_empty() }
+    wait(20s)
+  }
+}
+
+fn finish_largest_put(connection: Str, bytes_sent: Int) -> Text {
+  send(connection, "{"x".repeat((4 << 20) - bytes_sent)}\n")
+}
+
+// Takes all of ann's turns for uploads, and returns the connections that have them.
+fn begin_four_uploads() -> List<Text> {
+  connections = List.filled_by(4, at => "upload {at}")
+  for connection in connections {
+    sign_in(connection)
+    expect write_bytes(connection, largest_put, 0.1s).bytes().is_empty()
+  }
+
+  connections
+}
+
+test "an upload's five minutes begin when its turn comes" {
+  is_in_time = each(true, false)
+  with_server(() => {
+    ahead = begin_four_uploads()
+    sign_in("late")
+    expect write_bytes("late", largest_put, 0.1s).bytes().is_empty()
+    trickle(ahead + ["late"], 12)
+    for connection in ahead { expect finish_largest_put(connection, 12) == "OK\n" }
+
+    trickle(["late"], 14)
+    if is_in_time {
+      expect finish_largest_put("late", 26) == "OK\n"
+    } else {
+      trickle(["late"], 1)
+      expect write_bytes("late", "", 5s).is_closed()
+    }
+  })
+}
+
+test "an upload can't pause for over 30 seconds, before its body or in it" {
+  (header, body) = (each("PUT note 5\n", largest_put), each("", "x"))
+  with_server(() => {
+    sign_in("ann")
+    expect not write_bytes("ann", header + body, 29s).is_closed()
+    expect write_bytes("ann", "", 3s).is_closed()
+  })
+}
+
+test "a shutdown waits for an upload that has begun" {
+  (size, sent) = each((5, 0), (5, 1), (200_000, 0), (200_000, 1))
+  with_server(() => {
+    sign_in("ann")
+    expect write_bytes("ann", "PUT a {size}\n{"x".repeat(sent)}", 1s).bytes().is_empty()
+    (_, reply) = tasks.all(
+      () => send_sigterm(),
+      () => {
+        wait(1s)
+        expect write_bytes("ann", "x", 1s).bytes().is_empty()
+        send("ann", "{"x".repeat(size - sent - 1)}\n")
+      },
+    )
+
+    expect reply == "OK\n"
+  })
+}
+
+test "uploads that are waiting hold up no download, small upload or other account" {
+  with_server(() => {
+    body = "x".repeat(200_000)
+    for (connection, owner) in [("ann", "ann"), ("anna", "anna")] { sign_in(connection, owner) }
+    put("ann", "a", body)
+    trickle(begin_four_uploads(), 1)
+
+    put("anna", "a", body)
+    put("ann", "b", "small")
+    expect send("ann", "GET a\n") == "{framed(body)}\n"
+    expect send("ann", "EXPORT 1\nFETCH 1 1\n") == "OK 1 2\n{framed(entry("ADD", "a", body))}"
+  })
+}
+
+test "a GET that has waited for its turn gives the record as it then is" {
+  with_server(() => {
+    (largest, larger) = ("x".repeat(4 << 20), "y".repeat(300_000))
+    for connection in ["ann", "late"] { sign_in(connection) }
+    put("ann", "film", largest)
+    put("ann", "note", "x".repeat(200_000))
+    for at in 0..4 {
+      sign_in("stuck {at}")
+      _ = write_bytes("stuck {at}", "GET film\n", 0s)
+    }
+
+    wait(1s)
+    expect send("late", "GET note\n") == ""
+    put("ann", "note", larger)
+    close("stuck 0")
+    expect send("late", "") == "{framed(larger)}\n"
+  })
+}
+
 // ## Leaving
 
 // The checksums of parts that add a as x, add b as y, and edit a to z.

@@ -48,7 +48,7 @@ fn Account.check_writable(self) {
 }
 
 // A body is saved in chunks, since the store holds up everything else while it writes a large row.
-const chunk_size = 512 << 10
+pub const chunk_size = 512 << 10
 
 data Chunk { bytes: List<u8> }
 
@@ -96,13 +96,19 @@ pub fn State.body(self, owner: Str, version: Version) -> List<u8> {
 
   var bytes = List<u8>()
   bytes.reserve(version.size)
-  for index in 0..chunk_count(version) {
-    chunk =
-      @bodies.get((owner, version.written, index)) else panic("a version that's kept has a body")
-    bytes.extend(chunk.bytes)
-  }
-
+  for index in 0..chunk_count(version) { bytes.extend(@chunk(owner, version, index).bytes) }
   bytes
+}
+
+// A body's bytes from `start` to the end of the chunk that it's in.
+pub fn State.body_from(self, owner: Str, version: Version, start: Int) -> List<u8> {
+  require 0 <= start <= version.size
+
+  copy @chunk(owner, version, start / chunk_size).bytes[start % chunk_size..]
+}
+
+fn State.chunk(self, owner: Str, version: Version, index: Int) -> Chunk {
+  @bodies.get((owner, version.written, index)) else panic("a version that's kept has a body")
 }
 
 fn State.save_body(edit self, owner: Str, version: Version, bytes: [u8]) {

@@ -20,6 +20,7 @@ import ./records { BodySize, RecordKey }
 import ./rejection { Rejection }
 import ./state { database, State, usual_batch_size }
 import ./sweeping
+import ./turns
 
 pub const options: listener.Options = listener.Options {
   idle_timeout: 5m,
@@ -31,7 +32,7 @@ pub const options: listener.Options = listener.Options {
 // So that one account can't take them all, or the memory for a large body on each of them.
 const connections_per_account = slots.Limit { name: "connections", max_per_key: 100 }
 
-// A large reply is copied this many times between the disk and the socket.
+// A record that GET sends is copied this many times between the disk and the socket.
 const reply_copies = 4
 
 // The client sent something that isn't a request.
@@ -132,8 +133,7 @@ fn read_body(edit connection: Connection, size: BodySize) -> List<u8> {
 fn respond(edit connection: Connection, owner: Str, request: Request) {
   match request {
     :put(key, size) => {
-      body = read_body(edit connection, size)
-      database.change(rules.no_caller(), (state, _) => state.put(owner, key, body))
+      receive_record(edit connection, owner, key, size)
       connection.send("OK\n")
     }
     :get(key) => send_record(edit connection, owner, key)
@@ -243,14 +243,36 @@ fn plan_through(owner: Str, id: ExportId, number: PartNumber) {
   if number > database.state().export(owner, id).part_count() { _ = finish_planning(owner, id) }
 }
 
+fn receive_record(edit connection: Connection, owner: Str, key: RecordKey, size: BodySize) {
+  _ = connection.peek(1)  // Or `mark_idle` would give the body's first byte the idle timeout.
+  turns.run(owner, :upload, size, () => {
+    connection.mark_idle()  // This restarts the request's time, so the wait doesn't count.
+    body = read_body(edit connection, size)
+    database.change(rules.no_caller(), (state, _) => state.put(owner, key, body))
+  })
+}
+
 fn send_record(edit connection: Connection, owner: Str, key: RecordKey) {
   claim before State.body(owner: named) { named == owner }
 
+  // Its size isn't known yet, and the record may grow while this waits for a turn.
+  var room = turns.small_size
+  while turns.run(owner, :download, room, () => send_if_within(edit connection, owner, key, room))
+      is some(size) {
+    room = size
+  }
+}
+
+// Returns the record's size if it's over `room`, and otherwise sends it.
+fn send_if_within(edit connection: Connection, owner: Str, key: RecordKey, room: Size) -> Size? {
   saved = database.state()  // Both reads use this one, since a write may come between them.
   version = store.read_state(copy saved, state => state.current(owner, key))
+  if version.size > room { return version.size }
+
   connection.reserve_memory(reply_copies * version.size)
   body = store.read_state(saved, state => state.body(owner, version))
   connection.send(concat(["OK {body.size}\n", body, "\n"]))
+  none
 }
 
 fn send_manifest(edit connection: Connection, owner: Str, id: ExportId) {
@@ -326,7 +348,7 @@ fn send_part(
 
   connection.send("OK {transfer.remaining()}\n")
   while transfer.remaining() > 0 {
-    connection.reserve_memory(reply_copies * transfer.max_piece_size())
+    connection.reserve_memory(transfer.max_piece_size())
     (piece, advanced) = read_mid_reply(state => {
       var next = copy transfer
       bytes = next.next_piece(state, usual_batch_size)

@@ -5,6 +5,7 @@ import os
 import resource
 import socket
 import time
+from concurrent.futures import ThreadPoolExecutor
 
 from export import MAX_BODY, NEIGHBOR_TOKEN, TOKEN, Client, start_server, write_all
 
@@ -25,10 +26,18 @@ def take_all_connections(request):
     clients = []
     while (client := Client(None)).reply_to(f"AUTH {TOKEN}") == b"OK\n":
         clients.append(client)
-    for client in clients:
-        client.socket.setsockopt(socket.SOL_SOCKET, socket.SO_RCVBUF, 4096)
-        client.socket.sendall(request)
+    with ThreadPoolExecutor(len(clients)) as pool:
+        list(pool.map(get_stuck, clients, [request] * len(clients)))
     return clients
+
+
+def get_stuck(client, request):
+    client.socket.setsockopt(socket.SOL_SOCKET, socket.SO_RCVBUF, 4096)
+    client.socket.settimeout(2)
+    try:
+        client.socket.sendall(request)
+    except TimeoutError:  # The server doesn't read an upload until its turn.
+        pass
 
 
 def expect_neighbor_is_served():

@@ -27,7 +27,7 @@ try:
     whole = f"OK {len(part)}\n".encode() + part
 
     # A client that has closed its sending side is turned away as soon as it has to wait for memory.
-    clients = [Client() for _ in range(60)]
+    clients = [Client() for _ in range(90)]
     for client in clients:
         client.socket.sendall(b"FETCH 1 1\n")
         client.socket.shutdown(socket.SHUT_WR)
