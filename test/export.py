@@ -102,6 +102,20 @@ def write_all(account, keys, size, clients):
         list(pool.map(write_share, range(clients)))
 
 
+def ask_all(requests, clients=64):
+    """Sends them on many connections at once, so that they share syncs. Each has to get OK."""
+
+    def ask_share(first):
+        client, share = Client(), requests[first::clients]
+        for at in range(0, len(share), 100):
+            batch = share[at : at + 100]
+            client.socket.sendall("".join(batch).encode())
+            assert [client.input.readline() for _ in batch] == [b"OK\n"] * len(batch)
+
+    with ThreadPoolExecutor(clients) as pool:
+        list(pool.map(ask_share, range(clients)))
+
+
 def report(stage, server, last=[time.monotonic()]):
     with open(f"/proc/{server.pid}/status") as status:
         peak = next(line.split()[1] for line in status if line.startswith("VmHWM"))

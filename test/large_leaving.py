@@ -10,26 +10,10 @@ import glob
 import os
 import sys
 import time
-from concurrent.futures import ThreadPoolExecutor
 
-from export import MAX_BODY, NEIGHBOR_TOKEN, TOKEN, Client, report, start_server, write_all
+from export import MAX_BODY, NEIGHBOR_TOKEN, TOKEN, Client, ask_all, report, start_server, write_all
 
 SMALL_RECORDS, LARGE_RECORDS, BYTES_LEFT = map(int, sys.argv[1:] or (200_000, 60, 100 << 20))
-CLIENTS = 64
-
-
-def ask_all(requests):
-    """Sends them on many connections at once, so that they share syncs. Each has to get OK."""
-
-    def ask_share(first):
-        client, share = Client(), requests[first::CLIENTS]
-        for at in range(0, len(share), 100):
-            batch = share[at : at + 100]
-            client.socket.sendall("".join(batch).encode())
-            assert [client.input.readline() for _ in batch] == [b"OK\n"] * len(batch)
-
-    with ThreadPoolExecutor(CLIENTS) as pool:
-        list(pool.map(ask_share, range(CLIENTS)))
 
 
 def pending(client, export):
