@@ -23,11 +23,13 @@ data ModelExport {
   fetched: List<Text> = [],          // What each part was the first time.
   received: Map<Int, Text> = Map(),  // The parts that the customer has given receipts for.
   is_stale: Bool = false,
+  versions: Set<Int> = Set(),  // The steps that wrote the bodies in its two copies.
 }
 
 type World {
   state: State,
   records: Records = Map(),
+  written_at: Map<Text, Int> = Map(),  // The step that last wrote each key.
   exports: List<ModelExport> = [],
   leaving_with: Int? = none,
 }
@@ -53,6 +55,7 @@ fn World.take_random_step(edit self, step: Int) {
       body = "{step}\n".repeat(Sim.below(4) * 15)
       @state.put("ann", key, body)
       @records[key] = body
+      @written_at[key] = step
       @note_write()
     }
     4 | 5 => if @records.swap_remove(key) is not none {
@@ -78,10 +81,23 @@ fn World.note_write(edit self) {
   for edit export in @exports { export.is_stale = export.at_closing is not none }
 }
 
+fn World.versions_under(self, prefix: KeyPrefix?) -> Set<Int> {
+  Set.of(under(prefix, @records).keys().map(key => @written_at[key]))
+}
+
+fn World.note_closing(edit self, index: Int) {
+  versions = @versions_under(@exports[index].prefix)
+  edit export = @exports[index]
+  if export.at_closing is not none { return }
+  export.at_closing = under(export.prefix, @records)
+  export.versions.add_all(versions)
+}
+
 fn World.begin_export(edit self, prefix: KeyPrefix?) {
   limit = [1, 75, 160, 300, 10_000][Sim.below(5)]
   id = exporting.begin(edit @state, "ann", limit, Moment.epoch(), prefix)
-  @exports.push(ModelExport { id, limit, prefix, at_moment: under(prefix, @records) })
+  versions = @versions_under(prefix)
+  @exports.push(ModelExport { id, limit, prefix, at_moment: under(prefix, @records), versions })
 }
 
 fn World.advance_export(edit self, index: Int) {
@@ -101,7 +117,7 @@ fn World.close(edit self, index: Int) {
   edit export = @exports[index]
   plan(edit @state, export.id)
   exporting.close(edit @state, "ann", export.id, Moment.epoch())
-  if export.at_closing is none { export.at_closing = under(export.prefix, @records) }
+  @note_closing(index)
 }
 
 fn World.advance_leaving(edit self, index: Int) {
@@ -137,7 +153,7 @@ fn World.leave(edit self, index: Int) {
   } else {
     leaving.leave(edit @state, "ann", export.id, Moment.epoch())
     @leaving_with = export.id
-    if export.at_closing is none { export.at_closing = @records }
+    @note_closing(index)
   }
 }
 
@@ -209,6 +225,12 @@ fn World.check(edit self) {
   expect account.records == @records.size
   expect account.bytes == @records.values().sum(body => body.size)
   for edit export in @exports { export.check(@state) }
+
+  // Once the sweeps are done, a body is only kept if the account or an export's copy has it.
+  var swept = copy @state, needed = @versions_under(none)
+  sweep_all(edit swept)
+  for export in @exports { needed.add_all(export.versions) }
+  expect swept.bodies.count_under("ann") == needed.size
 }
 
 test "every export agrees with plain copies of the account, whatever happens around it" {

@@ -68,3 +68,34 @@ test "the sweeps of an erased account leave none of its rows, even with an older
     expect (state.histories.count_under(owner), state.bodies.count_under(owner)) == (5, 5)
   }
 }
+
+type Count = Int where 0 <= it <= 12
+
+// Exports the folder m/, rewrites the whole account and drops the export. Returns how many batches
+// its sweep takes.
+fn batches_to_sweep_folder(before: Count, inside: Count, after: Count) -> Int {
+  var state = State.new(), keys = List<Text>(), batches = 0
+  for (folder, count) in [("m.", before), ("m/", inside), ("m0", after)] {
+    for at in 0..count { keys.push("{folder}{at}") }
+  }
+
+  for key in keys { state.put("ann", key, "first") }
+  id = planned_export(edit state, 150, prefix: "m/")
+  for key in keys { state.put("ann", key, "second") }
+  drop_export(edit state, "ann", id)
+  while state.sweeps.size() > 0 {
+    sweep_batch(edit state, "ann", id, 2)
+    batches += 1
+  }
+
+  expect state.bodies.size() == keys.size
+  batches
+}
+
+test "a folder's sweep takes no longer for the rest of the account" (
+  before: Count,
+  inside: Count,
+  after: Count,
+) {
+  expect batches_to_sweep_folder(before, inside, after) == batches_to_sweep_folder(0, inside, 0)
+}
