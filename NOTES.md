@@ -15,9 +15,11 @@
 9. Once `LEAVE` is confirmed, my records don't change until `STAY` or `ERASE`, whoever is writing, even across a crash.
 10. Once `ERASE` is confirmed, no new request can read anything of mine, and nobody else has lost anything.
 11. With 1 GB, one other account can't get my download cut off.
+12. Dropping one export changes no byte of another.
 
 ## Other rules
-- An export never expires. It keeps its old versions, including those of deleted records, until it's dropped or the account is erased. One with a prefix keeps those outside the prefix too. They don't count toward the account's quota.
+- An export never expires. It keeps its old versions, including those of deleted records, until it's dropped or the account is erased. They don't count toward the account's quota.
+- An export with a prefix only keeps old versions under it, and its sweep only visits those records. One that an earlier build began may have kept others, so its sweep visits the whole account.
 - Only the first `CLOSE` fixes the closing time. Later ones give the same reply, and later edits need a new export. `CLOSE` alone ends nothing, and the account stays in use.
 - The supplement has each record's net change. One that was added and then deleted isn't in it. One that was written again with the same bytes, or deleted and then added, is an `EDIT`.
 - An empty account has no parts, and nor does an empty supplement.

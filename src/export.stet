@@ -53,10 +53,19 @@ pub data Export {
   snapshot: Section,
   supplement: Section? = none,  // None until the export is closed.
   planning: Planning?,          // Of the latest section, and none once that's planned.
+  // True if it's from an earlier build, whose exports kept every record's old versions.
+  has_pinned_all: Bool = true,
 }
 
-pub fn Export.pins(self) -> List<Revision> {
+// The revisions at which it reads this record.
+pub fn Export.pins(self, key: RecordKey) -> List<Revision> {
+  if not records.has_prefix(key, @snapshot.prefix) { return [] }
   if @supplement is some(supplement) { [@snapshot.to, supplement.to] } else { [@snapshot.to] }
+}
+
+// Any old version that's kept for its sake is under this prefix.
+pub fn Export.pinned_prefix(self) -> KeyPrefix? {
+  if @has_pinned_all { none } else { @snapshot.prefix }
 }
 
 pub fn Export.latest_section(self) -> edit Section {
@@ -77,13 +86,15 @@ pub fn Export.section_of(self, number: PartNumber) -> Section {
 pub fn Export.continues(self, earlier: Export) -> Bool {
   if self == earlier { return true }
   is_planning = earlier.planning is not none
-  @part_limit == earlier.part_limit and match (earlier.supplement, @supplement) {
-    (none, none) => is_planning and @snapshot.continues(earlier.snapshot)
-    (none, some(now)) =>
-      not is_planning and @snapshot == earlier.snapshot and now.comes_after(@snapshot)
-    (some(was), some(now)) => is_planning and @snapshot == earlier.snapshot and now.continues(was)
-    (some(_), none) => false
-  }
+  @part_limit == earlier.part_limit
+    and @has_pinned_all == earlier.has_pinned_all
+    and match (earlier.supplement, @supplement) {
+      (none, none) => is_planning and @snapshot.continues(earlier.snapshot)
+      (none, some(now)) =>
+        not is_planning and @snapshot == earlier.snapshot and now.comes_after(@snapshot)
+      (some(was), some(now)) => is_planning and @snapshot == earlier.snapshot and now.continues(was)
+      (some(_), none) => false
+    }
 }
 
 fn Section.continues(self, earlier: Section) -> Bool {

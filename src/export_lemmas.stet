@@ -11,7 +11,7 @@ proof fn untouched_export_stays_valid(after: State, before: State, owner: Str, i
   claim after.has_valid_export(owner, id) and after.keeps_export(before, owner, id)
 
   export = before.exports.row((owner, id)) else return
-  Export { part_limit, snapshot, supplement, planning } = export
+  Export { part_limit, snapshot, supplement, planning, has_pinned_all: _ } = export
 
   // Each section reads only pinned revisions, so its entries and its plan are as they were.
   if supplement is some(closed) {

@@ -107,7 +107,7 @@ spec fn State.has_no_parts_after(self, owner: Str, id: ExportId, last: Int) -> B
 
 // **The plan is right,** as far as it has got.
 pub spec fn State.has_plan(self, owner: Str, id: ExportId, export: Export) -> Bool {
-  Export { part_limit, snapshot, supplement, planning } = export
+  Export { part_limit, snapshot, supplement, planning, has_pinned_all: _ } = export
   match supplement {
     none => @has_section_plan(owner, id, 0, snapshot, planning, part_limit)
     some(closed) => @has_section_plan(owner, id, 0, snapshot, none, part_limit)

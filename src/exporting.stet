@@ -51,7 +51,13 @@ pub fn begin(
   planning = Planning { planner: Planner(part_limit), record_count: 0 }
   spec fresh = planning
   spec section = snapshot
-  state.exports.insert((owner, id), Export { part_limit, snapshot, planning })
+  state.exports.insert((owner, id), Export {
+    part_limit,
+    snapshot,
+    planning,
+    has_pinned_all: false,
+  })
+
   proof section_plan_begins(state, owner, id, 0, section, fresh, part_limit)
   id
 }
@@ -82,7 +88,7 @@ pub fn close(edit state: State, owner: Str, id: ExportId, now: Moment) {
   planning = Planning { planner: Planner(part_limit), record_count: snapshot.record_count() }
   spec fresh = planning
   spec section = supplement
-  state.exports.put((owner, id), Export { part_limit, snapshot, supplement, planning })
+  state.exports.put((owner, id), Export { ..copy export, supplement, planning })
 
   proof section_plan_begins(state, owner, id, export.snapshot.parts, section, fresh, part_limit)
   proof counts_stay(state, old state, owner, export)

@@ -1,8 +1,8 @@
 // The versions of one record, which let it be read as it stood at an earlier moment.
 //
 // A *revision* counts the writes to an account, so it names a moment exactly, whatever the clock
-// does. An export *pins* the revisions that it reads. A version that has been replaced is kept only
-// for as long as a pinned revision sees it.
+// does. An export *pins* the revisions that it reads, for the records under its prefix. A version
+// that has been replaced is kept only for as long as a pinned revision sees it.
 import server/store
 import ./records { BodySize, Checksum }
 

@@ -18,6 +18,12 @@ fn is_key(text: Str) -> Bool {
 
 pub proof fn no_key_is_lower(key: RecordKey) { claim key >= lowest_key }
 
+pub fn has_prefix(key: RecordKey, prefix: KeyPrefix?) -> Bool {
+  claim result == is_under(key, prefix)
+
+  key.starts_with(prefix else return true)
+}
+
 // Whether the key begins with the prefix, byte for byte. With no prefix, every key is under it.
 pub spec fn is_under(key: RecordKey, prefix: KeyPrefix?) -> Bool {
   wanted = prefix else return true

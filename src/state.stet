@@ -11,7 +11,7 @@ import ./export { Export, ExportId, PartNumber, Planning, Scope, Section }
 import ./history { History, Revision, Version }
 import ./planner { are_cut_from, end_of_first, Part, PartLimit }
 import ./receipts { Receipt }
-import ./records { is_under, RecordKey }
+import ./records { is_under, KeyPrefix, RecordKey }
 import ./rejection { Rejection }
 import ./sweeping { Sweep, SweepIndexes }
 
@@ -287,7 +287,7 @@ fn State.save_history(
   claim @changes_only(old self, owner)
   claim @histories.differs_only_at(old @histories, (owner, key))
   claim every id: ExportId, revision: Revision {
-    if @is_pinned_by(owner, id, revision) {
+    if @is_pinned_by(owner, id, key, revision) {
       @record_at(owner, key, revision) == (old past).at(revision)
     }
   }
@@ -306,7 +306,7 @@ fn State.save_history(
     @keeps_some(old self, owner, key, old past)
   }
 
-  forgotten = past.prune(@pins(owner), room)
+  forgotten = past.prune(@pins(owner, key), room)
   for version in forgotten {
     invariant every written: Revision {
       @has_same_chunks(old self, owner, written)
@@ -325,8 +325,14 @@ fn State.save_history(
 
 // Removes the versions that are no longer needed from a batch of records, which in an erased
 // account is all of them. Returns the key at which the next batch starts, or none if this one
-// reached the account's last record.
-pub fn State.prune(edit self, owner: Str, start: RecordKey, batch_size: Int) -> RecordKey? {
+// reached the last record under the prefix.
+pub fn State.prune(
+  edit self,
+  owner: Str,
+  start: RecordKey,
+  batch_size: Int,
+  prefix: KeyPrefix? = none,
+) -> RecordKey? {
   // **A sweep keeps the current records,** unless the account has been erased.
   spec is_erased = (old self).is_erased(owner)
   claim if (old self).has_valid_records(owner) {
@@ -341,8 +347,12 @@ pub fn State.prune(edit self, owner: Str, start: RecordKey, batch_size: Int) -> 
   claim @follows(old self, owner) by { change_of_records_follows(self, old self, owner) }
 
   account = @account(owner)
-  pins = @pins(owner)
-  rows = @histories.all().under(owner).from((owner, start)).limit(batch_size + 1).to_list()
+  exports = @exports.all().under(owner).values()
+  rows = @histories.all()
+    .with_prefix((owner, prefix else ""))
+    .from((owner, start))
+    .limit(batch_size + 1)
+    .to_list()
   var room = max_pruned_bytes
   for visited, ((_, key), stored) in rows {
     // What the claims say of the whole batch is true after each record.
@@ -354,7 +364,7 @@ pub fn State.prune(edit self, owner: Str, start: RecordKey, batch_size: Int) -> 
     if visited == batch_size { return key }
     var past = stored
     if account.standing is :erased { past.delete(account.revision) }
-    unneeded = past.unneeded(pins)
+    unneeded = past.unneeded(exports.flat_map(export => export.pins(key)))
     if unneeded.is_empty() { continue }
 
     spec ready = self
@@ -401,16 +411,16 @@ pub fn State.has_all_receipts(self, owner: Str, id: ExportId, export: Export) ->
   walk.count() == export.part_count()
 }
 
-// The revisions that the account's exports read.
-fn State.pins(self, owner: Str) -> List<Revision> {
+// The revisions at which the account's exports read this record.
+fn State.pins(self, owner: Str, key: RecordKey) -> List<Revision> {
   claim every id: ExportId {
-    if @exports.row((owner, id)) is some(export) {
+    if @exports.row((owner, id)) is some(export) and is_under(key, export.snapshot.prefix) {
       result.has(export.snapshot.to)
         and (if export.supplement is some(closed) { result.has(closed.to) } else { true })
     }
   }
 
-  @exports.all().under(owner).values().flat_map(export => export.pins())
+  @exports.all().under(owner).values().flat_map(export => export.pins(key))
 }
 
 pub fn State.new_export_id(edit self, owner: Str) -> ExportId {

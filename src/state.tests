@@ -177,6 +177,14 @@ test "a record can't be changed or added at an export's moment" {
   expect not is_allowed(before, state => state.histories.put(("ann", "other"), past))
 }
 
+test "nor can one under an export's prefix, though the others can" {
+  key = each("mail/a", "photo/a")
+  var before = State.new()
+  before.put("ann", key, "first")
+  _ = exporting.begin(edit before, "ann", 100, Moment.epoch(), "mail/")
+  expect is_allowed(before, state => state.histories.remove(("ann", key))) == (key == "photo/a")
+}
+
 test "a planned part can't be changed or removed while its export is there" {
   var before = State.new()
   before.put("ann", "note", "first")
@@ -240,6 +248,7 @@ fn may_edit_export(stage: Stage, make_edit: fn(edit Export)) -> Bool {
 test "an export's moments, times, limit, prefix and counts of records can't be changed" {
   stage = each(Stage.all)
   expect not may_edit_export(stage, export => { export.part_limit += 1 })
+  expect not may_edit_export(stage, export => { export.has_pinned_all = true })
   expect not may_edit_export(stage, export => { export.snapshot.to += 1 })
   expect not may_edit_export(stage, export => { export.latest_section().from += 1 })
   expect not may_edit_export(stage, export => { export.latest_section().to += 1 })

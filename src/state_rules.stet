@@ -69,8 +69,8 @@ pub State is saved_state.Stored {
     erased_stay = after.accounts.all_old_rows(before.accounts, was => was.standing is not :erased)
     tx.guard_rule("an erased account never comes back", erased_stay)
 
-    past_is_fixed = after.histories.all_changes(before.histories, ((owner, _), was, now) => {
-      after.pins(owner).all(pin => was?.at(pin) == now?.at(pin))
+    past_is_fixed = after.histories.all_changes(before.histories, ((owner, key), was, now) => {
+      after.pins(owner, key).all(pin => was?.at(pin) == now?.at(pin))
     })
 
     tx.guard_rule("a record doesn't change at a revision that an export reads", past_is_fixed)

@@ -46,16 +46,24 @@ pub spec fn State.record_at(self, owner: Str, key: RecordKey, revision: Revision
   if @histories.row((owner, key)) is some(past) { past.at(revision) } else { none }
 }
 
-spec fn State.is_pinned_by(self, owner: Str, id: ExportId, revision: Revision) -> Bool {
+spec fn State.is_pinned_by(
+  self,
+  owner: Str,
+  id: ExportId,
+  key: RecordKey,
+  revision: Revision,
+) -> Bool {
   @exports.row((owner, id)) is some(export)
+    and is_under(key, export.snapshot.prefix)
     and (revision == export.snapshot.to or revision == export.supplement?.to)
 }
 
-// **Exports don't move.** The record is as it was in `earlier`, at each export's moment and closing
-// time. Those are revisions that the account has already reached.
+// **Exports don't move.** The record is as it was in `earlier`, at the moment and closing time of
+// each export that covers it. Those are revisions that the account has already reached.
 spec fn State.keeps_exported(self, earlier: State, owner: Str, key: RecordKey) -> Bool {
   every id: ExportId, revision: Revision {
-    if earlier.is_pinned_by(owner, id, revision) and revision <= earlier.account(owner).revision {
+    if earlier.is_pinned_by(owner, id, key, revision)
+        and revision <= earlier.account(owner).revision {
       @record_at(owner, key, revision) == earlier.record_at(owner, key, revision)
     }
   }

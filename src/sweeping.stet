@@ -4,13 +4,14 @@
 import server/jobs
 import server/store
 import ./export { ExportId }
-import ./records { RecordKey }
+import ./records { KeyPrefix, RecordKey }
 import ./rejection { Rejection }
 import ./state { change_of_export_follows, database, State, two_changes_follow, usual_batch_size }
 
 pub data Sweep {
   next_key: RecordKey? = records.lowest_key,  // None once every record has been pruned.
   batches_done: Int = 0,
+  prefix: KeyPrefix? = none,  // If there is one, the other records have nothing to prune.
 }
 
 pub data SweepIndexes { due: store.Due }
@@ -36,10 +37,10 @@ pub fn drop_export(edit state: State, owner: Str, id: ExportId) {
   claim identical(state.receipts, old state.receipts)
   claim state.follows(old state, owner) by { change_of_export_follows(state, old state, owner, id) }
 
-  _ = state.export(owner, id)
+  export = state.export(owner, id)
   if state.account(owner).standing == :leaving(id) { fail Rejection.frozen }
   state.exports.remove((owner, id))
-  state.sweeps.insert((owner, id), Sweep {})
+  state.sweeps.insert((owner, id), Sweep { prefix: export.pinned_prefix() })
 }
 
 pub fn sweep_batch(edit state: State, owner: Str, id: ExportId, batch_size: Int) {
@@ -54,7 +55,10 @@ pub fn sweep_batch(edit state: State, owner: Str, id: ExportId, batch_size: Int)
   claim state.follows(old state, owner)
 
   var sweep = state.sweeps.get((owner, id)) else panic("a sweep that's due is there")
-  if sweep.next_key is some(start) { sweep.next_key = state.prune(owner, start, batch_size) }
+  if sweep.next_key is some(start) {
+    sweep.next_key = state.prune(owner, start, batch_size, sweep.prefix)
+  }
+
   spec pruned = state
   for key in state.parts.all().under((owner, id)).limit(batch_size).keys() {
     state.parts.remove(key)

@@ -1,3 +1,4 @@
+import ./export { Export }
 import ./exporting
 import ./helpers { entry, erase_with, fetch, give_receipt, planned_export, sweep_all }
 
@@ -98,4 +99,40 @@ test "a folder's sweep takes no longer for the rest of the account" (
   after: Count,
 ) {
   expect batches_to_sweep_folder(before, inside, after) == batches_to_sweep_folder(0, inside, 0)
+}
+
+test "dropping a folder's export or the whole account's leaves the other as it was" {
+  (dropped, kept) = each((1, 2), (2, 1))
+  var state = State.new()
+  state.put("ann", "mail/a", "x")
+  state.put("ann", "photo/a", "p")
+  expect (planned_export(edit state, 1_000, "mail/"), planned_export(edit state, 1_000)) == (1, 2)
+  for key in ["mail/a", "photo/a"] { state.put("ann", key, "z") }
+
+  drop_export(edit state, "ann", dropped)
+  sweep_all(edit state)
+  photo = if kept == 2 { entry("ADD", "photo/a", "p") } else { "" }
+  expect fetch(state, kept, 1) == entry("ADD", "mail/a", "x") + photo
+
+  drop_export(edit state, "ann", kept)
+  sweep_all(edit state)
+  expect state.bodies.size() == 2
+}
+
+test "what an earlier build's export kept outside its prefix is freed, even if it's closed first" {
+  var state = State.new()
+  for key in ["a", "mail/a", "photo/a"] { state.put("ann", key, "x") }
+  id = planned_export(edit state, 1_000, "mail/")
+  Export { part_limit, snapshot, planning, .. } = copy state.export("ann", id)
+
+  // It kept what an export with no prefix does, and its row had only these fields.
+  _ = state.exports.update(("ann", id), export => { export.snapshot.prefix = none })
+  for key in ["a", "mail/a", "photo/a"] { state.put("ann", key, "z") }
+  state.exports.put(("ann", id), Export { part_limit, snapshot, planning })
+  expect state.bodies.size() == 6
+
+  if each(false, true) { exporting.close(edit state, "ann", id, Moment.epoch()) }
+  drop_export(edit state, "ann", id)
+  sweep_all(edit state)
+  expect state.bodies.size() == 3
 }
