@@ -770,6 +770,28 @@ test "an erased account's bytes are out of the data folder in a day, even with r
   })
 }
 
+// ## Sweeps
+
+// Gives ann an export whose sweep takes four batches, since each frees 8 MiB at most.
+fn export_old_versions() {
+  sign_in("ann")
+  keys = List.filled_by(7, at => "film{at}")
+  for key in keys { put("ann", key, "x".repeat(4 << 20)) }
+  expect send("ann", "EXPORT 1\n") == "OK 1 7\n"
+  for key in keys { put("ann", key, "") }
+}
+
+test "a sweep that lasts over a minute isn't logged as stuck" {
+  with_server(() => {
+    export_old_versions()
+    since = checkpoint()
+    set_disk_fault(:slow(25s))
+    expect write_bytes("ann", "DROP 1\n", 1m).bytes() == "OK\n"
+    for _ in 0..18 { wait(10s) }
+    expect since.log_lines().filter(line => line.contains("is down")) == []
+  })
+}
+
 // ## Prefixes
 
 // The checksums of a part that adds mail/a and mail/b, and of the supplement to `change_mail`.
