@@ -1,9 +1,10 @@
 // These tests run the real main on a simulated network, disk and clock.
 import tasks
 import server/scenarios {
-  checkpoint, close, count_files_containing, kill, power_loss, send_sigterm, set_disk_fault, start,
-  write_bytes, write_bytes_until, wait,
+  checkpoint, close, count_files_containing, kill, move_clock, power_loss, send_sigterm,
+  set_disk_fault, start, write_bytes, write_bytes_until, wait,
 }
+import server/scenarios_disk
 import ./helpers { apply, checksum, entry }
 import ./state { usual_batch_size }
 
@@ -789,6 +790,54 @@ test "a sweep that lasts over a minute isn't logged as stuck" {
     expect write_bytes("ann", "DROP 1\n", 1m).bytes() == "OK\n"
     for _ in 0..18 { wait(10s) }
     expect since.log_lines().filter(line => line.contains("is down")) == []
+  })
+}
+
+// Each number in the line that's followed by a unit of time.
+fn durations_in(line: Str) -> List<Duration> {
+  words = line.words().list()
+  var found = List<Duration>()
+  for at in 1..words.size {
+    count = words[at - 1].to_int() else continue
+    match words[at].trim_chars(ascii_set(",.")) {
+      "s" | "seconds" => found.push(1s * count)
+      "minutes" => found.push(1m * count)
+      "hours" => found.push(1h * count)
+      "days" => found.push(24h * count)
+      else => {}
+    }
+  }
+
+  found
+}
+
+// Waits up to two minutes for at most that many sweeps to be left, and returns their keys.
+fn wait_for_sweeps(count: Int) -> List<Text> {
+  for _ in 0..6 {
+    keys = scenarios_disk.disk_store_rows("sweeps").map(row => row.key)
+    if keys.size <= count { return keys }
+    wait(20s)
+  }
+
+  panic("a sweep is stuck")
+}
+
+test "whatever the clock does, sweeps take turns and finish, and no logged wait is made up" {
+  jump = each(-24h * 365, 0s, 24h * 365)
+  with_server(() => {
+    export_old_versions()
+    export_a_and_b("anna")
+    since = checkpoint()
+    set_disk_fault(:slow(25s))
+    _ = write_bytes("ann", "DROP 1\n", 1s)
+    expect write_bytes("anna", "DROP 1\n", 2m).bytes() == "OK\n"
+    move_clock(jump)
+
+    expect wait_for_sweeps(1) == [`"ann", 1`]  // Anna's is shorter, so it ends first.
+    _ = wait_for_sweeps(0)
+    for line in since.log_lines().filter(it => it.contains("wait")) {
+      expect durations_in(line).filter(duration => duration > 6m) == []
+    }
   })
 }
 
