@@ -24,7 +24,8 @@
 - The supplement has each record's net change. One that was added and then deleted isn't in it. One that was written again with the same bytes, or deleted and then added, is an `EDIT`.
 - An empty account has no parts, and nor does an empty supplement.
 - Export IDs count from 1 in each account, and aren't used again after a `DROP`.
-- A dropped export counts toward the eight until it has been swept, which usually takes seconds. Meanwhile `EXPORT` may get `ERR busy`.
+- A dropped export counts toward the eight until it has been swept, which begins at once. Meanwhile `EXPORT` may get `ERR busy`.
+- Sweeps take turns a batch at a time, whatever the clock does. One whose batch fails is logged, and tried again after ten seconds.
 - `DROP` cuts off any download of that export, and `ERASE` any download of the account's.
 - `PENDING` lists the parts that lacked a receipt at one moment, whatever receipts arrive while it's being read.
 - A `GOT` with a malformed checksum gets `ERR bad`, whatever its export and part.

@@ -235,7 +235,6 @@ test "a dropped export is gone, and is swept in the background to make room for 
       expect send("ann", "{request}\n") == "ERR missing\n"
     }
 
-    wait(2s)  // Background jobs notice new work within this time.
     expect send("ann", "EXPORT 1\n") == "OK 9 1\n"
   })
 }
@@ -838,6 +837,20 @@ test "whatever the clock does, sweeps take turns and finish, and no logged wait 
     for line in since.log_lines().filter(it => it.contains("wait")) {
       expect durations_in(line).filter(duration => duration > 6m) == []
     }
+  })
+}
+
+test "a sweep goes on by itself once the disk works again" {
+  with_server(() => {
+    export_old_versions()
+    set_disk_fault(:slow(1s))
+    expect send("ann", "DROP 1\n") == "OK\n"
+    since = checkpoint()
+    set_disk_fault(:error)
+    wait(1m)
+    expect 1 <= since.log_lines().count(line => line.contains("a sweep failed")) <= 6
+    set_disk_fault(:ok)
+    _ = wait_for_sweeps(0)
   })
 }
 

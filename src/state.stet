@@ -13,7 +13,7 @@ import ./planner { are_cut_from, end_of_first, Part, PartLimit }
 import ./receipts { Receipt }
 import ./records { is_under, KeyPrefix, RecordKey }
 import ./rejection { Rejection }
-import ./sweeping { Sweep, SweepIndexes }
+import ./sweeping { Sweep }
 
 // Quotas for each account.
 const max_records = 1_000_000
@@ -64,7 +64,7 @@ pub type State {
   pub exports: store.Table<(Text, ExportId), Export> = store.Table(),
   pub parts: store.Table<(Text, ExportId, PartNumber), Part, store.OnDisk> = store.Table(),
   pub receipts: store.Table<(Text, ExportId, PartNumber), Receipt, store.OnDisk> = store.Table(),
-  pub sweeps: store.Table<(Text, ExportId), Sweep, store.InMemory, SweepIndexes> = store.Table(),
+  pub sweeps: store.Table<(Text, ExportId), Sweep> = store.Table(),
 }
 
 pub State is store.Tables

@@ -1,7 +1,8 @@
 // Dropping an export. It's gone for clients at once, and a background sweep then removes its plan,
 // its receipts and the old versions that only it needed. In an erased account, it removes the
 // records too.
-import server/jobs
+import tasks
+import server/rules
 import server/store
 import ./export { ExportId }
 import ./records { KeyPrefix, RecordKey }
@@ -10,18 +11,13 @@ import ./state { change_of_export_follows, database, State, two_changes_follow, 
 
 pub data Sweep {
   next_key: RecordKey? = records.lowest_key,  // None once every record has been pruned.
-  batches_done: Int = 0,
   prefix: KeyPrefix? = none,  // If there is one, the other records have nothing to prune.
 }
 
-pub data SweepIndexes { due: store.Due }
+pub Sweep is store.Row { removed = ["batches_done"] }
 
-pub SweepIndexes is store.Indexes<(Text, ExportId), Sweep> {
-  // Every sweep is overdue, whatever the clock says, and the one that has had fewest turns is next.
-  fn add_keys(edit self, _id: (Text, ExportId), sweep: Sweep) {
-    @due.add(Moment.from_ms(sweep.batches_done))
-  }
-}
+// A sweep whose batch has failed sits out for this long.
+const retry_delay = 10s
 
 pub fn drop_export(edit state: State, owner: Str, id: ExportId) {
   claim fails
@@ -72,7 +68,6 @@ pub fn sweep_batch(edit state: State, owner: Str, id: ExportId, batch_size: Int)
   if sweep.next_key is none and rows_left == 0 {
     state.sweeps.remove((owner, id))
   } else {
-    sweep.batches_done += 1
     state.sweeps.put((owner, id), sweep)
   }
 
@@ -80,14 +75,42 @@ pub fn sweep_batch(edit state: State, owner: Str, id: ExportId, batch_size: Int)
   proof two_changes_follow(state, pruned, old state, owner)
 }
 
-// Goes on until the server stops.
+// Gives each sweep a batch in turn, until the server stops. A sweep has no time at which it's due,
+// so this isn't a job for `jobs.when_due`, which goes by the date and logs how late it is.
 pub fn run() {
-  jobs.when_due(
-    database,
-    state => state.sweeps.times(it => it.due),
-    (state, tx, (owner, id)) => {
-      tx.allow_when_full()
-      sweep_batch(edit state, owner, id, usual_batch_size)
-    },
-  )
+  var retry_at = Map<(Text, ExportId), MonotonicTime>()
+  while not tasks.is_canceled() {
+    now = Clock.monotonic()
+    retry_at.retain((_, at) => at > now)
+    keys = database.state().sweeps.all().keys()
+    ready = keys.filter(key => not retry_at.has(key))
+    if ready.is_empty() { wait_for_other_sweeps(keys) }
+
+    for (owner, id) in ready {
+      tasks.isolated(() => take_turn(owner, id)) catch e {
+        if tasks.is_canceled() { return }
+        Log.line("a sweep failed, and will be tried again: {e}")
+        retry_at[(owner, id)] = Clock.monotonic() + retry_delay
+      }
+    }
+  }
+}
+
+fn take_turn(owner: Str, id: ExportId) {
+  database.change(rules.no_caller(), (state, tx) => {
+    tx.allow_when_full()
+
+    // A last batch that seemed to fail may have been saved.
+    if state.sweeps.has((owner, id)) { sweep_batch(edit state, owner, id, usual_batch_size) }
+  })
+}
+
+// Returns once these are no longer all the sweeps, or after `retry_delay`.
+fn wait_for_other_sweeps(known: [(Text, ExportId)]) {
+  news = database.watch(state => state.sweeps.all().keys() != known) catch _ {
+    _ = tasks.sleep(retry_delay)
+    return
+  }
+
+  _ = news.key.wait_until(retry_delay, () => news.is_due())
 }
