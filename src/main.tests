@@ -402,6 +402,30 @@ test "a GET that has waited for its turn gives the record as it then is" {
   })
 }
 
+// Sends the request, and then reads nothing for that long. Returns none if that gets it cut off.
+fn reply_after_pause(request: Str, pause: Duration) -> Text? {
+  sign_in("slow")
+  beginning = write_bytes("slow", request, 0s).bytes()
+  wait(pause)
+  rest = write_bytes("slow", "", 10s)
+  close("slow")
+  if rest.is_closed() { none } else { (beginning + rest.bytes()).utf8_lossy() }
+}
+
+test "a download survives four minutes without progress, and after twelve can be resumed" {
+  with_server(() => {
+    body = "x".repeat(600_000)
+    part = entry("ADD", "a", body)
+    sign_in("ann")
+    put("ann", "a", body)
+    expect send("ann", "EXPORT 1\n") == "OK 1 1\n"
+
+    expect reply_after_pause("FETCH 1 1\n", 4m) == framed(part)
+    expect reply_after_pause("FETCH 1 1\n", 12m) is none
+    expect reply_after_pause("FETCH 1 1 60000\n", 0s) == framed(part[60_000..])
+  })
+}
+
 // ## Leaving
 
 // The checksums of parts that add a as x, add b as y, and edit a to z.
