@@ -426,6 +426,22 @@ test "a download survives four minutes without progress, and after twelve can be
   })
 }
 
+test "every long reply is cut off after five minutes without progress, and no sooner" {
+  with_server(() => {
+    sign_in("ann")
+    put("ann", "!", "x".repeat(200_000))
+    for at in 0..800 { put("ann", "{at}", "") }
+    expect send("ann", "EXPORT 1\n") == "OK 1 801\n"
+
+    requests: List<Text> = ["GET !\n", "FETCH 1 1\n", "MANIFEST 1\n", "PENDING 1\n".repeat(40)]
+    for request in requests {
+      whole = reply_after_pause(request, 0s) else panic("it's cut off at once")
+      expect reply_after_pause(request, 5m - 2s) == whole
+      expect reply_after_pause(request, 5m + 30s) is none
+    }
+  })
+}
+
 // ## Leaving
 
 // The checksums of parts that add a as x, add b as y, and edit a to z.
