@@ -81,6 +81,8 @@ A key is 1 to 256 printable ASCII characters with no spaces, and a body is any b
 
 After `ERR down` or no reply, a write may or may not have happened. Look at `EXPORTS` before you repeat an `EXPORT`. If a reply can't be finished, the connection is reset. What you've received is still good, so resume from there.
 
+Unless memory is short, a download is only cut off once the server has seen no progress for five minutes. Buffers can hide slow reading, since the server sees nothing until a good part of the client's buffer has emptied. With the system's usual buffers a steady 1 KB/s is enough, but a larger buffer, or a proxy's, needs more.
+
 ### Parts
 A part is a run of entries, in the order of their keys:
 

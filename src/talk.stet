@@ -26,6 +26,7 @@ pub const options: listener.Options = listener.Options {
   idle_timeout: 5m,
   read_timeout: 30s,
   request_read_timeout: 5m,
+  write_timeout: 5m,  // The system's buffers can hide minutes of slow reading.
   shutdown_timeout: 4s,
 }
 
