@@ -9,7 +9,8 @@ import ./planner { Part }
 import ./records { RecordKey }
 import ./rejection { Rejection }
 import ./state {
-  bytes_have_planned_size, chunk_size, entries_have_bodies, saved_part_is_planned, State,
+  Batch, bytes_have_planned_size, chunk_size, entries_are_complete, entries_have_bodies,
+  saved_part_is_planned, State,
 }
 
 // A piece ends with the entry that takes it to this size, or with one chunk of a larger body.
@@ -20,9 +21,9 @@ pub type Download {
   id: ExportId,
   section: Section,
   part: Part,
-  offset: Int,  // The client already has the bytes before this.
+  offset: Int,  // The client already has the bytes before this, which may be inside an entry.
   next_key: RecordKey?,
-  position: Int = 0,  // Where the next entry begins in the part.
+  position: Int = 0,  // Where the first unfinished entry begins in the part.
   header_hash: Sha256 = Sha256.new(),
 }
 
@@ -111,14 +112,14 @@ pub fn Download.next_piece(edit self, state: State, batch_size: Int) -> List<u8>
   start_key = @next_key else panic("the account has fewer entries than were planned")
   piece_end = max(@offset, @position) + min(@remaining(), piece_size)
   batch = state.scan(@owner, @section, start_key, batch_size, enough_bytes: piece_end - @position)
-  spec found = batch.entries
-  @next_key = batch.next_key
+  spec found = batch
 
-  piece = @write_all(state, batch.entries)
+  (piece, finished) = @write_all(state, batch.entries)
+  @next_key = batch.entries.get(finished)?.key else batch.next_key
   prove if state.has_valid_records(@owner) and (old self).has_place_in(@all_entries(state)) {
     @has_sent(old self, state, piece)
   } by {
-    batch_gives_next_bytes(self, old self, state, found, piece)
+    batch_gives_next_bytes(self, old self, state, found, finished, piece)
   }
 
   // The last piece is held back if the part has come out differently, so it can't look complete.
@@ -129,22 +130,48 @@ pub fn Download.next_piece(edit self, state: State, batch_size: Int) -> List<u8>
   piece
 }
 
-// Returns whatever the client lacks of these entries, up to where one is left unfinished.
-fn Download.write_all(edit self, state: State, batch: [Entry]) -> List<u8> {
+// Returns whatever the client lacks of these entries, up to where one is left unfinished, and how
+// many come before that one.
+fn Download.write_all(edit self, state: State, batch: [Entry]) -> (List<u8>, Int) {
+  claim identical(self, Download {
+    ..old self,
+    offset: @offset,
+    position: @position,
+    header_hash: @header_hash,
+  })
+
+  claim @has_written(old self, state, batch, result.1, result.0)
+
   var piece = List<u8>()
-  for entry in batch {
-    if not @write(state, entry, edit piece) {
-      @next_key = entry.key
-      break
+  for at, entry in batch {
+    invariant @position == old @position + total_size(batch[..at]) and @offset == old @offset
+    invariant if state.has_bodies_of(@owner, batch) {
+      written = state.run_bytes(@owner, batch[..at])
+      @position == old @position + written.size and piece == unsent(written, old @position, @offset)
     }
+
+    if not @write(state, entry, edit piece) { return (piece, at) }
   }
 
-  piece
+  (piece, batch.size)
 }
 
 // Adds the next bytes that the client lacks of an entry, and returns whether that finishes it. The
 // body isn't read if the client has all of it.
 fn Download.write(edit self, state: State, entry: Entry, edit piece: List<u8>) -> Bool {
+  spec whole = state.entry_bytes(old @owner, entry)
+  claim if result {
+    @position == old @position + entry.byte_count() and @offset == old @offset
+  } else {
+    @position == old @position and (old self).received() <= @offset < @position + entry.byte_count()
+  }
+
+  claim if state.has_bodies_of(@owner, [entry]) {
+    end = if result { whole.size } else { @offset - @position }
+    whole.size == entry.byte_count()
+      and piece == old piece + unsent(whole[..end], old @position, old @offset)
+  }
+
   size = entry.size()
   already_sent = max(@offset - @position, 0)
   if already_sent < size {
@@ -163,6 +190,12 @@ fn Download.write(edit self, state: State, entry: Entry, edit piece: List<u8>) -
 
 // An entry's bytes from `start` on, as far as one chunk of its body goes.
 fn entry_from(state: State, owner: Str, entry: Entry, start: Int) -> List<u8> {
+  require 0 <= start < entry.size()
+  claim if state.has_bodies_of(owner, [entry]) {
+    whole = state.entry_bytes(owner, entry)
+    start + result.size <= whole.size and result == whole[start..start + result.size]
+  }
+
   header = entry.header()
   version = entry.version() else return copy header.bytes[start..]
   body_start = max(start - header.size, 0)

@@ -34,51 +34,90 @@ proof fn runs_join(state: State, owner: Str, all: [Entry], first: Int, middle: I
     == state.run_bytes(owner, all[first..middle]) + state.run_bytes(owner, all[middle..end])
 }
 
+// Whether going on from `earlier` has finished that many of the batch's entries, and `piece` is
+// what the client lacked of those and of the start of any next one.
+spec fn Download.has_written(
+  self,
+  earlier: Download,
+  state: State,
+  batch: [Entry],
+  finished: Int,
+  piece: [u8],
+) -> Bool {
+  if not (0 <= finished <= batch.size) { return false }
+  whole_ones = unsent(state.run_bytes(@owner, batch[..finished]), earlier.position, earlier.offset)
+  has_bodies = state.has_bodies_of(@owner, batch)
+  @position == earlier.position + total_size(batch[..finished]) and match batch.get(finished) {
+    none => @offset == earlier.offset and (not has_bodies or piece == whole_ones)
+    some(entry) => max(earlier.offset, @position) <= @offset < @position + entry.byte_count()
+      and (not has_bodies
+        or piece
+          == whole_ones + unsent(
+            state.entry_bytes(@owner, entry).first_items(@offset - @position),
+            @position,
+            earlier.offset,
+          ))
+  }
+}
+
 // Nothing tells the scan which entry is the part's last. It stops there because every entry takes
 // some bytes, and it's never asked for more than the part has left.
 proof fn batch_gives_next_bytes(
   after: Download,
   before: Download,
   state: State,
-  batch: [Entry],
+  batch: Batch,
+  finished: Int,
   piece: [u8],
 ) {
   spec all = before.all_entries(state)
+  spec run = batch.entries
   spec done = count_done(all, before.next_key)
-  spec next = count_done(all, after.next_key)
+  spec scanned = count_done(all, batch.next_key)
 
   require state.has_valid_records(before.owner), before.has_place_in(all)
   require identical(after, Download {
     ..before,
+    offset: after.offset,
     next_key: after.next_key,
     position: after.position,
     header_hash: after.header_hash,
   })
 
-  require done <= next, identical(batch, all[done..next])
-  require if batch.size > 0 {
-    before.position + total_size(batch[..batch.size - 1]) < before.part.contents.size
+  require done <= scanned, identical(run, all[done..scanned])
+  require if run.size > 0 {
+    before.position + total_size(run[..run.size - 1]) < before.part.contents.size
   }
 
-  require after.position == before.position + total_size(batch)
-  require if state.has_bodies_of(before.owner, batch) {
-    piece == unsent(state.run_bytes(before.owner, batch), before.position, before.offset)
-  }
+  require after.has_written(before, state, run, finished, piece)
+  require after.next_key == (run.get(finished)?.key else batch.next_key)
 
   claim after.has_sent(before, state, piece)
 
   (owner, first, end) =
     (before.owner, before.part.contents.start(all), before.part.contents.end(all))
-  if next > end {
-    runs_join(state, owner, all, first, done, next - 1)
-    runs_join(state, owner, all, first, end, next - 1)
-    prove identical(batch[..batch.size - 1], all[done..next - 1])
+  if scanned > end {
+    runs_join(state, owner, all, first, done, scanned - 1)
+    runs_join(state, owner, all, first, end, scanned - 1)
+    prove identical(run[..run.size - 1], all[done..scanned - 1])
     prove false
   }
 
+  next = done + finished
+  prove identical(run[..finished], all[done..next])
   runs_join(state, owner, all, first, done, next)
   runs_join(state, owner, all, first, next, end)
   entries_have_bodies(state, owner, before.section.scope())
+  prove state.has_bodies_of(owner, run)
   bytes_have_planned_size(state, owner, all[first..done])
-  bytes_have_planned_size(state, owner, batch)
+  bytes_have_planned_size(state, owner, all[done..next])
+  if next < scanned {
+    entries_are_complete(state, owner, before.section.scope())
+    entries.key_gives_index(all, next)
+    runs_join(state, owner, all, next, next + 1, end)
+    prove identical(all[next..next + 1], [all[next]])
+    prove state.run_bytes(owner, all[next..next + 1]) == state.entry_bytes(owner, all[next])
+    prove total_size(all[next..next + 1]) == all[next].byte_count()
+    bytes_have_planned_size(state, owner, all[next..next + 1])
+  }
 }

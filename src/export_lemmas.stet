@@ -30,7 +30,10 @@ pub proof fn untouched_account_is_kept(after: State, before: State, owner: Str) 
     after.stored_body(owner, version) == before.stored_body(owner, version)
   }
 
-  claim every revision: Revision { after.keeps_revision(before, owner, revision) }
+  claim every prefix: KeyPrefix?, revision: Revision {
+    after.keeps_revision(before, owner, prefix, revision)
+  }
+
   claim if before.is_valid(owner) {
     after.is_valid(owner) and every id: ExportId { after.keeps_export(before, owner, id) }
   }
@@ -141,10 +144,10 @@ pub proof fn two_changes_follow(after: State, between: State, before: State, own
   require identical(after.exports, before.exports), identical(between.exports, before.exports)
   claim after.follows(before, owner)
 
-  prove every revision: Revision {
-    if after.keeps_revision(between, owner, revision)
-        and between.keeps_revision(before, owner, revision) {
-      after.keeps_revision(before, owner, revision)
+  prove every prefix: KeyPrefix?, revision: Revision {
+    if after.keeps_revision(between, owner, prefix, revision)
+        and between.keeps_revision(before, owner, prefix, revision) {
+      after.keeps_revision(before, owner, prefix, revision)
     }
   }
 }
@@ -153,8 +156,8 @@ pub proof fn two_changes_follow(after: State, between: State, before: State, own
 
 pub proof fn entries_stay(after: State, before: State, owner: Str, scope: Scope) {
   require identical(after.histories, before.histories)
-    or (after.keeps_revision(before, owner, scope.from)
-      and after.keeps_revision(before, owner, scope.to))
+    or (after.keeps_revision(before, owner, scope.prefix, scope.from)
+      and after.keeps_revision(before, owner, scope.prefix, scope.to))
   claim identical(after.entries_between(owner, scope), before.entries_between(owner, scope))
 
   // A record's change only depends on the scope's two revisions.
@@ -205,8 +208,8 @@ proof fn section_plan_stays(
   require before.has_section_plan(owner, id, base, section, planning, limit),
     after.keeps_parts(before, owner, id)
   require identical(after.histories, before.histories)
-    or (after.keeps_revision(before, owner, section.from)
-      and after.keeps_revision(before, owner, section.to))
+    or (after.keeps_revision(before, owner, section.prefix, section.from)
+      and after.keeps_revision(before, owner, section.prefix, section.to))
   claim after.has_section_plan(owner, id, base, section, planning, limit)
 
   entries_stay(after, before, owner, section.scope())

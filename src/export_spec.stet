@@ -18,7 +18,7 @@ pub spec fn State.follows(self, earlier: State, owner: Str) -> Bool {
 // The current records and their bodies only change along with the count of writes.
 spec fn State.counts_its_writes(self, earlier: State, owner: Str) -> Bool {
   revision = earlier.account(owner).revision
-  @account(owner).revision > revision or @keeps_revision(earlier, owner, revision)
+  @account(owner).revision > revision or @keeps_revision(earlier, owner, none, revision)
 }
 
 // What's true of an account in every state that the server can reach.
@@ -71,25 +71,35 @@ pub spec fn State.keeps_parts(self, earlier: State, owner: Str, id: ExportId) ->
 }
 
 spec fn State.keeps_pinned(self, earlier: State, owner: Str, export: Export) -> Bool {
-  @keeps_revision(earlier, owner, 0)
-    and @keeps_revision(earlier, owner, export.snapshot.to)
+  prefix = export.snapshot.prefix
+  @keeps_revision(earlier, owner, prefix, 0)
+    and @keeps_revision(earlier, owner, prefix, export.snapshot.to)
     and if export.supplement is some(closed) {
-      @keeps_revision(earlier, owner, closed.to)
+      @keeps_revision(earlier, owner, prefix, closed.to)
     } else {
       true
     }
 }
 
-// Whether every record has the same version and body at this revision as it had in `earlier`.
-pub spec fn State.keeps_revision(self, earlier: State, owner: Str, revision: Revision) -> Bool {
+// Whether every record under the prefix has the same version and body at this revision as it had in
+// `earlier`.
+pub spec fn State.keeps_revision(
+  self,
+  earlier: State,
+  owner: Str,
+  prefix: KeyPrefix?,
+  revision: Revision,
+) -> Bool {
   opaque
   every key: RecordKey {
-    @record_at(owner, key, revision) == earlier.record_at(owner, key, revision)
-      and if @record_at(owner, key, revision) is some(version) {
-        @stored_body(owner, version) == earlier.stored_body(owner, version)
-      } else {
-        true
-      }
+    if is_under(key, prefix) {
+      @record_at(owner, key, revision) == earlier.record_at(owner, key, revision)
+        and if @record_at(owner, key, revision) is some(version) {
+          @stored_body(owner, version) == earlier.stored_body(owner, version)
+        } else {
+          true
+        }
+    }
   }
 }
 

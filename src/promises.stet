@@ -264,3 +264,8 @@ pub proof fn others_lose_nothing(after: State, before: State, actor: Str, owner:
   require after.follows(before, actor), owner != actor
   claim after.has_same_account(before, owner)
 }
+
+// ## 12. Dropping one export changes no byte of another
+
+// `drop_export` claims to remove only the export that it names, and `sweep_batch` to remove none.
+// So `part_never_changes` covers every other export, through the drop and each batch of its sweep.

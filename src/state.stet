@@ -103,12 +103,24 @@ pub fn State.body(self, owner: Str, version: Version) -> List<u8> {
 // A body's bytes from `start` to the end of the chunk that it's in.
 pub fn State.body_from(self, owner: Str, version: Version, start: Int) -> List<u8> {
   require 0 <= start <= version.size
+  claim start + result.size <= version.size
+  claim if @stored_body(owner, version) is some(whole) {
+    start + result.size <= whole.size and result == whole[start..start + result.size]
+  } by {
+    chunk_lies_in_body(@bodies, owner, version.written, chunk_count(version), start / chunk_size)
+  }
 
   copy @chunk(owner, version, start / chunk_size).bytes[start % chunk_size..]
 }
 
 fn State.chunk(self, owner: Str, version: Version, index: Int) -> Chunk {
-  @bodies.get((owner, version.written, index)) else panic("a version that's kept has a body")
+  chunk =
+    @bodies.get((owner, version.written, index)) else panic("a version that's kept has a body")
+  if chunk.bytes.size != min(version.size - index * chunk_size, chunk_size) {
+    panic("only a body's last chunk isn't full")
+  }
+
+  chunk
 }
 
 fn State.save_body(edit self, owner: Str, version: Version, bytes: [u8]) {
@@ -349,6 +361,7 @@ pub fn State.prune(
   account = @account(owner)
   exports = @exports.all().under(owner).values()
   rows = @histories.all()
+    .under(owner)
     .with_prefix((owner, prefix else ""))
     .from((owner, start))
     .limit(batch_size + 1)

@@ -82,11 +82,14 @@ pub spec fn State.keeps_current(self, earlier: State, owner: Str, key: RecordKey
 
 type Bodies = store.Table<(Text, Revision, Int), Chunk, store.OnDisk>
 
-// The first `count` chunks that a PUT saved, joined together, or none if one is missing.
+// The first `count` chunks that a PUT saved, joined together. It's none if one is missing or too
+// large, or if one before the last isn't full.
 spec fn joined_chunks(bodies: Bodies, owner: Str, written: Revision, count: Int) -> List<u8>? {
   if count <= 0 { return [] }
   chunk = try bodies.row((owner, written, try Int.of(count - 1)))
-  (try joined_chunks(bodies, owner, written, count - 1)) + chunk.bytes
+  earlier = try joined_chunks(bodies, owner, written, count - 1)
+  if earlier.size != (count - 1) * chunk_size or chunk.bytes.size > chunk_size { return none }
+  earlier + chunk.bytes
 }
 
 pub spec fn State.stored_body(self, owner: Str, version: Version) -> List<u8>? {
