@@ -106,8 +106,6 @@ pub fn State.body_from(self, owner: Str, version: Version, start: Int) -> List<u
   claim start + result.size <= version.size
   claim if @stored_body(owner, version) is some(whole) {
     start + result.size <= whole.size and result == whole[start..start + result.size]
-  } by {
-    chunk_lies_in_body(@bodies, owner, version.written, chunk_count(version), start / chunk_size)
   }
 
   copy @chunk(owner, version, start / chunk_size).bytes[start % chunk_size..]
@@ -268,6 +266,8 @@ pub fn State.delete(edit self, owner: Str, key: RecordKey) {
   @accounts.put(owner, account)
   spec ready = self
   spec unpruned = past
+
+  // The deletion changes nothing at an earlier revision, which is where exports read.
   prove every revision: Revision {
     if revision < account.revision {
       past.at(revision) == (old self).record_at(owner, key, revision)

@@ -9,17 +9,6 @@ proof fn same_chunks_give_same_bodies(a: State, b: State, owner: Str) {
   }
 }
 
-proof fn chunk_lies_in_body(bodies: Bodies, owner: Str, written: Revision, count: Int, index: Int) {
-  require 0 <= index < count
-  claim if joined_chunks(bodies, owner, written, count) is some(whole)
-      and bodies.row((owner, written, index)) is some(chunk) {
-    start = index * chunk_size
-    start + chunk.bytes.size <= whole.size and chunk.bytes == whole[start..start + chunk.bytes.size]
-  }
-
-  if index < count - 1 { chunk_lies_in_body(bodies, owner, written, count - 1, index) }
-}
-
 pub proof fn same_rows_give_same_records(after: State, before: State, owner: Str) {
   require after.account(owner).revision == before.account(owner).revision
   require after.has_same_histories(before, owner)
