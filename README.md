@@ -44,6 +44,11 @@ The store keeps all of its files open. Set the hard limit (`ulimit -Hn`) to at l
 
 If open files run out, every account's writes get `ERR down`, even within its quota and with room on the disk, and new connections wait. The log says to raise the limit. Nothing confirmed is lost, so raise it and restart.
 
+### Sweeps
+After `DROP` or `ERASE`, a background sweep frees what's no longer needed. Its time depends on how many records it visits, how many bytes, parts and receipts it removes, the disk's speed, and how many other sweeps it takes turns with. A folder's export only visits that folder.
+
+On a fast local disk, allow about a minute for a million small records, and up to ten minutes for a full account that was overwritten during an export (33 GB). The largest possible account also has old versions for all sixteen moments of eight closed exports (290 GB). At that rate it would take an hour and a half, and a slow disk can take many times longer.
+
 ## The protocol
 A request is a line of words with one space between them. The first has to be `AUTH token`, and the rest apply to that token's account.
 
@@ -113,7 +118,7 @@ Otherwise it's like any export, and counts toward the eight. But you can't `LEAV
 2. `LEAVE`, which stops all writes and adds the supplement. Fetch its parts and send `GOT` for them too.
 3. `ERASE`, or `STAY` if you've changed your mind. If `ERASE` gets no reply, sign in again: `ERR gone` means that it worked, and otherwise you can repeat it.
 
-After `ERASE`, nothing of the account's can be read, and its name can't be used again. A background sweep removes its records, old versions, plans and receipts, which takes about a minute for a million records and goes on after a restart.
+After `ERASE`, nothing of the account's can be read, and its name can't be used again. A background sweep removes its records, old versions, plans and receipts, and goes on after a restart.
 
 **The bytes may stay in the data folder for up to a day after that sweep,** until the store has rewritten its files. That needs the server to be running, with room on the disk. The account's name stays for good. Backups and the disk's freed blocks aren't wiped.
 
