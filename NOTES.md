@@ -1,7 +1,7 @@
 # Notes
 
 ## Open questions about the spec
-- **May a customer leave with an export that has a prefix?** The ticket doesn't say, but `ERASE` would then destroy the records outside the prefix, which they never got, against rule 8. So `LEAVE` refuses such an export with a new error, `ERR partial`. It does so even if every record happens to match, so that the answer doesn't depend on what the account holds.
+None.
 
 ## Rules that must always hold
 1. If I fetch a part twice, or resume it, I get the same bytes, whatever was edited in between.

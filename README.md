@@ -34,6 +34,8 @@ The replies end like this, with the checksums shortened here:
     supplement time=… records=1 parts=1
     part 3 bytes=95 added=0 edited=1 deleted=1 checksum=…
 
+A crash or a power failure loses nothing that was confirmed. But **if something else cuts the data files short,** such as an incomplete copy or a faulty disk, confirmed changes may be lost, even an `ERASE`, and the server may still start.
+
 ### Memory
 The memory limit is `STET_MEMORY`, or else the machine's. 256 MB is enough for the largest account, but under 1 GB a neighbor's large transfers may be reset. With 1 GB, nothing that one other account does gets a download cut off. **Add 512 MB for each further account** that may fill its connections with large transfers at the same time. Such an account holds up to 150 MB, and the server begins to cut off slow clients well before its memory is full.
 
@@ -111,7 +113,7 @@ To verify a part, check each body against the SHA-256 in its header line. Then c
 
 The snapshot has the matching records of the chosen moment, and the supplement has the changes to matching records, including new ones. Entries keep their whole keys. In the manifest, `records=` counts only the matching records, and the `snapshot` and `supplement` lines end with `prefix=mail/`.
 
-Otherwise it's like any export, and counts toward the eight. But you can't `LEAVE` with it, since `ERASE` would take the other records too.
+Otherwise it's like any export, and counts toward the eight. But you can't `LEAVE` with it, since `ERASE` would take the other records too. That's so even if every record matches.
 
 ### Leaving
 1. `EXPORT` with no prefix, and fetch the parts while the account stays in use. Send `GOT` for each one that you've verified and kept. `PENDING` lists the rest.
