@@ -127,7 +127,7 @@ After `ERASE`, nothing of the account's can be read, and its name can't be used 
 ## How sure it is
 **Proved,** for any order of requests and sweeps. src/promises.stet has the main statements.
 - Once a part is planned, its bytes stay the same until its export is dropped. Each piece of a download is that part's next bytes, from any offset, whatever is changed between pieces.
-- Only `DROP` and `ERASE` remove an export, and `DROP` removes only the one that it names.
+- Only `DROP` and `ERASE` remove an export, and `DROP` removes only the one that it names. So dropping one export, and sweeping it, changes no byte of another's parts.
 - Once the snapshot is planned, each record of the chosen moment is in exactly one of its parts, with its whole body, and nothing else is. With a prefix, that's each record under it.
 - Once the supplement is planned, applying all the parts in order gives the account at closing time. With a prefix, it gives the records under it, and no part mentions any other.
 - No part is empty, or over the limit unless it has just one entry. The size, counts and checksum that are saved for the manifest are those of the part that's built. Each body has the size and checksum in its header. `records=` is how many records you have once you've applied the snapshot, or the supplement too.
@@ -145,21 +145,21 @@ After `ERASE`, nothing of the account's can be read, and its name can't be used 
 - A request that's proved not to be refused can still fail because the disk is full or failing, or memory is short. It also has to pass the checks under "Checked as it runs". For the checks on records, bodies, parts, receipts, freezing and erasing, it's only tested that they let every valid change through.
 - They take the store on trust: that its tables work as it says, and that a change is saved whole and reads back the same. The proof of a checksum covers up to an exabyte of header lines, and that of `ERASE` not being refused up to 2^50 parts.
 - Most of them start from an empty data folder, and follow this code's changes. Data that an earlier build saved is assumed to be as valid, and isn't checked at startup.
-- They cover the calls that return. That planning, downloads and sweeps finish without a panic, and that a sweep frees everything, at most 8 MiB of bodies at a time, is only tested.
+- They cover the calls that return. That planning, downloads and sweeps finish without a panic, and that a sweep frees everything, at most 8 MiB of bodies at a time, is only tested. So are the limits on time, memory and open files, including that a neighbor can't get a download cut off.
 - They don't cover reading requests or writing replies. So it's only tested that tokens are checked, that a request's key, prefix and numbers are read and passed on rightly, and that a download's pieces are sent in order. The same goes for what every reply says, including its counts and which error it gives, and for a client's being able to split a part back into its entries.
 - That `ERASE` and `DROP` work on a full disk isn't proved. They use space that the store sets aside for removals, and `ERASE` is proved to ask for it. They've been tried by hand with an imitation of a full disk, but never with a real one.
 - That the other replies give away nothing about another account is only tested. Accounts share a disk, memory and a processor, so one can notice another's load, by delays, `ERR busy`, `ERR down` or a reset connection.
 
 **Checked as it runs,** which also covers older data:
-- A change isn't saved if it would edit a stored body, remove a body without its version, alter a planned part, or alter which version an export sees.
+- A change isn't saved if it would edit a stored body, remove a body without its version, alter a planned part, or alter which version of one of its records an export sees.
 - Nor is it saved if it would alter an export's moments, prefix or finished counts, use an ID again, or turn an account's count of writes back.
 - Nor if it would move a frozen account past its export's closing time, erase one that lacks a receipt or whose export has a prefix, bring an erased one back, save a receipt that doesn't match its part, or remove one before its export.
 - Planning an export with no prefix only finishes if the parts add up to the account's count of records.
 - A download's last piece is only sent if its header lines match the manifest's checksum. The server doesn't hash the bodies again.
 
 **Tested:**
-- Random writes, exports with and without prefixes, closings, drops, receipts, freezes and erasures are compared with a model that copies the whole account. That covers identical bytes, resuming, each record in one part, the supplement, the manifest, and that an erased account's sweep leaves none of its records, bodies, plans or receipts.
+- Random writes, exports with and without prefixes, closings, drops, receipts, freezes and erasures are compared with a model that copies the whole account. That covers identical bytes, resuming, each record in one part, the supplement, the manifest, that sweeps leave only the bodies that are needed, and that an erased account's sweep leaves none of its records, bodies, plans or receipts.
 - Each check on a change refuses a bad one, and allows all of the model's.
-- The whole server runs in a simulation with racing clients, crashes, power failures and disk faults. That's the only evidence, along with the scripts, that what's confirmed survives a crash. Other tests there cover signing in, the limit on connections, prompt replies, `EXPORTS` after a lost reply, writes that race with `LEAVE`, and that an erased account's bytes are out of the files in a day.
+- The whole server runs in a simulation with racing clients, crashes, power failures and disk faults. That's the only evidence, along with the scripts, that what's confirmed survives a crash. Other tests there cover signing in, the limit on connections, prompt replies, the timeouts, large transfers' turns, sweeps while the clock jumps, `EXPORTS` after a lost reply, writes that race with `LEAVE`, and that an erased account's bytes are out of the files in a day.
 - The same random requests get the same replies, apart from their times, whether an account has the server to itself or has neighbors that use the same keys and IDs.
-- Scripts run the built server with the largest records, a kill in the middle of a download, too little memory, closings that overtake an `EXPORT`, accounts that leave all their connections stuck or slow, a folder in the middle of a large account, and a kill just after a large account is erased. slow/full_account.sh exports and erases a million records and 1 GiB with 256 MB of memory, and exports a folder of 998,000 records. A full 16 GiB account has been exported once, by hand, with the same limit.
+- Scripts run the built server with the largest records, a kill in the middle of a download, too little memory, closings that overtake an `EXPORT`, accounts that leave all their connections stuck or slow, a folder in the middle of a large account, a hundred folders in turn, and a kill just after a large account is erased. slow/full_account.sh exports and erases a million records and 1 GiB with 256 MB of memory, and exports a folder of 998,000 records. The other scripts in slow/ try slow downloads in real time, and the limit on open files. A full 16 GiB account has been exported once, by hand, with the same limit.
