@@ -4,7 +4,6 @@ import server/scenarios {
   checkpoint, close, count_files_containing, kill, move_clock, power_loss, send_sigterm,
   set_disk_fault, start, write_bytes, write_bytes_until, wait,
 }
-import server/scenarios_disk
 import ./helpers { apply, checksum, entry }
 import ./state { usual_batch_size }
 
@@ -850,15 +849,20 @@ fn durations_in(line: Str) -> List<Duration> {
   found
 }
 
-// Waits up to two minutes for at most that many sweeps to be left, and returns their keys.
-fn wait_for_sweeps(count: Int) -> List<Text> {
-  for _ in 0..6 {
-    keys = scenarios_disk.disk_store_rows("sweeps").map(row => row.key)
-    if keys.size <= count { return keys }
-    wait(20s)
-  }
+// Takes the account's other seven places, so that EXPORT is busy while export 1 is being swept.
+fn take_other_places(owner: Str) {
+  for id in 2..=8 { expect send(owner, "EXPORT 1 nothing/\n") == "OK {id} 0\n" }
+}
 
-  panic("a sweep is stuck")
+// Returns the time at which the account got the swept export's place, which has to be soon.
+fn wait_for_sweep(owner: Str) -> Int {
+  deadline = checkpoint().at + 4m.ms()
+  loop {
+    reply = write_bytes(owner, "EXPORT 1 nothing/\n", 2m).bytes()
+    if reply == "OK 9 0\n" { return checkpoint().at }
+    expect reply == "ERR busy\n" and checkpoint().at < deadline
+    wait(5s)
+  }
 }
 
 test "whatever the clock does, sweeps take turns and finish, and no logged wait is made up" {
@@ -866,14 +870,18 @@ test "whatever the clock does, sweeps take turns and finish, and no logged wait 
   with_server(() => {
     export_old_versions()
     export_a_and_b("anna")
+    for owner in ["ann", "anna"] { take_other_places(owner) }
     since = checkpoint()
     set_disk_fault(:slow(25s))
-    _ = write_bytes("ann", "DROP 1\n", 1s)
-    expect write_bytes("anna", "DROP 1\n", 2m).bytes() == "OK\n"
+    _ = tasks.map(["ann", "anna"], owner => {
+      if owner == "anna" { wait(1s) }
+      expect write_bytes(owner, "DROP 1\n", 2m).bytes() == "OK\n"
+    })
+
     move_clock(jump)
 
-    expect wait_for_sweeps(1) == [`"ann", 1`]  // Anna's is shorter, so it ends first.
-    _ = wait_for_sweeps(0)
+    (long, short) = tasks.all(() => wait_for_sweep("ann"), () => wait_for_sweep("anna"))
+    expect short < long
     for line in since.log_lines().filter(it => it.contains("wait")) {
       expect durations_in(line).filter(duration => duration > 6m) == []
     }
@@ -883,6 +891,7 @@ test "whatever the clock does, sweeps take turns and finish, and no logged wait 
 test "a sweep goes on by itself once the disk works again" {
   with_server(() => {
     export_old_versions()
+    take_other_places("ann")
     set_disk_fault(:slow(1s))
     expect send("ann", "DROP 1\n") == "OK\n"
     since = checkpoint()
@@ -890,7 +899,7 @@ test "a sweep goes on by itself once the disk works again" {
     wait(1m)
     expect 1 <= since.log_lines().count(line => line.contains("a sweep failed")) <= 6
     set_disk_fault(:ok)
-    _ = wait_for_sweeps(0)
+    _ = wait_for_sweep("ann")
   })
 }
 
