@@ -42,7 +42,7 @@ The memory limit is `STET_MEMORY`, or else the machine's. 256 MB is enough for t
 To keep to that, an account's `PUT`s of over 128 KiB take turns, 16 MiB at a time, and so do its `GET`s of such records. One that's stuck keeps its turn until it times out, so use each connection independently of the others. `FETCH` never waits for a turn.
 
 ### Open files
-The store keeps all of its files open. Set the hard limit (`ulimit -Hn`) to at least **500, plus 150 for each GB of data, plus 2 for each connection.** The server raises the soft limit by itself. Count every account's records and the old versions that exports keep, so an account that's full and is overwritten during an export is 35 GB. For 33 GB and ten connections, that's 5,470. The files take about 50 for each GB, and the rest is for removed data that's still in them.
+The store keeps all of its files open. Set the hard limit (`ulimit -Hn`) to at least **500, plus 150 for each GB of data, plus 2 for each connection.** The server raises the soft limit by itself. Count every account's records and the old versions that exports keep, so an account that's overwritten during an export counts twice. For 33 GB and ten connections, the limit is 5,470. The files take about 50 for each GB, and the rest is for removed data that's still in them.
 
 If open files run out, every account's writes get `ERR down`, even within its quota and with room on the disk, and new connections wait. The log says to raise the limit. Nothing confirmed is lost, so raise it and restart.
 
