@@ -37,6 +37,6 @@ None.
 - The manifest's times come from the server's clock, and are only labels. What's in an export depends on the order of the writes.
 - A connection is closed after five idle minutes. A request may take five minutes to arrive, with no pause over 30 seconds. If a `PUT` waits for its turn, the five minutes begin then.
 - A large `PUT` or `GET` waits for its turn for as long as it takes. Such a `GET` gives the record as it is when its turn comes.
-- While memory is short, a download may be cut off after as little as two seconds without progress.
+- While memory is short, a download may be cut off after as little as two seconds without progress, or after waiting 30 seconds for memory.
 - `EXPORTS` waits for the changes that are being saved, so it shows any export that the server has begun.
 - Deleting a record, dropping an export or erasing an account doesn't remove its bytes from the data folder at once. They stay until the store rewrites those files.

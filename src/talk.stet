@@ -2,6 +2,7 @@
 import bitset { BitSet }
 import error
 import net
+import tasks
 import server/auth_throttle
 import server/config
 import server/listener { Connection, EndReason }
@@ -270,7 +271,7 @@ fn send_if_within(edit connection: Connection, owner: Str, key: RecordKey, room:
   version = store.read_state(copy saved, state => state.current(owner, key))
   if version.size > room { return version.size }
 
-  connection.reserve_memory(reply_copies * version.size)
+  reserve_memory(edit connection, reply_copies * version.size)
   body = store.read_state(saved, state => state.body(owner, version))
   connection.send(concat(["OK {body.size}\n", body, "\n"]))
   none
@@ -349,7 +350,7 @@ fn send_part(
 
   connection.send("OK {transfer.remaining()}\n")
   while transfer.remaining() > 0 {
-    connection.reserve_memory(transfer.max_piece_size())
+    reserve_memory(edit connection, transfer.max_piece_size())
     (piece, advanced) = read_mid_reply(state => {
       var next = copy transfer
       bytes = next.next_piece(state, usual_batch_size)
@@ -358,6 +359,19 @@ fn send_part(
 
     transfer = advanced
     connection.send(piece)
+  }
+}
+
+// A burst of large replies makes the listener wait for a moment, even with memory to spare, and it
+// then gives up at once on a client that has closed its sending side. This gives such a client the
+// 30 seconds that the others get.
+fn reserve_memory(edit connection: Connection, bytes: Int) {
+  deadline = Clock.monotonic() + 30s
+  loop {
+    return connection.reserve_memory(bytes) catch :full {
+      if Clock.monotonic() >= deadline or tasks.sleep(20ms) is not :woke { fail EndReason.full }
+      continue
+    }
   }
 }
 

@@ -108,3 +108,7 @@ for verb in VERBS:
     try_kinds([(verb, MAX_BODY)])
 try_kinds([("PUT", MAX_BODY), ("GET", MAX_BODY)] + [("FETCH", MAX_BODY)] * 10)
 try_kinds(list(EXCHANGES))
+
+# With this little, such a burst always has to wait a moment for memory, though there's enough.
+os.environ["STET_MEMORY"] = "320M"
+try_kinds([("FETCH", SIZES[0])])

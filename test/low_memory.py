@@ -18,7 +18,7 @@ def read_to_end(client):
     return received
 
 
-os.environ["STET_MEMORY"] = "128M"
+os.environ["STET_MEMORY"] = "96M"
 server = start_server()
 try:
     write_all({}, ["a", "b", "c", "d"], MAX_BODY, clients=1)
@@ -26,12 +26,11 @@ try:
     part = Client().fetch(1, 1)
     whole = f"OK {len(part)}\n".encode() + part
 
-    # A client that has closed its sending side is turned away as soon as it has to wait for memory.
     clients = [Client() for _ in range(90)]
     for client in clients:
         client.socket.sendall(b"FETCH 1 1\n")
         client.socket.shutdown(socket.SHUT_WR)
-    time.sleep(1)
+    time.sleep(4)  # While memory is short, a client has two seconds to read.
 
     replies = [read_to_end(client) for client in clients]
     assert any(reply != whole for reply in replies), "memory was never short"
