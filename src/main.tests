@@ -4,7 +4,11 @@ import server/scenarios {
   checkpoint, close, count_files_containing, kill, move_clock, power_loss, send_sigterm,
   set_disk_fault, start, write_bytes, write_bytes_until, wait,
 }
-import ./helpers { apply, checksum, entry }
+import ./helpers { checksum, entry }
+import ./scenes/client {
+  expect_replies, framed, listing, put, records, restore, send, sign_in, token_of,
+}
+import ./scenes/samples { adds_a, adds_b, edits_a, export_a_and_b, get_ready_to_erase }
 import ./state { usual_batch_size }
 
 with scenarios
@@ -12,21 +16,6 @@ with scenarios
 fn with_server(scenario: fn()) {
   tokens = ["an", "ann", "anna"].map(owner => "{owner}:{token_of(owner)}").join(",")
   scenarios.run(main, settings: ["--listen", "127.0.0.1:8090", "TOKENS={tokens}"], scenario)
-}
-
-fn token_of(owner: Str) -> Text { "{owner}-0123456789abcdef" }
-
-// Sends text on the named connection, which stays open, and returns what arrives.
-fn send(connection: Str, text: Str) -> Text {
-  write_bytes(connection, text, 10s).bytes().utf8_lossy()
-}
-
-fn sign_in(connection: Str, owner: Str = "ann") {
-  expect send(connection, "AUTH {token_of(owner)}\n") == "OK\n"
-}
-
-fn put(connection: Str, key: Str, body: Str) {
-  expect send(connection, "PUT {key} {body.size}\n{body}\n") == "OK\n"
 }
 
 test "a record reads back as it was last written, even after a power failure" {
@@ -141,8 +130,6 @@ test "an export is listed after a power failure, and only to its owner" {
   })
 }
 
-fn framed(bytes: Str) -> Text { "OK {bytes.size}\n{bytes}" }
-
 test "a part is the same after edits and a power failure, and can be resumed" {
   with_server(() => {
     sign_in("before")
@@ -165,14 +152,6 @@ test "a part is the same after edits and a power failure, and can be resumed" {
     sign_in("anna", "anna")
     expect send("anna", "FETCH 1 1\n") == "ERR missing\n"
   })
-}
-
-// Returns the lines of a listing, without their times.
-fn listing(connection: Str, request: Str) -> List<Text> {
-  reply = send(connection, request)
-  lines = reply.lines()
-  expect lines[0] == "OK {lines.size - 1}"
-  lines[1..].map(line => line.words().filter(word => not word.starts_with("time=")).join(" "))
 }
 
 test "the manifest has each part's size, counts and checksum" {
@@ -443,19 +422,6 @@ test "every long reply is cut off after five minutes without progress, and no so
 
 // ## Leaving
 
-// The checksums of parts that add a as x, add b as y, and edit a to z.
-const adds_a = "247379cbb70d893d31381e788d30d771a097883b45afddd1e68a2df319bf5898"
-const adds_b = "8ced8e24ebf8d5175643def9e49c98d96169a85e15174202196976c0a4a85f79"
-const edits_a = "7efd16ab8af0337175ad2a94fdcc7ab451f00bc89b5a64d1110da6be4ae71d8f"
-
-// Signs in, on a connection with the account's name, and exports two records in two parts.
-fn export_a_and_b(owner: Str = "ann") {
-  sign_in(owner, owner)
-  put(owner, "a", "x")
-  put(owner, "b", "y")
-  expect send(owner, "EXPORT 1\n") == "OK 1 2\n"
-}
-
 fn kill_and_restart() {
   kill()
   start([])
@@ -513,13 +479,6 @@ test "GOT and PENDING finish a plan that was interrupted" {
     interrupt_planning("CLOSE 1\n")
     expect send("ann", request) == reply
   })
-}
-
-// Sends each request in turn, and checks its reply.
-fn expect_replies(connection: Str, exchanges: [(Text, Text)]) {
-  for (request, reply) in exchanges {
-    expect (request, send(connection, "{request}\n")) == (request, "{reply}\n")
-  }
 }
 
 test "a frozen account refuses writes, even after a crash, and does everything else" {
@@ -644,15 +603,6 @@ fn expect_gone(connection: Str, request: Str) {
   reply = write_bytes(connection, "{request}\n", 10s)
   expect (request, reply.bytes().utf8_lossy(), reply.is_closed()) == (request, "ERR gone\n", true)
   close(connection)
-}
-
-// Takes the export from `export_a_and_b` to where it only needs ERASE.
-fn get_ready_to_erase() {
-  expect_replies("ann", [
-    ("LEAVE 1", "OK 0"),
-    ("GOT 1 1 {adds_a}", "OK"),
-    ("GOT 1 2 {adds_b}", "OK"),
-  ])
 }
 
 test "a customer leaves for good, and a neighbor loses nothing" {
@@ -1150,22 +1100,6 @@ test "no reply in an export's life depends on how far a neighbor's has got" {
 }
 
 // ## Races and faults
-
-// Downloads every part in the manifest, and returns the records that they add up to.
-fn restore(connection: Str, id: Int) -> Map<Text, Text> {
-  var copied = Map<Text, Text>()
-  for line in listing(connection, "MANIFEST {id}\n") {
-    ["part", number, ..] = line.words().list()[..] else continue
-    reply = send(connection, "FETCH {id} {number}\n")
-    part = reply.cut('\n').1 else panic("no reply")
-    expect line.contains(" bytes={part.size} ") and line.ends_with(checksum(part))
-    _ = apply(edit copied, part)
-  }
-
-  copied
-}
-
-fn records(pairs: [(Text, Text)]) -> Map<Text, Text> { Map.of_pairs(pairs) }
 
 // The account after each of these writes, in turn.
 const racing_writes = "PUT a 3\nnew\nDELETE b\nPUT c 3\nnew\n"
