@@ -6,7 +6,8 @@ import server/scenarios {
 }
 import ./helpers { checksum, entry }
 import ./scenes/client {
-  expect_replies, framed, listing, put, records, restore, send, sign_in, token_of,
+  expect_closed_with, restart_after, send_and_listen, send_until, sign_in_again, expect_replies,
+  framed, listing, put, records, restore, send, sign_in, token_of,
 }
 import ./scenes/samples { adds_a, adds_b, edits_a, export_a_and_b, get_ready_to_erase }
 import ./state { usual_batch_size }
@@ -27,8 +28,7 @@ test "a record reads back as it was last written, even after a power failure" {
     put("before", "other", "gone")
     expect send("before", "DELETE other\nDELETE other\n") == "OK\nERR missing\n"
 
-    power_loss()
-    start([])
+    restart_after(:power_loss)
     sign_in("after")
     expect send("after", "GET note\nGET empty\nGET other\n")
       == "OK 9\ntwo\nlines\nOK 0\n\nERR missing\n"
@@ -38,9 +38,7 @@ test "a record reads back as it was last written, even after a power failure" {
 test "nothing is run without a valid token" {
   with_server(() => {
     for first_line in ["GET note", "AUTH", "AUTH ", "AUTH ann", "AUTH {token_of("bob")}"] {
-      reply = write_bytes("stranger", "{first_line}\nGET note\n", 1s)
-      expect reply.bytes() == "ERR denied\n" and reply.is_closed()
-      close("stranger")
+      expect_closed_with("ERR denied", "stranger", "{first_line}\nGET note")
     }
   })
 }
@@ -59,8 +57,7 @@ test "each account has its own records" {
 test "an account can have 100 connections, and gets one back however it ends" {
   with_server(() => {
     for at in 0..100 { sign_in("ann {at}") }
-    reply = write_bytes("extra", "AUTH {token_of("ann")}\nPUT note 1\nx\n", 1s)
-    expect reply.bytes() == "ERR busy\n" and reply.is_closed()
+    expect_closed_with("ERR busy", "extra", "AUTH {token_of("ann")}\nPUT note 1\nx")
     sign_in("anna", "anna")
 
     close("ann 0")
@@ -95,9 +92,7 @@ test "a malformed request closes the connection, and what follows it isn't run" 
       "GOT 1 1 {"g".repeat(64)}",
     ] {
       sign_in("stranger")
-      reply = write_bytes("stranger", "{request}\nPUT note 1\nx\n", 1s)
-      expect reply.bytes() == "ERR bad\n" and reply.is_closed()
-      close("stranger")
+      expect_closed_with("ERR bad", "stranger", "{request}\nPUT note 1\nx")
     }
 
     sign_in("client")
@@ -120,8 +115,7 @@ test "an export is listed after a power failure, and only to its owner" {
     sign_in("before")
     expect send("before", "EXPORTS\nEXPORT 100\n") == "OK 0\nOK 1 0\n"
 
-    power_loss()
-    start([])
+    restart_after(:power_loss)
     sign_in("after")
     listing = send("after", "EXPORTS\n")
     expect listing.starts_with("OK 1\n1 open time=") and listing.ends_with(" limit=100\n")
@@ -140,8 +134,7 @@ test "a part is the same after edits and a power failure, and can be resumed" {
     put("before", "b", "new")
     expect send("before", "DELETE c\n") == "OK\n"
 
-    power_loss()
-    start([])
+    restart_after(:power_loss)
     sign_in("after")
     expect send("after", "FETCH 1 2\n") == framed(entry("ADD", "c", "old c"))
     expect send("after", "FETCH 1 1\n") == framed(first)
@@ -214,26 +207,6 @@ test "a dropped export is gone, and is swept in the background to make room for 
     }
 
     expect send("ann", "EXPORT 1\n") == "OK 9 1\n"
-  })
-}
-
-test "a download that's dropped partway is cut off, with no error line among its bytes" {
-  with_server(() => {
-    body = "x".repeat(300_000)
-    sign_in("ann")
-    for key in ["a", "b", "c"] { put("ann", key, body) }
-    expect send("ann", "EXPORT 1000000\n") == "OK 1 1\n"
-    whole = framed(["a", "b", "c"].map(key => entry("ADD", key, body)).join(""))
-
-    sign_in("slow")
-    beginning = write_bytes("slow", "FETCH 1 1\n", 0s)
-    wait(1s)  // The server sends until the client's buffer is full.
-    expect send("ann", "DROP 1\n") == "OK\n"
-    rest = write_bytes("slow", "", 10s)
-
-    received = beginning.bytes() + rest.bytes()
-    expect rest.is_closed() and 300_000 < received.size < whole.size
-    expect whole.bytes.starts_with(received)
   })
 }
 
@@ -420,13 +393,47 @@ test "every long reply is cut off after five minutes without progress, and no so
   })
 }
 
-// ## Leaving
-
-fn kill_and_restart() {
-  kill()
-  start([])
-  close("ann")
+// Begins an export of three records in one part, which takes several pieces. Returns that part.
+fn export_large_part() -> Text {
+  body = "x".repeat(300_000)
+  sign_in("ann")
+  for key in ["a", "b", "c"] { put("ann", key, body) }
+  expect send("ann", "EXPORT 1000000\n") == "OK 1 1\n"
+  ["a", "b", "c"].map(key => entry("ADD", key, body)).join("")
 }
+
+// Sends the request while a slow client is partway through that export's part.
+fn expect_download_is_cut_off_by(request: Str, id: Int, part: Str) {
+  sign_in("slow")
+  beginning = write_bytes("slow", "FETCH {id} 1\n", 0s)
+  wait(1s)  // The server sends until the client's buffer is full.
+  expect send("ann", "{request}\n") == "OK\n"
+  rest = write_bytes("slow", "", 10s)
+
+  received = beginning.bytes() + rest.bytes()
+  expect rest.is_closed() and 300_000 < received.size < part.size
+  expect framed(part).bytes.starts_with(received)
+}
+
+test "a download that's dropped partway is cut off, with no error line among its bytes" {
+  with_server(() => expect_download_is_cut_off_by("DROP 1", 1, export_large_part()))
+}
+
+test "ERASE cuts off a download of any export, with no error line among its bytes" {
+  id = each(1, 2)
+  with_server(() => {
+    part = export_large_part()
+    expect_replies("ann", [
+      ("EXPORT 1000000", "OK 2 1"),
+      ("LEAVE 1", "OK 0"),
+      ("GOT 1 1 {checksum(part)}", "OK"),
+    ])
+
+    expect_download_is_cut_off_by("ERASE 1", id, part)
+  })
+}
+
+// ## Leaving
 
 test "a receipt needs a part of my own and that part's checksum, and belongs to one export" {
   with_server(() => {
@@ -442,8 +449,8 @@ test "a receipt needs a part of my own and that part's checksum, and belongs to 
     sign_in("anna", "anna")
     expect send("anna", "GOT 1 1 {adds_a}\nPENDING 1\n") == "ERR missing\nERR missing\n"
 
-    kill_and_restart()
-    sign_in("ann")
+    restart_after(:kill)
+    sign_in_again("ann")
     expect send("ann", "PENDING 1\n") == "OK 1\n1\n"
     expect send("ann", "EXPORT 1\nPENDING 2\n") == "OK 2 2\nOK 2\n1\n2\n"
   })
@@ -464,11 +471,8 @@ test "the supplement's parts are pending once the export is closed" {
 fn interrupt_planning(request: Str) {
   set_disk_fault(:slow(1s))
   expect write_bytes("ann", request, 1.5s).bytes().is_empty()
-  power_loss()
-  set_disk_fault(:ok)
-  start([])
-  close("ann")
-  sign_in("ann")
+  restart_after(:power_loss)
+  sign_in_again("ann")
 }
 
 test "GOT and PENDING finish a plan that was interrupted" {
@@ -487,8 +491,8 @@ test "a frozen account refuses writes, even after a crash, and does everything e
     export_a_and_b("anna")
     expect_replies("ann", [("EXPORT 1000", "OK 2 1"), ("LEAVE 1", "OK 0"), ("LEAVE 1", "OK 0")])
 
-    kill_and_restart()
-    sign_in("ann")
+    restart_after(:kill)
+    sign_in_again("ann")
     expect_replies("ann", [
       ("PUT c 8\nDELETE a", "ERR frozen"),
       ("DELETE a", "ERR frozen"),
@@ -599,12 +603,6 @@ test "a write that races with LEAVE is in the supplement just if it was confirme
   })
 }
 
-fn expect_gone(connection: Str, request: Str) {
-  reply = write_bytes(connection, "{request}\n", 10s)
-  expect (request, reply.bytes().utf8_lossy(), reply.is_closed()) == (request, "ERR gone\n", true)
-  close(connection)
-}
-
 test "a customer leaves for good, and a neighbor loses nothing" {
   with_server(() => {
     export_a_and_b()
@@ -622,10 +620,10 @@ test "a customer leaves for good, and a neighbor loses nothing" {
       ("ERASE 1", "OK"),
     ])
 
-    expect_gone("earlier", "GET a")
-    expect_gone("later", "AUTH {token_of("ann")}")
-    kill_and_restart()
-    expect_gone("later", "AUTH {token_of("ann")}")
+    expect_closed_with("ERR gone", "earlier", "GET a")
+    expect_closed_with("ERR gone", "later", "AUTH {token_of("ann")}")
+    restart_after(:kill)
+    expect_closed_with("ERR gone", "later", "AUTH {token_of("ann")}")
 
     wait(2s)
     sign_in("neighbor", "anna")
@@ -645,7 +643,7 @@ test "an empty account can leave" {
       ("ERASE 1", "OK"),
     ])
 
-    expect_gone("ann", "STAY")
+    expect_closed_with("ERR gone", "ann", "STAY")
   })
 }
 
@@ -680,9 +678,9 @@ test "every request to an erased account gets ERR gone, and so does AUTH at the 
     get_ready_to_erase()
     expect send("ann", "ERASE 1\n") == "OK\n"
 
-    expect_gone("extra", "AUTH {token_of("ann")}")
-    expect_gone("ann 98", "lf")
-    for at, request in requests { expect_gone("ann {at}", request) }
+    expect_closed_with("ERR gone", "extra", "AUTH {token_of("ann")}")
+    expect_closed_with("ERR gone", "ann 98", "lf")
+    for at, request in requests { expect_closed_with("ERR gone", "ann {at}", request) }
   })
 }
 
@@ -699,32 +697,6 @@ test "ERASE waits for the receipts of parts that an interrupted LEAVE didn't pla
     }
 
     expect send("ann", "ERASE 1\n") == "OK\n"
-  })
-}
-
-test "ERASE cuts off a download of any export, with no error line among its bytes" {
-  id = each(1, 2)
-  with_server(() => {
-    body = "x".repeat(300_000)
-    sign_in("ann")
-    for key in ["a", "b", "c"] { put("ann", key, body) }
-    part = ["a", "b", "c"].map(key => entry("ADD", key, body)).join("")
-    expect_replies("ann", [
-      ("EXPORT 1000000", "OK 1 1"),
-      ("EXPORT 1000000", "OK 2 1"),
-      ("LEAVE 1", "OK 0"),
-      ("GOT 1 1 {checksum(part)}", "OK"),
-    ])
-
-    sign_in("slow")
-    beginning = write_bytes("slow", "FETCH {id} 1\n", 0s)
-    wait(1s)  // The server sends until the client's buffer is full.
-    expect send("ann", "ERASE 1\n") == "OK\n"
-    rest = write_bytes("slow", "", 10s)
-
-    received = beginning.bytes() + rest.bytes()
-    expect rest.is_closed() and 300_000 < received.size < part.size
-    expect framed(part).bytes.starts_with(received)
   })
 }
 
@@ -748,14 +720,13 @@ test "an erased account's bytes are out of the data folder in a day, even with r
 
     expect send("ann", "ERASE 2\n") == "OK\n"
     for _ in 0..restarts {
-      kill()
-      start([])
+      restart_after(:kill)
       wait(24h / restarts, jumps: 24 / restarts)
     }
 
     for text in traces { expect count_files_containing(text) == 0 }
     expect count_files_containing("neighbor's body") > 0
-    expect_gone("later", "AUTH {token_of("ann")}")
+    expect_closed_with("ERR gone", "later", "AUTH {token_of("ann")}")
   })
 }
 
@@ -951,8 +922,8 @@ test "a folder's export survives a crash and takes receipts, beside one of the w
       ("DELETE mail/b", "OK"),
     ])
 
-    kill_and_restart()
-    sign_in("ann")
+    restart_after(:kill)
+    sign_in_again("ann")
     expect listing("ann", "EXPORTS\n") == ["1 open limit=1000 prefix=mail/", "2 open limit=1000"]
     expect_replies("ann", [
       ("FETCH 1 1 158", "OK 2\ny"),
@@ -971,9 +942,7 @@ test "a malformed prefix closes the connection, and begins no export" {
   with_six_records(() => {
     for words in ["1000 ", "1000 my mail", "1000 é", "0 mail/", "1000 {"k".repeat(257)}"] {
       sign_in("stranger")
-      reply = write_bytes("stranger", "EXPORT {words}\n", 1s)
-      expect reply.bytes() == "ERR bad\n" and reply.is_closed()
-      close("stranger")
+      expect_closed_with("ERR bad", "stranger", "EXPORT {words}")
     }
 
     expect send("ann", "EXPORT 1000 {"k".repeat(256)}\n") == "OK 1 0\n"
@@ -1101,15 +1070,14 @@ test "no reply in an export's life depends on how far a neighbor's has got" {
 
 // ## Races and faults
 
-// The account after each of these writes, in turn.
 const racing_writes = "PUT a 3\nnew\nDELETE b\nPUT c 3\nnew\n"
 
 // Waits for all three replies, however far apart they come.
 fn send_racing_writes(connection: Str) -> Text {
-  reply = write_bytes_until(connection, racing_writes, 10s, it => it.bytes() == "OK\nOK\nOK\n")
-  reply.bytes().utf8_lossy()
+  send_until(connection, racing_writes, "OK\nOK\nOK\n")
 }
 
+// The account before `racing_writes`, and after each of them in turn.
 fn racing_moments() -> List<Map<Text, Text>> {
   [
     records([("a", "old"), ("b", "old")]),
@@ -1143,8 +1111,7 @@ test "clients that close and fetch during writes all get the same export" {
     if each(false, true) { set_disk_fault(:slow(1s)) }  // One sees a CLOSE that isn't synced yet.
     replies = simulate(only: [], () => tasks.map(["writer", "first", "second"], client => {
       if client == "writer" { return send_racing_writes(client) }
-      reply = write_bytes_until(client, "CLOSE 1\nFETCH 1 2\nMANIFEST 1\n", 20s, _ => false)
-      reply.bytes().utf8_lossy()
+      send_and_listen(client, "CLOSE 1\nFETCH 1 2\nMANIFEST 1\n", 20s)
     }))
 
     expect replies[1] == replies[2] and replies[1].contains(framed(entry("ADD", "b", "old")))
@@ -1191,11 +1158,7 @@ test "whatever fails, a folder's export keeps its prefix, and its counts come ou
     sign_in("before")
     for key in ["a", "b", "bb"] { put("before", key, "old") }
     requests = "EXPORT 1 b\nDELETE b\nCLOSE 1\n"
-    reply = simulate(() => {
-      write_bytes_until("before", requests, 10s, it => it.bytes() == "OK 1 2\nOK\nOK 1\n")
-        .bytes()
-        .utf8_lossy()
-    })
+    reply = simulate(() => send_until("before", requests, "OK 1 2\nOK\nOK 1\n"))
 
     sign_in("after")
     if listing("after", "EXPORTS\n").is_empty() {
@@ -1263,9 +1226,9 @@ test "whatever fails, a confirmed receipt, freeze or erasure is kept" {
     export_a_and_b("anna")
     requests = "GOT 1 1 {adds_a}\nLEAVE 1\nGOT 1 2 {adds_b}\nERASE 1\n"
     confirmed = simulate(() => {
-      reply = write_bytes_until("ann", requests, 10s, it => it.bytes() == "OK\nOK 0\nOK\nOK\n")
+      reply = send_until("ann", requests, "OK\nOK 0\nOK\nOK\n")
       wait(2s)  // for the sweep
-      reply.bytes().utf8_lossy().count("OK")
+      reply.count("OK")
     })
 
     // What the account looks like after each of those requests in turn.
@@ -1278,7 +1241,7 @@ test "whatever fails, a confirmed receipt, freeze or erasure is kept" {
     ]
 
     probe = "AUTH {token_of("ann")}\nPENDING 1\nDELETE nothing\n"
-    seen = write_bytes_until("after", probe, 10s, _ => false).bytes().utf8_lossy()
+    seen = send_and_listen("after", probe, 10s)
     expect stages[confirmed..].has(seen)
     if seen != "ERR gone\n" {
       expect restore("after", 1) == records([("a", "x"), ("b", "y")])
@@ -1333,9 +1296,7 @@ test "if ERASE races with STAY and a write, either it wins or they do" {
       only: [],
       () => tasks.all(
         () => send("ann", "ERASE 1\n"),
-        () => write_bytes_until("doubter", "STAY\nPUT c 1\nw\n", 10s, _ => false)
-          .bytes()
-          .utf8_lossy(),
+        () => send_and_listen("doubter", "STAY\nPUT c 1\nw\n", 10s),
       ),
     )
 
@@ -1360,9 +1321,7 @@ test "planning goes on from the middle of a part after a power failure" {
     set_disk_fault(:slow(1s))
     expect write_bytes("before", "EXPORT 50000\n", 0s).bytes().is_empty()
     wait(each(1.5s, 2.5s))
-    power_loss()
-    set_disk_fault(:ok)
-    start([])
+    restart_after(:power_loss)
 
     sign_in("after")
     expect send("after", "DELETE 0999\nDELETE 1000\n") == "OK\nOK\n"

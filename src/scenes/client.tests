@@ -1,5 +1,7 @@
 // What a client does in a scene. Each connection has a name, and is opened when it's first used.
-import server/scenarios { write_bytes }
+import server/scenarios {
+  close, kill, power_loss, set_disk_fault, start, write_bytes, write_bytes_until,
+}
 import ../helpers { apply, checksum }
 
 pub fn token_of(owner: Str) -> Text { "{owner}-0123456789abcdef" }
@@ -9,8 +11,37 @@ pub fn send(connection: Str, text: Str) -> Text {
   write_bytes(connection, text, 10s).bytes().utf8_lossy()
 }
 
+// The same, but it reads on through pauses until the replies are the wanted ones, or time is up.
+pub fn send_until(connection: Str, text: Str, wanted: Str) -> Text {
+  write_bytes_until(connection, text, 10s, reply => reply.bytes() == wanted).bytes().utf8_lossy()
+}
+
+// The same, but it returns all that arrives in that time.
+pub fn send_and_listen(connection: Str, text: Str, time: Duration) -> Text {
+  write_bytes_until(connection, text, time, _ => false).bytes().utf8_lossy()
+}
+
 pub fn sign_in(connection: Str, owner: Str = "ann") {
   expect send(connection, "AUTH {token_of(owner)}\n") == "OK\n"
+}
+
+// Replaces a connection that a crash has broken.
+pub fn sign_in_again(connection: Str) {
+  close(connection)
+  sign_in(connection)
+}
+
+pub type Crash = kill | power_loss
+
+// The server comes back on a disk that works.
+pub fn restart_after(crash: Crash) {
+  match crash {
+    :kill => kill()
+    :power_loss => power_loss()
+  }
+
+  set_disk_fault(:ok)
+  start([])
 }
 
 pub fn put(connection: Str, key: Str, body: Str) {
@@ -22,6 +53,13 @@ pub fn expect_replies(connection: Str, exchanges: [(Text, Text)]) {
   for (request, reply) in exchanges {
     expect (request, send(connection, "{request}\n")) == (request, "{reply}\n")
   }
+}
+
+// Checks that the request gets this error and nothing more, and that the server hangs up.
+pub fn expect_closed_with(error: Str, connection: Str, request: Str) {
+  reply = write_bytes(connection, "{request}\n", 1s)
+  expect (request, reply.bytes().utf8_lossy(), reply.is_closed()) == (request, "{error}\n", true)
+  close(connection)
 }
 
 pub fn framed(bytes: Str) -> Text { "OK {bytes.size}\n{bytes}" }
