@@ -1,5 +1,7 @@
-// A small account that many scenes begin with.
-import ./client { expect_replies, put, send, sign_in }
+// Small accounts and writes that scenes in several files use.
+import ./client { expect_replies, put, records, send, send_until, sign_in }
+
+// ## An export of two records
 
 // The checksums of parts that add a as x, add b as y, and edit a to z.
 pub const adds_a = "247379cbb70d893d31381e788d30d771a097883b45afddd1e68a2df319bf5898"
@@ -21,4 +23,23 @@ pub fn get_ready_to_erase() {
     ("GOT 1 1 {adds_a}", "OK"),
     ("GOT 1 2 {adds_b}", "OK"),
   ])
+}
+
+// ## Writes to an account in which a and b are both "old"
+
+pub const racing_writes = "PUT a 3\nnew\nDELETE b\nPUT c 3\nnew\n"
+
+// Waits for all three replies, however far apart they come.
+pub fn send_racing_writes(connection: Str) -> Text {
+  send_until(connection, racing_writes, "OK\nOK\nOK\n")
+}
+
+// The account before `racing_writes`, and after each of them in turn.
+pub fn racing_moments() -> List<Map<Text, Text>> {
+  [
+    records([("a", "old"), ("b", "old")]),
+    records([("a", "new"), ("b", "old")]),
+    records([("a", "new")]),
+    records([("a", "new"), ("c", "new")]),
+  ]
 }
