@@ -1,7 +1,7 @@
 // These tests run the real main on a simulated network, disk and clock. Those here are about
 // connections, and src/scenes has a file for each other subject.
 import server/scenarios { checkpoint, close, send_sigterm, set_disk_fault, wait, write_bytes }
-import ./scenes/client { expect_closed_with, put, send, sign_in, token_of }
+import ./scenes/client { expect_closed_with, listing, put, send, sign_in, token_of }
 import ./scenes/samples { adds_a }
 
 with scenarios
@@ -62,6 +62,18 @@ test "a malformed request closes the connection, and what follows it isn't run" 
 
     sign_in("client")
     expect send("client", "GET note\n") == "ERR missing\n"
+  })
+}
+
+test "a number may have leading zeros, but no sign and no more than 63 bits" {
+  with_server(() => {
+    sign_in("ann")
+    expect send("ann", "EXPORT 0100\nEXPORT 9223372036854775807\n") == "OK 1 0\nOK 2 0\n"
+    expect listing("ann", "EXPORTS\n") == ["1 open limit=100", "2 open limit=9223372036854775807"]
+    expect send("ann", "CLOSE 01\n") == "OK 0\n"
+    expect_closed_with("ERR bad", "ann", "EXPORT 9223372036854775808")
+    sign_in("other")
+    expect_closed_with("ERR bad", "other", "EXPORT +5")
   })
 }
 

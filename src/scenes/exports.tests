@@ -2,7 +2,7 @@
 import server/scenarios
 import ../helpers { checksum, entry }
 import ../main { with_server }
-import ./client { framed, listing, put, restart_after, send, sign_in }
+import ./client { expect_replies, framed, listing, put, restart_after, send, sign_in }
 
 with scenarios
 
@@ -103,5 +103,41 @@ test "a dropped export is gone, and is swept in the background to make room for 
     }
 
     expect send("ann", "EXPORT 1\n") == "OK 9 1\n"
+  })
+}
+
+test "a body that looks like a header isn't taken for one" {
+  with_server(() => {
+    sign_in("ann")
+    put("ann", "a", "DELETE b\n")
+    put("ann", "b", "")
+    part = entry("ADD", "a", "DELETE b\n") + entry("ADD", "b", "")
+    expect send("ann", "EXPORT 1000\nFETCH 1 1\n") == "OK 1 1\nOK 157\n{part}"
+
+    digest = "dfe84ca59c428c4456b107839bbec4d9cc911c42078caee0b02b7e1e157a73b4"
+    expect listing("ann", "MANIFEST 1\n")[1]
+      == "part 1 bytes=157 added=2 edited=0 deleted=0 checksum={digest}"
+    expect send("ann", "FETCH 1 1 73\n") == "OK 84\nDELETE b\n\n{entry("ADD", "b", "")}"
+  })
+}
+
+test "the largest entry fits a limit of 4,194,640, and can be resumed up to its end" {
+  with_server(() => {
+    (key, size) = ("k".repeat(256), 4 << 20)
+    body = "0123456".repeat(size.ceil_div(7)).first_bytes(size)  // No two chunks are alike.
+    sign_in("ann")
+    put("ann", key, body)
+    expect send("ann", "EXPORT 4194640\n") == "OK 1 1\n"
+    put("ann", key, body)
+    expect send("ann", "CLOSE 1\n") == "OK 1\n"
+
+    expect send("ann", "FETCH 1 1\n") == "OK 4194639\n{entry("ADD", key, body)}"
+    expect send("ann", "FETCH 1 2\n") == "OK 4194640\n{entry("EDIT", key, body)}"
+    expect send("ann", "FETCH 1 2 524623\n") == "OK 3670017\n{body[524_288..]}\n"
+    expect_replies("ann", [
+      ("FETCH 1 2 4194639", "OK 1\n"),
+      ("FETCH 1 2 4194640", "OK 0"),
+      ("FETCH 1 2 4194641", "ERR offset"),
+    ])
   })
 }

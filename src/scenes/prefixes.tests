@@ -151,3 +151,18 @@ test "a folder's export can't be used to leave, and trying neither closes it nor
     ])
   })
 }
+
+test "a write outside the folder makes its export stale, which comes ahead of ERR partial" {
+  with_server(() => {
+    sign_in("ann")
+    expect_replies("ann", [
+      ("PUT mail/a 1\nx", "OK"),
+      ("EXPORT 1000 mail/", "OK 1 1"),
+      ("CLOSE 1", "OK 0"),
+      ("LEAVE 1", "ERR partial"),
+      ("PUT photo/a 1\np", "OK"),
+      ("LEAVE 1", "ERR stale"),
+      ("PUT photo/b 1\np", "OK"),
+    ])
+  })
+}

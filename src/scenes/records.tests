@@ -41,3 +41,11 @@ test "a body that's cut off isn't saved" {
     expect send("reader", "GET note\n") == "ERR missing\n"
   })
 }
+
+test "a line may end with a carriage return, but one within a body's size is part of the body" {
+  with_server(() => {
+    sign_in("ann")
+    expect send("ann", "PUT a 1\r\nx\r\nGET a\r\n") == "OK\nOK 1\nx\n"
+    expect send("ann", "PUT b 2\nx\r\nGET b\n") == "OK\nOK 2\nx\r\n"
+  })
+}

@@ -1,6 +1,6 @@
 // Large and slow transfers: their turns, their timeouts and what cuts them off.
 import tasks
-import server/scenarios { close, send_sigterm, wait, write_bytes }
+import server/scenarios { checkpoint, close, send_sigterm, wait, write_bytes }
 import ../helpers { checksum, entry }
 import ../main { with_server }
 import ./client { expect_replies, framed, put, send, sign_in }
@@ -121,6 +121,34 @@ test "uploads that are waiting hold up no download, small upload or other accoun
     put("ann", "b", "small")
     expect send("ann", "GET a\n") == "{framed(body)}\n"
     expect send("ann", "EXPORT 1\nFETCH 1 1\n") == "OK 1 2\n{framed(entry("ADD", "a", body))}"
+  })
+}
+
+test "an upload of 128 KiB needs no turn, and one more byte waits for one" {
+  with_server(() => {
+    for at in 0..4 {
+      sign_in("k{at}")
+      expect write_bytes("k{at}", "PUT k{at} 4194304\nx", 0.1s).bytes().is_empty()
+    }
+
+    sign_in("fifth")
+    put("fifth", "a", "x".repeat(131_072))
+
+    // The write only returns once the server has read the body, so k0 is closed meanwhile.
+    began = checkpoint().at
+    (waited_ms, _) = tasks.all(
+      () => {
+        put("fifth", "b", "x".repeat(131_073))
+        checkpoint().at - began
+      },
+      () => {
+        wait(2s)
+        close("k0")
+      },
+    )
+
+    expect 2_000 <= waited_ms < 3_000
+    expect send("fifth", "GET k0\n") == "ERR missing\n"
   })
 }
 
