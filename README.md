@@ -106,7 +106,7 @@ The snapshot's parts have only `ADD`, and give the account at the chosen moment.
 
 A part is over the limit only if it's a single entry that can't fit. That never happens with a limit of 4,194,640 or more.
 
-To verify a part, check each body against the SHA-256 in its header line. Then check that the SHA-256 of all the header lines, with their line endings, is the manifest's `checksum`. test/export.py has a client that does so.
+To verify a part, check each body against the SHA-256 in its header line. Then check that the SHA-256 of all the header lines, with their line endings, is the manifest's `checksum`. test/client.py has a client that does so.
 
 ### One folder
 `EXPORT 1000000 mail/` exports just the records whose keys begin with `mail/`. A prefix is written as a key is, and is compared byte for byte. So case matters, no character is special, and a key that equals the prefix matches.

@@ -9,18 +9,21 @@ import resource
 import sys
 
 sys.path.append(os.path.join(os.path.dirname(__file__), "../test"))
-from export import MAX_BODY, Client, report, start_server, write_all
+from client import MAX_BODY, Client, write_all
+from server import Server
 
 GIGABYTES, CONNECTIONS = 33, 10
 LIMIT = 500 + 150 * GIGABYTES + 2 * CONNECTIONS
 
-os.environ["STET_MEMORY"] = "256M"
-server = start_server(preexec_fn=lambda: resource.setrlimit(resource.RLIMIT_NOFILE, (1024, LIMIT)))
-try:
+
+def limit_files():
+    resource.setrlimit(resource.RLIMIT_NOFILE, (1024, LIMIT))
+
+
+with Server(memory="256M", preexec_fn=limit_files) as server:
     keys = [f"k{i}" for i in range(4000)]
     write_all({}, keys, MAX_BODY, CONNECTIONS)
     Client().ask("EXPORT 1073741824")
     write_all({}, keys, MAX_BODY, CONNECTIONS)
-    report(f"overwrote it, with {len(os.listdir(f'/proc/{server.pid}/fd'))} files open", server)
-finally:
-    server.kill()
+    open_files = os.listdir(f"/proc/{server.process.pid}/fd")
+    server.report(f"overwrote it, with {len(open_files)} files open")

@@ -10,7 +10,8 @@ import time
 from concurrent.futures import ThreadPoolExecutor
 
 sys.path.append(os.path.join(os.path.dirname(__file__), "../test"))
-from export import MAX_BODY, Client, start_server, write_all
+from client import MAX_BODY, Client, write_all
+from server import Server
 
 
 def download(bytes_per_second, slow_seconds):
@@ -28,8 +29,7 @@ def download(bytes_per_second, slow_seconds):
     return received
 
 
-server = start_server()
-try:
+with Server():
     write_all({}, [f"k{i}" for i in range(5)], MAX_BODY, clients=1)
     assert Client().ask("EXPORT 1073741824") == [1, 1]
     part = Client().fetch(1, 1)
@@ -42,5 +42,3 @@ try:
     assert steady.result() == part and paused.result() == part
     beginning = stalled.result()
     assert len(beginning) < len(part) and beginning + Client().fetch(1, 1, len(beginning)) == part
-finally:
-    server.kill()

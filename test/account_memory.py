@@ -12,10 +12,11 @@ import threading
 import time
 from concurrent.futures import ThreadPoolExecutor
 
-SEED = int(sys.argv.pop()) if sys.argv[1:] else random.randrange(1 << 32)
-random.seed(SEED)
+from client import MAX_BODY, Client, sha256
+from server import NEIGHBOR_TOKEN, TOKEN, Server
 
-from export import MAX_BODY, NEIGHBOR_TOKEN, TOKEN, Client, sha256, start_server
+SEED = int(sys.argv[1]) if sys.argv[1:] else random.randrange(1 << 32)
+random.seed(SEED)
 
 MB_PER_ACCOUNT = 150
 CONNECTIONS = 100
@@ -63,18 +64,13 @@ def transfer(client, kind, closes_early, resume):
         assert client.input.read(min(1 << 20, len(reply) - at)) == reply[at : at + (1 << 20)], kind
 
 
-def memory_mb(server, field):
-    with open(f"/proc/{server.pid}/status") as status:
-        return next(int(line.split()[1]) for line in status if line.startswith(field)) >> 10
-
-
-def try_kinds(kinds):
+def try_kinds(kinds, memory="1G"):
     """Each connection draws one of the kinds, and pauses for longer than a server that's short of
     memory would let it."""
     print(*sorted(set(kinds)), flush=True)
-    server, resume = start_server(), threading.Event()
-    try:
-        at_rest = memory_mb(server, "VmRSS")
+    resume = threading.Event()
+    with Server(memory) as server:
+        at_rest = server.memory_mb("VmRSS")
         clients = [Client(token) for token in [TOKEN, NEIGHBOR_TOKEN] * CONNECTIONS]
         with ThreadPoolExecutor(len(clients)) as pool:
             jobs = [
@@ -83,25 +79,17 @@ def try_kinds(kinds):
             ]
             time.sleep(3)
             resume.set()
-        grown = memory_mb(server, "VmHWM") - at_rest
+        grown = server.memory_mb("VmHWM") - at_rest
         assert grown <= 2 * MB_PER_ACCOUNT, f"the two accounts held {grown} MB"
         for job in jobs:
             job.result()
         print(f"they held {grown} MB", flush=True)
-    finally:
-        server.kill()
-        server.wait()
 
 
 print("seed", SEED, flush=True)
-os.environ["STET_MEMORY"] = "1G"
-server = start_server()
-try:
+with Server(memory="1G"):
     for token in [TOKEN, NEIGHBOR_TOKEN]:
         fill_account(Client(token))
-finally:
-    server.kill()
-    server.wait()
 
 for verb in VERBS:
     try_kinds([(verb, SIZES[0])])
@@ -110,5 +98,4 @@ try_kinds([("PUT", MAX_BODY), ("GET", MAX_BODY)] + [("FETCH", MAX_BODY)] * 10)
 try_kinds(list(EXCHANGES))
 
 # With this little, such a burst always has to wait a moment for memory, though there's enough.
-os.environ["STET_MEMORY"] = "320M"
-try_kinds([("FETCH", SIZES[0])])
+try_kinds([("FETCH", SIZES[0])], memory="320M")

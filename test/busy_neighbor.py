@@ -4,7 +4,8 @@ import os
 import time
 from concurrent.futures import ThreadPoolExecutor
 
-from export import MAX_BODY, NEIGHBOR_TOKEN, TOKEN, Client, start_server
+from client import MAX_BODY, Client
+from server import NEIGHBOR_TOKEN, TOKEN, Server
 
 PART_SIZE = 50_332_622
 STUCK_REQUESTS = {
@@ -50,9 +51,7 @@ def get_stuck(request):
     return client
 
 
-os.environ["STET_MEMORY"] = "1G"
-server = start_server()
-try:
+with Server(memory="1G") as server:
     anns, bobs = export_large_records(TOKEN), export_large_records(NEIGHBOR_TOKEN)
     with ThreadPoolExecutor(99) as pool:
         for name, request in STUCK_REQUESTS.items():
@@ -60,14 +59,10 @@ try:
             stuck = list(pool.map(get_stuck, [request] * 99))
             time.sleep(1)  # for the server to fill their buffers
             download(NEIGHBOR_TOKEN, bobs, 0, 5)
-            server.kill()
-            server.wait()
-            server = start_server()
+            server.kill_and_restart()
 
         print("beside steady downloads", flush=True)
         steady = [pool.submit(download, TOKEN, anns, 650_000, 20) for _ in range(95)]
         download(NEIGHBOR_TOKEN, bobs, 20_000, 20)
         for job in steady:
             job.result()
-finally:
-    server.kill()

@@ -8,9 +8,10 @@ import random
 import sys
 import time
 
-FOLDERS = int(sys.argv.pop()) if sys.argv[1:] else 300
+from client import Client, ask_all, sha256
+from server import Server
 
-from export import Client, ask_all, report, sha256, start_server
+FOLDERS = int(sys.argv[1]) if sys.argv[1:] else 300
 
 
 def keys_in(folder):
@@ -21,11 +22,10 @@ def entry(key, body):
     return f"ADD {key} 10 {sha256(body)}\n".encode() + body + b"\n"
 
 
-server = start_server()
-try:
+with Server() as server:
     account = {key: b"0123456789" for folder in range(FOLDERS) for key in keys_in(folder)}
     ask_all([f"PUT {key} 10\n{body.decode()}\n" for key, body in account.items()])
-    report("wrote the account", server)
+    server.report("wrote the account")
 
     client, deadline = Client(), time.monotonic() + 10
     for folder in range(100):
@@ -40,7 +40,5 @@ try:
             client.put(key, account[key])
         assert client.fetch(folder + 1, 1) == part and len(part) == 93_000
         client.ask(f"DROP {folder + 1}")
-    report("exported a hundred folders", server)
+    server.report("exported a hundred folders")
     assert time.monotonic() < deadline
-finally:
-    server.kill()

@@ -7,7 +7,8 @@ import socket
 import time
 from concurrent.futures import ThreadPoolExecutor
 
-from export import MAX_BODY, NEIGHBOR_TOKEN, TOKEN, Client, start_server, write_all
+from client import MAX_BODY, Client, write_all
+from server import NEIGHBOR_TOKEN, TOKEN, Server
 
 STAGES = {
     "idle": b"",
@@ -47,17 +48,12 @@ def expect_neighbor_is_served():
     assert client.fetch(export, 1).endswith(body + b"\n")
 
 
-os.environ["STET_MEMORY"] = "1G"
 for at, (stage, request) in enumerate(STAGES.items()):
     print(stage, flush=True)
     os.mkdir(folder := f"stage{at}")
-    server = start_server(cwd=folder, preexec_fn=limit_files)
-    try:
+    with Server(memory="1G", cwd=folder, preexec_fn=limit_files):
         write_all({}, ["a", "b", "c"], MAX_BODY, clients=1)
         Client().ask("EXPORT 1000000000")
         greedy = take_all_connections(request)
         time.sleep(2)  # for the server to fill their buffers
         expect_neighbor_is_served()
-    finally:
-        server.kill()
-        server.wait()

@@ -11,7 +11,8 @@ import os
 import sys
 import time
 
-from export import MAX_BODY, NEIGHBOR_TOKEN, TOKEN, Client, ask_all, report, start_server, write_all
+from client import MAX_BODY, Client, ask_all, write_all
+from server import NEIGHBOR_TOKEN, TOKEN, Server
 
 SMALL_RECORDS, LARGE_RECORDS, BYTES_LEFT = map(int, sys.argv[1:] or (200_000, 60, 100 << 20))
 
@@ -38,9 +39,7 @@ def serve_neighbor(client):
     return time.monotonic() - began
 
 
-os.environ["STET_MEMORY"] = "256M"
-server = start_server()
-try:
+with Server(memory="256M") as server:
     Client(NEIGHBOR_TOKEN).put("kept", b"mine")
     ask_all([f"PUT small/{i} 10\n{i:010}\n" for i in range(SMALL_RECORDS)])
     large = [f"large/{i}" for i in range(LARGE_RECORDS)]
@@ -48,22 +47,22 @@ try:
     client = Client()
     older, _ = client.ask("EXPORT 1000000000")
     write_all({}, large, MAX_BODY, clients=4)
-    report("wrote the account", server)
+    server.report("wrote the account")
 
     export, part_count = client.ask("EXPORT 1")
     client.put("late", b"x")
     assert part_count == SMALL_RECORDS + LARGE_RECORDS and client.ask(f"LEAVE {export}") == [1]
-    report("left, with a part for each record", server)
+    server.report("left, with a part for each record")
     assert pending(client, export) == list(range(1, part_count + 2))
-    report("listed them all as pending", server)
+    server.report("listed them all as pending")
 
     parts = enumerate(client.parts(export), 1)
     receipts = [f"GOT {export} {number} {part['checksum']}\n" for number, part in parts]
     held_back = [1, 1000, 1001, len(receipts)]
     ask_all([line for number, line in enumerate(receipts, 1) if number not in held_back])
-    report("gave nearly every receipt", server)
+    server.report("gave nearly every receipt")
     assert pending(client, export) == held_back
-    report("listed the rest", server)
+    server.report("listed the rest")
     for number in held_back:
         assert client.reply_to(f"ERASE {export}") == b"ERR pending\n"
         ask_all([receipts[number - 1]])
@@ -72,20 +71,15 @@ try:
     began = time.monotonic()
     client.ask(f"ERASE {export}")
     assert time.monotonic() - began < 5, "ERASE wasn't prompt"
-    report("erased", server)
-    server.kill()
-    server.wait()
-
-    server = start_server()
+    server.report("erased")
+    server.kill_and_restart()
     assert Client(None).reply_to(f"AUTH {TOKEN}") == b"ERR gone\n"
     neighbor, slowest, deadline = Client(NEIGHBOR_TOKEN), 0, time.monotonic() + 300
     while stored_bytes() > BYTES_LEFT:
         assert time.monotonic() < deadline, f"{stored_bytes()} bytes are left"
         slowest = max(slowest, serve_neighbor(neighbor))
         time.sleep(0.05)
-    report(f"freed the disk, and the neighbor waited {slowest:.2f} s at most", server)
+    server.report(f"freed the disk, and the neighbor waited {slowest:.2f} s at most")
     assert slowest < 10
     serve_neighbor(neighbor)
     assert Client(None).reply_to(f"AUTH {TOKEN}") == b"ERR gone\n"
-finally:
-    server.kill()

@@ -1,11 +1,11 @@
 #!/usr/bin/env python3
 """Many slow clients fetch a large part from a server that's short of memory. Some are cut off, but
 whatever one has received must be the start of the part, or it couldn't resume."""
-import os
 import socket
 import time
 
-from export import MAX_BODY, Client, start_server, write_all
+from client import MAX_BODY, Client, write_all
+from server import Server
 
 
 def read_to_end(client):
@@ -18,9 +18,7 @@ def read_to_end(client):
     return received
 
 
-os.environ["STET_MEMORY"] = "96M"
-server = start_server()
-try:
+with Server(memory="96M"):
     write_all({}, ["a", "b", "c", "d"], MAX_BODY, clients=1)
     Client().ask("EXPORT 1000000000")
     part = Client().fetch(1, 1)
@@ -37,5 +35,3 @@ try:
     for reply in replies:
         assert reply == b"ERR busy\n" or whole.startswith(reply), reply[-40:]
     assert Client().fetch(1, 1) == part
-finally:
-    server.kill()

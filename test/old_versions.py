@@ -4,11 +4,10 @@ A server with no room to hold those versions together still has to free them."""
 import os
 import time
 
-from export import MAX_BODY, Client, start_server
+from client import MAX_BODY, Client
+from server import Server
 
-os.environ["STET_MEMORY"] = "64M"
-server = start_server()
-try:
+with Server(memory="64M"):
     client = Client()
     for export in range(1, 9):
         client.put("film", os.urandom(MAX_BODY))
@@ -28,5 +27,3 @@ try:
             time.sleep(0.1)
         assert reply == b"OK %d 1\n" % export, reply
     client.ask("DELETE film")
-finally:
-    server.kill()

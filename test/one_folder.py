@@ -4,10 +4,10 @@
 usage: PROGRAM=… PORT=… one_folder.py [RECORDS_OUTSIDE RECORDS_INSIDE], in an empty folder. There
 are RECORDS_OUTSIDE on each side of the folder.
 """
-import os
 import sys
 
-from export import NEIGHBOR_TOKEN, Client, apply_part, report, start_server, write_all
+from client import Client, apply_part, write_all
+from server import NEIGHBOR_TOKEN, Server
 
 OUTSIDE, INSIDE = map(int, sys.argv[1:] or (2500, 2500))
 
@@ -27,24 +27,22 @@ def restore(client, export):
     return list(copy.items())
 
 
-os.environ["STET_MEMORY"] = "256M"
-server = start_server()
-try:
+with Server(memory="256M") as server:
     folder = {}
     write_all({}, [f"{name}/{i}" for name in "ac" for i in range(OUTSIDE)], 1, clients=48)
     write_all(folder, [f"b/{i}" for i in range(INSIDE)], 1, clients=48)
     neighbor = Client(NEIGHBOR_TOKEN)
     for i in range(10):
         neighbor.put(f"b/{i}x", b"bob's")
-    report("wrote the accounts", server)
+    server.report("wrote the accounts")
 
     client = Client()
     assert client.ask("EXPORT 1 b/") == [1, INSIDE]
-    report("planned a part for each record", server)
+    server.report("planned a part for each record")
     assert client.ask("EXPORT 1000000000 b/") == [2, 1]
-    report("planned one part", server)
+    server.report("planned one part")
     assert restore(client, 1) == restore(client, 2) == sorted(folder.items())
-    report("fetched both", server)
+    server.report("fetched both")
 
     for key in ["a/0", "b/0", "b/1", "c/0"]:
         client.ask(f"DELETE {key}")
@@ -52,11 +50,9 @@ try:
     write_all({}, ["b", "b0"], 2, clients=1)
     write_all(folder, ["b/", "b/2"], 2, clients=1)
     assert client.ask("CLOSE 2") == [1]
-    report("closed", server)
+    server.report("closed")
     assert dict(restore(client, 2)) == folder
     assert section_counts(client, 2) == [
         f"records={INSIDE} parts=1 prefix=b/",
         f"records={INSIDE - 1} parts=1 prefix=b/",
     ]
-finally:
-    server.kill()

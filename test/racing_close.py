@@ -5,7 +5,8 @@ batch wait while another overtakes it."""
 import time
 from concurrent.futures import ThreadPoolExecutor
 
-from export import Client, start_server, write_all
+from client import Client, write_all
+from server import Server
 
 ROUNDS, EXPORTS, CLOSERS = 12, 8, 3
 
@@ -49,8 +50,7 @@ def race(editor, exports):
         assert snapshot_counts[export] == 1
 
 
-server = start_server()
-try:
+with Server():
     write_all({}, [f"small/{i}" for i in range(3500)], 10, clients=32)
     editor = Client()
     for first in range(1, ROUNDS * EXPORTS, EXPORTS):
@@ -58,5 +58,3 @@ try:
         race(editor, exports)
         for export in exports:
             editor.ask(f"DROP {export}")
-finally:
-    server.kill()
