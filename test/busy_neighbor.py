@@ -4,15 +4,10 @@ import os
 import time
 from concurrent.futures import ThreadPoolExecutor
 
-from client import MAX_BODY, Client
+from client import MAX_BODY, STUCK_TRANSFERS, Client
 from server import NEIGHBOR_TOKEN, TOKEN, Server
 
 PART_SIZE = 50_332_622
-STUCK_REQUESTS = {
-    "downloads": b"FETCH 1 1\n",
-    "GETs": b"GET k0\n" * 3,
-    "PUTs": b"PUT k0 %d\n" % MAX_BODY + bytes(MAX_BODY - 1),
-}
 
 
 def export_large_records(token):
@@ -40,23 +35,13 @@ def download(token, part, bytes_per_second, slow_seconds):
         at += size
 
 
-def get_stuck(request):
-    """Sends as much of the request as the server takes, and returns the open connection."""
-    client = Client()
-    client.socket.settimeout(2)
-    try:
-        client.socket.sendall(request)
-    except TimeoutError:
-        pass
-    return client
-
-
 with Server(memory="1G") as server:
     anns, bobs = export_large_records(TOKEN), export_large_records(NEIGHBOR_TOKEN)
     with ThreadPoolExecutor(99) as pool:
-        for name, request in STUCK_REQUESTS.items():
-            print(f"beside stuck {name}", flush=True)
-            stuck = list(pool.map(get_stuck, [request] * 99))
+        for stage, request in STUCK_TRANSFERS.items():
+            print(f"beside clients that are {stage}", flush=True)
+            stuck = [Client() for _ in range(99)]
+            list(pool.map(Client.get_stuck, stuck, [request] * len(stuck)))
             time.sleep(1)  # for the server to fill their buffers
             download(NEIGHBOR_TOKEN, bobs, 0, 5)
             server.kill_and_restart()

@@ -2,11 +2,19 @@
 import hashlib
 import os
 import socket
+import time
 from concurrent.futures import ThreadPoolExecutor
 
 from server import PORT, TOKEN
 
 MAX_BODY = 4 << 20
+
+# For `Client.get_stuck`. The account needs a record k0 of the largest size, and a large export 1.
+STUCK_TRANSFERS = {
+    "in an upload": b"PUT k0 %d\n" % MAX_BODY + bytes(MAX_BODY - 1),
+    "not reading a record": b"GET k0\n" * 3,
+    "not reading a part": b"FETCH 1 1\n",
+}
 
 
 def sha256(data):
@@ -25,6 +33,21 @@ class Client:
         """Returns the reply's first line."""
         self.socket.sendall(f"{line}\n".encode() + (b"" if body is None else body + b"\n"))
         return self.input.readline()
+
+    def reply_other_than(self, unwanted, line, deadline):
+        """Repeats the request until it gets another reply, which has to be by the deadline."""
+        while (reply := self.reply_to(line)) == unwanted:
+            assert time.monotonic() < deadline, f"{line} still gets {reply}"
+            time.sleep(0.001)
+        return reply
+
+    def get_stuck(self, request):
+        """Sends as much of the request as the server takes, and reads nothing."""
+        self.socket.settimeout(2)
+        try:
+            self.socket.sendall(request)
+        except TimeoutError:  # The server doesn't read an upload until its turn.
+            pass
 
     def ask(self, line, body=None):
         """Returns the numbers that follow OK."""

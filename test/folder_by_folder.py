@@ -29,9 +29,7 @@ with Server() as server:
 
     client, deadline = Client(), time.monotonic() + 10
     for folder in range(100):
-        while (reply := client.reply_to(f"EXPORT 1000000 f{folder:03}/")) == b"ERR busy\n":
-            assert time.monotonic() < deadline, f"still busy at folder {folder}"
-            time.sleep(0.01)
+        reply = client.reply_other_than(b"ERR busy\n", f"EXPORT 1000000 f{folder:03}/", deadline)
         assert reply == b"OK %d 1\n" % (folder + 1), reply
         part = b"".join(entry(key, account[key]) for key in keys_in(folder))
         for edited in [folder, random.randrange(FOLDERS)]:

@@ -7,16 +7,10 @@ import socket
 import time
 from concurrent.futures import ThreadPoolExecutor
 
-from client import MAX_BODY, Client, write_all
+from client import MAX_BODY, STUCK_TRANSFERS, Client, write_all
 from server import NEIGHBOR_TOKEN, TOKEN, Server
 
-STAGES = {
-    "idle": b"",
-    "in a line": b"GET",
-    "in an upload": b"PUT a %d\n" % MAX_BODY + bytes(MAX_BODY - 1),
-    "not reading a record": b"GET a\n" * 3,
-    "not reading a part": b"FETCH 1 1\n",
-}
+STAGES = {"idle": b"", "in a line": b"GET", **STUCK_TRANSFERS}
 
 
 def limit_files():
@@ -26,19 +20,11 @@ def limit_files():
 def take_all_connections(request):
     clients = []
     while (client := Client(None)).reply_to(f"AUTH {TOKEN}") == b"OK\n":
+        client.socket.setsockopt(socket.SOL_SOCKET, socket.SO_RCVBUF, 4096)
         clients.append(client)
     with ThreadPoolExecutor(len(clients)) as pool:
-        list(pool.map(get_stuck, clients, [request] * len(clients)))
+        list(pool.map(Client.get_stuck, clients, [request] * len(clients)))
     return clients
-
-
-def get_stuck(client, request):
-    client.socket.setsockopt(socket.SOL_SOCKET, socket.SO_RCVBUF, 4096)
-    client.socket.settimeout(2)
-    try:
-        client.socket.sendall(request)
-    except TimeoutError:  # The server doesn't read an upload until its turn.
-        pass
 
 
 def expect_neighbor_is_served():
@@ -52,7 +38,7 @@ for at, (stage, request) in enumerate(STAGES.items()):
     print(stage, flush=True)
     os.mkdir(folder := f"stage{at}")
     with Server(memory="1G", cwd=folder, preexec_fn=limit_files):
-        write_all({}, ["a", "b", "c"], MAX_BODY, clients=1)
+        write_all({}, ["k0", "k1", "k2"], MAX_BODY, clients=1)
         Client().ask("EXPORT 1000000000")
         greedy = take_all_connections(request)
         time.sleep(2)  # for the server to fill their buffers

@@ -22,8 +22,6 @@ with Server(memory="64M"):
     # All eight places come free.
     deadline = time.monotonic() + 30
     for export in range(9, 17):
-        while (reply := client.reply_to("EXPORT 1")) == b"ERR busy\n":
-            assert time.monotonic() < deadline, "the sweep is stuck"
-            time.sleep(0.1)
+        reply = client.reply_other_than(b"ERR busy\n", "EXPORT 1", deadline)
         assert reply == b"OK %d 1\n" % export, reply
     client.ask("DELETE film")

@@ -9,27 +9,21 @@ from client import Client, write_all
 from server import Server
 
 ROUNDS, EXPORTS, CLOSERS = 12, 8, 3
-
-
-def reply_other_than(unwanted, client, line):
-    deadline = time.monotonic() + 60
-    while (reply := client.reply_to(line)) == unwanted:
-        assert time.monotonic() < deadline, (line, reply)
-        time.sleep(0.001)
-    return reply.split()
+PATIENCE = 60  # seconds
 
 
 def begin():
     """Returns the export's ID and its count of parts, once the last round's have been swept."""
-    reply = reply_other_than(b"ERR busy\n", Client(), "EXPORT 1000000000")
+    deadline = time.monotonic() + PATIENCE
+    reply = Client().reply_other_than(b"ERR busy\n", "EXPORT 1000000000", deadline).split()
     assert reply[0] == b"OK", reply
     return int(reply[1]), int(reply[2])
 
 
 def close(export):
     """Returns the supplement's count of parts, and the parts that are listed just afterward."""
-    client = Client()
-    reply_other_than(b"ERR missing\n", client, f"FETCH {export} 1 9999999999")
+    client, deadline = Client(), time.monotonic() + PATIENCE
+    client.reply_other_than(b"ERR missing\n", f"FETCH {export} 1 9999999999", deadline)
     (count,) = client.ask(f"CLOSE {export}")
     return count, client.parts(export)
 
