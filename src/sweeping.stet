@@ -2,12 +2,12 @@
 // its receipts and the old versions that only it needed. In an erased account, it removes the
 // records too.
 import tasks
-import server/rules
 import server/store
 import ./export { ExportId }
 import ./records { KeyPrefix, RecordKey }
 import ./rejection { Rejection }
 import ./state { change_of_export_follows, database, State, two_changes_follow, usual_batch_size }
+import ./transaction
 
 pub data Sweep {
   next_key: RecordKey? = records.lowest_key,  // None once every record has been pruned.
@@ -97,9 +97,7 @@ pub fn run() {
 }
 
 fn take_turn(owner: Str, id: ExportId) {
-  database.change(rules.no_caller(), (state, tx) => {
-    tx.allow_when_full()
-
+  transaction.run_even_if_full((state, _) => {
     // A last batch that seemed to fail may have been saved.
     if state.sweeps.has((owner, id)) { sweep_batch(edit state, owner, id, usual_batch_size) }
   })

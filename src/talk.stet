@@ -6,7 +6,6 @@ import tasks
 import server/auth_throttle
 import server/config
 import server/listener { Connection, EndReason }
-import server/rules
 import server/saved_state
 import server/slots
 import server/store
@@ -21,6 +20,7 @@ import ./records { BodySize, RecordKey }
 import ./rejection { Rejection }
 import ./state { database, State, usual_batch_size }
 import ./sweeping
+import ./transaction
 import ./turns
 
 pub const options: listener.Options = listener.Options {
@@ -140,23 +140,18 @@ fn respond(edit connection: Connection, owner: Str, request: Request) {
     }
     :get(key) => send_record(edit connection, owner, key)
     :delete(key) => {
-      database.change(rules.no_caller(), (state, tx) => {
-        tx.allow_when_full()
-        state.delete(owner, key)
-      })
-
+      transaction.run_even_if_full((state, _) => state.delete(owner, key))
       connection.send("OK\n")
     }
     :export(part_limit, prefix) => {
-      id = database.change(
-        rules.no_caller(),
-        (state, tx) => exporting.begin(edit state, owner, part_limit, tx.now, prefix),
+      id = transaction.run(
+        (state, tx) => exporting.begin(edit state, owner, part_limit, tx.now, prefix)
       )
       connection.send("OK {id} {finish_planning(owner, id).snapshot.parts}\n")
     }
     :exports => {
       // A client that got no reply looks here, so wait for any change that's still being saved.
-      lines = database.change(rules.no_caller(), (state, _) => exporting.list(state, owner))
+      lines = transaction.run((state, _) => exporting.list(state, owner))
       connection.send("OK {lines.size}\n")
       send_lines(edit connection, lines)
     }
@@ -164,45 +159,28 @@ fn respond(edit connection: Connection, owner: Str, request: Request) {
     :fetch(id, number, offset) => send_part(edit connection, owner, id, number, offset)
     :close(id) => {
       _ = finish_planning(owner, id)
-      database.change(
-        rules.no_caller(),
-        (state, tx) => exporting.close(edit state, owner, id, tx.now),
-      )
+      transaction.run((state, tx) => exporting.close(edit state, owner, id, tx.now))
       supplement = finish_planning(owner, id).latest_section()
       connection.send("OK {supplement.parts}\n")
     }
     :drop(id) => {
-      database.change(rules.no_caller(), (state, tx) => {
-        tx.allow_when_full()
-        sweeping.drop_export(edit state, owner, id)
-      })
-
+      transaction.run_even_if_full((state, _) => sweeping.drop_export(edit state, owner, id))
       connection.send("OK\n")
     }
     :got(id, number, checksum) => {
       plan_through(owner, id, number)
-      database.change(
-        rules.no_caller(),
-        (state, _) => receipts.save(edit state, owner, id, number, checksum),
-      )
+      transaction.run((state, _) => receipts.save(edit state, owner, id, number, checksum))
       connection.send("OK\n")
     }
     :pending(id) => send_pending(edit connection, owner, id)
     :leave(id) => {
       _ = finish_planning(owner, id)
-      database.change(
-        rules.no_caller(),
-        (state, tx) => leaving.leave(edit state, owner, id, tx.now),
-      )
+      transaction.run((state, tx) => leaving.leave(edit state, owner, id, tx.now))
       supplement = finish_planning(owner, id).latest_section()
       connection.send("OK {supplement.parts}\n")
     }
     :stay => {
-      database.change(rules.no_caller(), (state, tx) => {
-        tx.allow_when_full()
-        leaving.stay(edit state, owner)
-      })
-
+      transaction.run_even_if_full((state, _) => leaving.stay(edit state, owner))
       connection.send("OK\n")
     }
     :erase(id) => {
@@ -213,16 +191,15 @@ fn respond(edit connection: Connection, owner: Str, request: Request) {
 }
 
 fn erase_account(owner: Str, id: ExportId) {
-  loop {
-    is_erased = database.change(rules.no_caller(), (state, tx) => {
-      claim before leaving.erase(_, _, _, _) { saved_state.Tx.allow_when_full called }
+  while not try_erase(owner, id) {}
+}
 
-      tx.allow_when_full()
-      leaving.erase(edit state, owner, id, usual_batch_size)
-    })
+// Returns false if it had to plan another batch of the export instead.
+fn try_erase(owner: Str, id: ExportId) -> Bool {
+  claim before leaving.erase(_, _, _, _) { saved_state.Tx.allow_when_full called }
+  claim before leaving.erase(owner: named) { named == owner }
 
-    if is_erased { return }
-  }
+  transaction.run_even_if_full((state, _) => leaving.erase(edit state, owner, id, usual_batch_size))
 }
 
 // Each batch is a change of its own, so the account stays in use meanwhile.
@@ -233,10 +210,7 @@ fn finish_planning(owner: Str, id: ExportId) -> Export {
   loop {
     export = database.state().export(owner, id)
     if export.planning is none { return export }
-    database.change(
-      rules.no_caller(),
-      (state, _) => exporting.plan_batch(edit state, owner, id, usual_batch_size),
-    )
+    transaction.run((state, _) => exporting.plan_batch(edit state, owner, id, usual_batch_size))
   }
 }
 
@@ -250,7 +224,7 @@ fn receive_record(edit connection: Connection, owner: Str, key: RecordKey, size:
   turns.run(owner, :upload, size, () => {
     connection.mark_idle()  // This restarts the request's time, so the wait doesn't count.
     body = read_body(edit connection, size)
-    database.change(rules.no_caller(), (state, _) => state.put(owner, key, body))
+    transaction.run((state, _) => state.put(owner, key, body))
   })
 }
 
