@@ -1,4 +1,4 @@
-// Runs the long jobs to their end as talk.stet does, but on a plain State and in tiny batches.
+// Runs the long jobs to their end as the server does, but on a plain State and in tiny batches.
 import codec
 import sha256
 import ./download

@@ -22,6 +22,9 @@ pub type Request =
   | stay
   | erase(id: ExportId)
 
+// The client sent something that isn't a request.
+pub data Malformed {}
+
 // Returns the token in a connection's first line.
 pub fn parse_sign_in(line: [u8]) -> Text? { Text(try (try line.utf8()).strip_prefix("AUTH ")) }
 
