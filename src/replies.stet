@@ -22,22 +22,30 @@ pub fn send_record(edit connection: Connection, owner: Str, key: RecordKey) {
 
   // Its size isn't known yet, and the record may grow while this waits for a turn.
   var room = turns.small_size
-  while turns.run(owner, :download, room, () => send_if_within(edit connection, owner, key, room))
-      is some(size) {
-    room = size
+  loop {
+    match turns.run(
+      owner,
+      :download,
+      room,
+      () => send_if_within(edit connection, owner, key, room),
+    ) {
+      :sent => return
+      :needs_room(size) => room = size
+    }
   }
 }
 
-// Returns the record's size if it's over `room`, and otherwise sends it.
-fn send_if_within(edit connection: Connection, owner: Str, key: RecordKey, room: Size) -> Size? {
+type Attempt = sent | needs_room(Size)
+
+fn send_if_within(edit connection: Connection, owner: Str, key: RecordKey, room: Size) -> Attempt {
   saved = database.state()  // Both reads use this one, since a write may come between them.
   version = store.read_state(copy saved, state => state.current(owner, key))
-  if version.size > room { return version.size }
+  if version.size > room { return :needs_room(version.size) }
 
   reserve_memory(edit connection, reply_copies * version.size)
   body = store.read_state(saved, state => state.body(owner, version))
   connection.send(concat(["OK {body.size}\n", body, "\n"]))
-  none
+  :sent
 }
 
 pub fn send_manifest(edit connection: Connection, owner: Str, id: ExportId) {
