@@ -58,9 +58,14 @@ pub data Export {
 }
 
 // The revisions at which it reads this record.
-pub fn Export.pins(self, key: RecordKey) -> List<Revision> {
+fn Export.pins(self, key: RecordKey) -> List<Revision> {
   if not records.has_prefix(key, @snapshot.prefix) { return [] }
   if @supplement is some(supplement) { [@snapshot.to, supplement.to] } else { [@snapshot.to] }
+}
+
+// The revisions at which any of these exports reads this record.
+pub fn pins_of(exports: [Export], key: RecordKey) -> List<Revision> {
+  exports.flat_map(export => export.pins(key))
 }
 
 // Any old version that's kept for its sake is under this prefix.

@@ -98,12 +98,15 @@ pub fn History.delete(edit self, now: Revision) {
 }
 
 // The old versions that no pin sees, oldest first.
-pub fn History.unneeded(self, pins: [Revision]) -> List<Version> {
+fn History.unneeded(self, pins: [Revision]) -> List<Version> {
   @spans.filter(span => not span.is_needed(pins)).map(span => span.version)
 }
 
-// Forgets the unneeded versions, up to the first that doesn't fit in `max_bytes`, and returns them.
-pub fn History.prune(edit self, pins: [Revision], max_bytes: Int) -> List<Version> {
+// `has_more` is true if some unneeded versions didn't fit, and so are still in the history.
+pub data Pruned { forgotten: List<Version>, has_more: Bool }
+
+// Forgets the unneeded versions, up to the first that doesn't fit in `max_bytes`.
+pub fn History.prune(edit self, pins: [Revision], max_bytes: Int) -> Pruned {
   // **Pinned versions stay.** So does the current one.
   claim every pin in pins { @at(pin) == (old self).at(pin) }
   claim every now: Revision {
@@ -118,19 +121,20 @@ pub fn History.prune(edit self, pins: [Revision], max_bytes: Int) -> List<Versio
     if @holds(version) { (old self).holds(version) }
   }
 
-  claim every version in result { (old self).holds(version) }
+  claim every version in result.forgotten { (old self).holds(version) }
 
   // Bodies are filed by revision, so removing the forgotten ones spares those that are kept.
   claim every now: Revision, kept: Version {
     if (old self).is_valid(now) and @holds(kept) {
-      every version in result { version.written != kept.written }
+      every version in result.forgotten { version.written != kept.written }
     }
   }
 
-  end = first_not_fitting(@unneeded(pins), max_bytes)?.written else Int.max_value()
+  first_left = first_not_fitting(@unneeded(pins), max_bytes)
+  end = first_left?.written else Int.max_value()
   forgotten = @spans.filter(span => span.can_go(pins, end)).map(span => span.version)
   @spans.retain(span => not span.can_go(pins, end))
-  forgotten
+  Pruned { forgotten, has_more: first_left is not none }
 }
 
 fn first_not_fitting(versions: [Version], max_bytes: Int) -> Version? {

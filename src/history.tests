@@ -33,11 +33,20 @@ test "pruning keeps the current version and the pinned ones, and no others" (ste
     }
 
     before = history.versions()
-    forgotten = history.prune(pins, max_bytes: Int.max_value())
-    expect forgotten == before.filter(version => not history.versions().has(version))
+    pruned = history.prune(pins, max_bytes: Int.max_value())
+    expect pruned.forgotten == before.filter(version => not history.versions().has(version))
+    expect not pruned.has_more
 
     needed = pins + [model.size - 1]
     for revision in needed { expect history.at(revision) == model[revision] }
     for version in history.versions() { expect needed.any(revision => model[revision] == version) }
   }
+}
+
+test "pruning stops at the first version that doesn't fit, and says that there's more" {
+  var history = History.new()
+  for written in 1..=4 { history.put(Version { ..version_at(written), size: 10 }) }
+  max_bytes = each(0, 9, 10, 29, 30)
+  pruned = history.prune([], max_bytes)
+  expect pruned.forgotten.size == max_bytes / 10 and pruned.has_more == (max_bytes < 30)
 }

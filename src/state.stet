@@ -10,7 +10,7 @@ import server/store
 import ./entries {
   Change, count_done, Entry, index_of, is_between, is_in_key_order, records_gained, total_size,
 }
-import ./export { Export, ExportId, PartNumber, Planning, Scope, Section }
+import ./export { Export, ExportId, PartNumber, pins_of, Planning, Scope, Section }
 import ./history { History, Revision, Version }
 import ./planner { are_cut_from, end_of_first, Part, PartLimit }
 import ./receipts { Receipt }

@@ -7,6 +7,8 @@ pub fn State.export(self, owner: Str, id: ExportId) -> Export {
   fail Rejection.missing
 }
 
+fn State.exports_of(self, owner: Str) -> List<Export> { @exports.all().under(owner).values() }
+
 pub fn State.part(self, owner: Str, id: ExportId, number: PartNumber) -> Part {
   _ = @export(owner, id)  // A dropped export's parts stay in the table until they're swept.
   @parts.get((owner, id, number)) else fail Rejection.missing

@@ -6,57 +6,30 @@ const max_pruned_bytes = 2 * records.max_body_size
 
 // The revisions at which the account's exports read this record.
 fn State.pins(self, owner: Str, key: RecordKey) -> List<Revision> {
-  claim every id: ExportId {
-    if @exports.row((owner, id)) is some(export) and is_under(key, export.snapshot.prefix) {
-      result.has(export.snapshot.to)
-        and (if export.supplement is some(closed) { result.has(closed.to) } else { true })
-    }
-  }
+  claim @has_pins_in(owner, key, result)
 
-  @exports.all().under(owner).values().flat_map(export => export.pins(key))
+  pins_of(@exports_of(owner), key)
 }
 
-// Saves the history without its unneeded versions, and removes their bodies, up to `room` bytes.
-// There are only more than that after a DROP, whose sweep has yet to finish with this record.
+// Saves a history that has just been pruned, and removes the bodies of the versions that it forgot.
 fn State.save_history(
   edit self,
   owner: Str,
   key: RecordKey,
   take past: History,
-  room: Int = max_pruned_bytes,
+  forgotten: [Version],
 ) {
   claim @changes_only(old self, owner)
-  claim @histories.differs_only_at(old @histories, (owner, key))
-  claim every id: ExportId, revision: Revision {
-    if @is_pinned_by(owner, id, key, revision) {
-      @record_at(owner, key, revision) == (old past).at(revision)
-    }
-  }
-
   claim identical(self, State { ..old self, histories: @histories, bodies: @bodies })
-  claim if (old past).is_valid(@account(owner).revision) {
-    @record_now(owner, key) == (old past).at(@account(owner).revision)
-      and @has_valid_history(owner, key)
+  claim @histories.differs_only_at(old @histories, (owner, key))
+  claim every revision: Revision { @record_at(owner, key, revision) == (old past).at(revision) }
+  claim every version: Version { @holds(owner, key, version) == (old past).holds(version) }
+  claim if (old past).is_valid(@account(owner).revision) { @has_valid_history(owner, key) }
+  claim every written: Revision {
+    @has_same_chunks(old self, owner, written) or any gone in forgotten { gone.written == written }
   }
 
-  claim every version: Version {
-    if @holds(owner, key, version) { (old past).holds(version) }
-  }
-
-  claim if (old past).is_valid(@account(owner).revision) {
-    @keeps_some(old self, owner, key, old past)
-  }
-
-  forgotten = past.prune(@pins(owner, key), room)
-  for version in forgotten {
-    invariant every written: Revision {
-      @has_same_chunks(old self, owner, written)
-        or any gone in forgotten { gone.written == written }
-    }
-
-    @remove_body(owner, version)
-  }
-
+  for version in forgotten { @remove_body(owner, version) }
   if past.versions().is_empty() {
     @histories.remove((owner, key))
   } else {
@@ -88,7 +61,7 @@ pub fn State.prune(
   claim @follows(old self, owner) by { change_of_records_follows(self, old self, owner) }
 
   account = @account(owner)
-  exports = @exports.all().under(owner).values()
+  exports = @exports_of(owner)  // Once for the batch, where `pins` would read them for each record.
   rows = @histories.all()
     .under(owner)
     .with_prefix((owner, prefix else ""))
@@ -106,17 +79,21 @@ pub fn State.prune(
     if visited == batch_size { return key }
     var past = stored
     if account.standing is :erased { past.delete(account.revision) }
-    unneeded = past.unneeded(exports.flat_map(export => export.pins(key)))
-    if unneeded.is_empty() { continue }
-
-    spec ready = self
     spec unpruned = past
-    prove identical(@histories.row((owner, key)), some(stored))
-    @save_history(owner, key, past, room)
-    proof pruning_goes_on(self, ready, old self, owner, key, unpruned)
+    pins = pins_of(exports, key)
+    prove @has_pins_in(owner, key, pins)
+    pruned = past.prune(pins, room)
 
-    room -= unneeded.sum(version => Int(version.size))
-    if room < 0 { return key }  // Some of its versions are left for the next batch.
+    // Most records have nothing to free, and their rows aren't written again.
+    if not pruned.forgotten.is_empty() {
+      spec ready = self
+      prove identical(@histories.row((owner, key)), some(stored))
+      @save_history(owner, key, past, pruned.forgotten)
+      proof pruning_goes_on(self, ready, old self, owner, key, unpruned)
+    }
+
+    if pruned.has_more { return key }
+    room -= pruned.forgotten.sum(version => Int(version.size))
   }
 
   none

@@ -81,7 +81,7 @@ pub fn State.put(edit self, owner: Str, key: RecordKey, bytes: [u8]) {
     }
   }
 
-  @save_history(owner, key, past)
+  @save_write(owner, key, past)
   prove @keeps_exported(old self, owner, key)
   prove if (old self).has_valid_records(owner) {
     @has_valid_bodies(owner) and @keeps_bodies(old self, owner)
@@ -133,12 +133,41 @@ pub fn State.delete(edit self, owner: Str, key: RecordKey) {
     }
   }
 
-  @save_history(owner, key, past)
+  @save_write(owner, key, past)
   prove if (old self).has_valid_records(owner) {
     @has_valid_bodies(owner) and @keeps_bodies(old self, owner)
   } by {
     saving_keeps_bodies(self, ready, old self, owner, key, unpruned)
   }
+}
+
+// Saves the history that a write has added to, without its unneeded versions. They only pass the
+// limit after a DROP, whose sweep has yet to finish with this record and will remove the rest.
+fn State.save_write(edit self, owner: Str, key: RecordKey, take past: History) {
+  claim @changes_only(old self, owner)
+  claim @histories.differs_only_at(old @histories, (owner, key))
+  claim every id: ExportId, revision: Revision {
+    if @is_pinned_by(owner, id, key, revision) {
+      @record_at(owner, key, revision) == (old past).at(revision)
+    }
+  }
+
+  claim identical(self, State { ..old self, histories: @histories, bodies: @bodies })
+  claim if (old past).is_valid(@account(owner).revision) {
+    @record_now(owner, key) == (old past).at(@account(owner).revision)
+      and @has_valid_history(owner, key)
+  }
+
+  claim every version: Version {
+    if @holds(owner, key, version) { (old past).holds(version) }
+  }
+
+  claim if (old past).is_valid(@account(owner).revision) {
+    @keeps_some(old self, owner, key, old past)
+  }
+
+  pruned = past.prune(@pins(owner, key), max_pruned_bytes)
+  @save_history(owner, key, past, pruned.forgotten)
 }
 
 fn Account.subtract(edit self, version: Version) {

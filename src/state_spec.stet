@@ -58,6 +58,16 @@ spec fn State.is_pinned_by(
     and (revision == export.snapshot.to or revision == export.supplement?.to)
 }
 
+// Whether the list has every revision at which one of the account's exports reads the record.
+spec fn State.has_pins_in(self, owner: Str, key: RecordKey, pins: [Revision]) -> Bool {
+  every id: ExportId {
+    if @exports.row((owner, id)) is some(export) and is_under(key, export.snapshot.prefix) {
+      pins.has(export.snapshot.to)
+        and (if export.supplement is some(closed) { pins.has(closed.to) } else { true })
+    }
+  }
+}
+
 // **Exports don't move.** The record is as it was in `earlier`, at the moment and closing time of
 // each export that covers it. Those are revisions that the account has already reached.
 spec fn State.keeps_exported(self, earlier: State, owner: Str, key: RecordKey) -> Bool {
