@@ -18,10 +18,17 @@ fn is_key(text: Str) -> Bool {
 
 pub proof fn no_key_is_lower(key: RecordKey) { claim key >= lowest_key }
 
+// The running code's one test of whether a key is under a prefix.
 pub fn has_prefix(key: RecordKey, prefix: KeyPrefix?) -> Bool {
   claim result == is_under(key, prefix)
 
   key.starts_with(prefix else return true)
+}
+
+// The keys under a prefix are next to each other, from the prefix itself on. So a walk through
+// those from `start` on can begin at this key, and stop at the first that lacks the prefix.
+pub fn first_key_to_visit(start: RecordKey, prefix: KeyPrefix?) -> RecordKey {
+  if prefix is some(lowest) and lowest > start { lowest } else { start }
 }
 
 // Whether the key begins with the prefix, byte for byte. With no prefix, every key is under it.
@@ -30,7 +37,6 @@ pub spec fn is_under(key: RecordKey, prefix: KeyPrefix?) -> Bool {
   wanted.size <= key.size and every i in 0..wanted.size { key[i] == wanted[i] }
 }
 
-// The keys under a prefix are next to each other, from the prefix itself on.
 pub proof fn keys_under_are_adjacent(prefix: KeyPrefix) {
   claim every key: RecordKey { key.starts_with(prefix) == is_under(key, prefix) }
   claim every key: RecordKey {

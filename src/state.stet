@@ -14,7 +14,7 @@ import ./export { Export, ExportId, PartNumber, pins_of, Planning, Scope, Sectio
 import ./history { History, Revision, Version }
 import ./planner { are_cut_from, end_of_first, Part, PartLimit }
 import ./receipts { Receipt }
-import ./records { is_under, KeyPrefix, RecordKey }
+import ./records { first_key_to_visit, has_prefix, is_under, KeyPrefix, RecordKey }
 import ./rejection { Rejection }
 import ./sweeping { Sweep }
 

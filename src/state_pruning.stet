@@ -62,18 +62,13 @@ pub fn State.prune(
 
   account = @account(owner)
   exports = @exports_of(owner)  // Once for the batch, where `pins` would read them for each record.
-  rows = @histories.all()
-    .under(owner)
-    .with_prefix((owner, prefix else ""))
-    .from((owner, start))
-    .limit(batch_size + 1)
-    .to_list()
+  rows = @histories_under(owner, prefix, start, batch_size + 1)
   var room = max_pruned_bytes
-  for visited, ((_, key), stored) in rows {
+  for visited, (key, stored) in rows {
     // What the claims say of the whole batch is true after each record.
     invariant @is_pruned_from(old self, owner)
     invariant every i in visited..rows.size {
-      identical(@histories.row(rows[i].0), some(rows[i].1))
+      identical(@histories.row((owner, rows[i].0)), some(rows[i].1))
     }
 
     if visited == batch_size { return key }
@@ -97,4 +92,33 @@ pub fn State.prune(
   }
 
   none
+}
+
+// Up to `count` of the account's histories under the prefix, from `start` on.
+fn State.histories_under(
+  self,
+  owner: Str,
+  prefix: KeyPrefix?,
+  start: RecordKey,
+  count: Int,
+) -> List<(RecordKey, History)> {
+  claim every i in 0..result.size {
+    identical(@histories.row((owner, result[i].0)), some(result[i].1))
+      and every j in 0..i { result[j].0 < result[i].0 }
+  }
+
+  var found = List<(RecordKey, History)>()
+  for row in @histories.all().under(owner).from((owner, first_key_to_visit(start, prefix))) {
+    invariant every later: RecordKey {
+      if _rest.rows_left().has((owner, later)) {
+        every earlier in found { earlier.0 < later }
+      }
+    }
+
+    (_, key) = row.key()
+    if found.size == count or not has_prefix(key, prefix) { break }
+    found.push((key, row.value()))
+  }
+
+  found
 }

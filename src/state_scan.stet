@@ -31,8 +31,8 @@ pub fn State.scan(
 
   claim if batch_size > 0 and enough_bytes > 0 and result.next_key is some(next) { next > start }
 
-  // The keys that have a prefix are next to each other, from the prefix itself on.
-  first = if section.prefix is some(prefix) and prefix > start { prefix } else { start }
+  first = first_key_to_visit(start, section.prefix)
+  spec lowest = first
   proof {
     if section.prefix is some(prefix) { records.keys_under_are_adjacent(prefix) }
   }
@@ -63,8 +63,8 @@ pub fn State.scan(
     invariant bytes == total_size(found) and 0 <= found.size <= visited
 
     (_, key) = row.key()
-    prove key >= first
-    if section.prefix is some(prefix) and not key.starts_with(prefix) { break }
+    prove key >= lowest
+    if not has_prefix(key, section.prefix) { break }
     if visited == batch_size or bytes >= enough_bytes {
       return Batch { entries: found, next_key: key }
     }
