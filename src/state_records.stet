@@ -44,19 +44,8 @@ pub fn State.put(edit self, owner: Str, key: RecordKey, bytes: [u8]) {
       and @account(owner).bytes == was.bytes - (previous?.size else 0) + bytes.size
   }
 
-  claim if (old self).has_valid_records(owner) {
-    @has_valid_records(owner)
-      and @keeps_bodies(old self, owner)
-      and every other: RecordKey { other == key or @keeps_current(old self, owner, other) }
-  }
-
-  claim @changes_only(old self, owner)
-  claim @drops_nothing(old self, owner)
-  claim identical(@receipts, old @receipts)
-  claim @account(owner).standing == (old self).account(owner).standing
-  claim @keeps_exported(old self, owner, key)
-  claim @histories.differs_only_at(old @histories, (owner, key))
-  claim if succeeds { @follows(old self, owner) } by { write_follows(self, old self, owner, key) }
+  claim @writes_only(old self, owner, key)
+  claim if succeeds { @follows(old self, owner) }
 
   var account = @account(owner), past = @history_of(owner, key)
   account.check_writable()
@@ -73,21 +62,7 @@ pub fn State.put(edit self, owner: Str, key: RecordKey, bytes: [u8]) {
 
   @accounts.put(owner, account)
   @save_body(owner, version, bytes)
-  spec ready = self
-  spec unpruned = past
-  prove every revision: Revision {
-    if revision < account.revision {
-      past.at(revision) == (old self).record_at(owner, key, revision)
-    }
-  }
-
-  @save_write(owner, key, past)
-  prove @keeps_exported(old self, owner, key)
-  prove if (old self).has_valid_records(owner) {
-    @has_valid_bodies(owner) and @keeps_bodies(old self, owner)
-  } by {
-    saving_keeps_bodies(self, ready, old self, owner, key, unpruned)
-  }
+  @finish_write(owner, key, past, proof_only(old self))
 }
 
 pub fn State.delete(edit self, owner: Str, key: RecordKey) {
@@ -102,19 +77,8 @@ pub fn State.delete(edit self, owner: Str, key: RecordKey) {
       and @account(owner).bytes == (old self).account(owner).bytes - deleted.size
   }
 
-  claim if (old self).has_valid_records(owner) {
-    @has_valid_records(owner)
-      and @keeps_bodies(old self, owner)
-      and every other: RecordKey { other == key or @keeps_current(old self, owner, other) }
-  }
-
-  claim @changes_only(old self, owner)
-  claim @drops_nothing(old self, owner)
-  claim identical(@receipts, old @receipts)
-  claim @account(owner).standing == (old self).account(owner).standing
-  claim @keeps_exported(old self, owner, key)
-  claim @histories.differs_only_at(old @histories, (owner, key))
-  claim if succeeds { @follows(old self, owner) } by { write_follows(self, old self, owner, key) }
+  claim @writes_only(old self, owner, key)
+  claim if succeeds { @follows(old self, owner) }
 
   var account = @account(owner), past = @history_of(owner, key)
   account.check_writable()
@@ -123,51 +87,46 @@ pub fn State.delete(edit self, owner: Str, key: RecordKey) {
   past.delete(account.revision)
 
   @accounts.put(owner, account)
-  spec ready = self
-  spec unpruned = past
-
-  // The deletion changes nothing at an earlier revision, which is where exports read.
-  prove every revision: Revision {
-    if revision < account.revision {
-      past.at(revision) == (old self).record_at(owner, key, revision)
-    }
-  }
-
-  @save_write(owner, key, past)
-  prove if (old self).has_valid_records(owner) {
-    @has_valid_bodies(owner) and @keeps_bodies(old self, owner)
-  } by {
-    saving_keeps_bodies(self, ready, old self, owner, key, unpruned)
-  }
+  @finish_write(owner, key, past, proof_only(old self))
 }
 
 // Saves the history that a write has added to, without its unneeded versions. They only pass the
 // limit after a DROP, whose sweep has yet to finish with this record and will remove the rest.
-fn State.save_write(edit self, owner: Str, key: RecordKey, take past: History) {
-  claim @changes_only(old self, owner)
-  claim @histories.differs_only_at(old @histories, (owner, key))
-  claim every id: ExportId, revision: Revision {
-    if @is_pinned_by(owner, id, key, revision) {
-      @record_at(owner, key, revision) == (old past).at(revision)
-    }
-  }
+//
+// `before` is the state from before the write, so that what PUT and DELETE both claim is proved
+// once.
+fn State.finish_write(
+  edit self,
+  owner: Str,
+  key: RecordKey,
+  take past: History,
+  before: ProofOnly<State>,
+) {
+  proved require @has_begun_write(before, owner, key, past)
 
+  claim @writes_only(before, owner, key)
+  claim @follows(before, owner) by { write_follows(self, before, owner, key) }
   claim identical(self, State { ..old self, histories: @histories, bodies: @bodies })
-  claim if (old past).is_valid(@account(owner).revision) {
-    @record_now(owner, key) == (old past).at(@account(owner).revision)
-      and @has_valid_history(owner, key)
+  claim if before.has_valid_records(owner) {
+    latest = (old past).at(@account(owner).revision)
+    @record_now(owner, key) == latest
+      and if latest is some(version) {
+        @has_same_chunks(old self, owner, version.written)
+      } else {
+        true
+      }
   }
 
-  claim every version: Version {
-    if @holds(owner, key, version) { (old past).holds(version) }
-  }
-
-  claim if (old past).is_valid(@account(owner).revision) {
-    @keeps_some(old self, owner, key, old past)
-  }
-
+  spec unpruned = past
   pruned = past.prune(@pins(owner, key), max_pruned_bytes)
   @save_history(owner, key, past, pruned.forgotten)
+
+  prove @keeps_exported(before, owner, key)
+  prove if before.has_valid_records(owner) {
+    @has_valid_bodies(owner) and @keeps_bodies(before, owner)
+  } by {
+    saving_keeps_bodies(self, old self, before, owner, key, unpruned)
+  }
 }
 
 fn Account.subtract(edit self, version: Version) {

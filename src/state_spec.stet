@@ -88,6 +88,50 @@ pub spec fn State.keeps_current(self, earlier: State, owner: Str, key: RecordKey
   @record_now(owner, key) == earlier.record_now(owner, key)
 }
 
+// **A write touches one record.** It leaves the account valid, and leaves alone its other records,
+// its exports and what they read, its receipts, its standing, and every other account.
+pub spec fn State.writes_only(self, earlier: State, owner: Str, key: RecordKey) -> Bool {
+  @changes_only(earlier, owner)
+    and @histories.differs_only_at(earlier.histories, (owner, key))
+    and @drops_nothing(earlier, owner)
+    and @keeps_exported(earlier, owner, key)
+    and identical(@receipts, earlier.receipts)
+    and @account(owner).standing == earlier.account(owner).standing
+    and (not earlier.has_valid_records(owner)
+      or (@has_valid_records(owner)
+        and @keeps_bodies(earlier, owner)
+        and every other: RecordKey { other == key or @keeps_current(earlier, owner, other) }))
+}
+
+// Whether a write has saved the account's next revision and any new body, and only has to save
+// `past` as the record's history.
+spec fn State.has_begun_write(
+  self,
+  earlier: State,
+  owner: Str,
+  key: RecordKey,
+  past: History,
+) -> Bool {
+  (was, now) = (earlier.account(owner), @account(owner))
+  identical(self, State { ..earlier, accounts: @accounts, bodies: @bodies })
+    and @changes_only(earlier, owner)
+    and was.standing is :active
+    and now.revision == was.revision + 1
+    and now == Account { ..was, revision: now.revision, records: now.records, bytes: now.bytes }
+    and (not earlier.has_valid_records(owner) or past.is_valid(now.revision))
+    and (every revision: Revision {
+      if revision <= was.revision {
+        past.at(revision) == earlier.record_at(owner, key, revision)
+          and @has_same_chunks(earlier, owner, revision)
+      }
+    })
+    and every version: Version {
+      if past.holds(version) and not earlier.holds(owner, key, version) {
+        version.written == now.revision and @has_body(owner, version)
+      }
+    }
+}
+
 // ## Bodies
 
 type Bodies = store.Table<(Text, Revision, Int), Chunk, store.OnDisk>
