@@ -22,8 +22,8 @@ spec fn Download.has_sent(self, earlier: Download, state: State, piece: [u8]) ->
   all = @all_entries(state)
   whole = state.run_bytes(@owner, @part.contents.run(all))
   @has_place_in(all)
-    and 0 <= earlier.received() <= @received() <= whole.size
-    and piece == whole[earlier.received()..@received()]
+    and 0 <= earlier.received <= @received <= whole.size
+    and piece == whole[earlier.received..@received]
 }
 
 proof fn runs_join(state: State, owner: Str, all: [Entry], first: Int, middle: Int, end: Int) {
@@ -34,30 +34,35 @@ proof fn runs_join(state: State, owner: Str, all: [Entry], first: Int, middle: I
     == state.run_bytes(owner, all[first..middle]) + state.run_bytes(owner, all[middle..end])
 }
 
-// Whether going on from `earlier` has finished that many of the batch's entries, and `piece` is
-// what the client lacked of those and of the start of any next one.
+// Whether going on from `earlier` has finished as many of the batch's entries as the piece says,
+// and its bytes are what the client lacked of those and of the start of any next one.
 spec fn Download.has_written(
   self,
   earlier: Download,
   state: State,
   batch: [Entry],
-  finished: Int,
-  piece: [u8],
+  piece: Piece,
 ) -> Bool {
+  finished = piece.finished_entries
   if not (0 <= finished <= batch.size) { return false }
-  whole_ones = unsent(state.run_bytes(@owner, batch[..finished]), earlier.position, earlier.offset)
+  whole_ones =
+    unsent(state.run_bytes(@owner, batch[..finished]), earlier.entry_start, earlier.received)
   has_bodies = state.has_bodies_of(@owner, batch)
-  @position == earlier.position + total_size(batch[..finished]) and match batch.get(finished) {
-    none => @offset == earlier.offset and (not has_bodies or piece == whole_ones)
-    some(entry) => max(earlier.offset, @position) <= @offset < @position + entry.byte_count()
-      and (not has_bodies
-        or piece
-          == whole_ones + unsent(
-            state.entry_bytes(@owner, entry).first_items(@offset - @position),
-            @position,
-            earlier.offset,
-          ))
-  }
+  @entry_start == earlier.entry_start + total_size(batch[..finished])
+    and match batch.get(finished) {
+      none => @received == max(earlier.received, @entry_start)
+        and (not has_bodies or piece.bytes == whole_ones)
+      some(entry) => max(earlier.received, @entry_start)
+          <= @received
+          < @entry_start + entry.byte_count()
+        and (not has_bodies
+          or piece.bytes
+            == whole_ones + unsent(
+              state.entry_bytes(@owner, entry).first_items(@received - @entry_start),
+              @entry_start,
+              earlier.received,
+            ))
+    }
 }
 
 // Nothing tells the scan which entry is the part's last. It stops there because every entry takes
@@ -67,32 +72,32 @@ proof fn batch_gives_next_bytes(
   before: Download,
   state: State,
   batch: Batch,
-  finished: Int,
-  piece: [u8],
+  piece: Piece,
 ) {
   spec all = before.all_entries(state)
   spec run = batch.entries
+  spec finished = piece.finished_entries
   spec done = count_done(all, before.next_key)
   spec scanned = count_done(all, batch.next_key)
 
   require state.has_valid_records(before.owner), before.has_place_in(all)
   require identical(after, Download {
     ..before,
-    offset: after.offset,
+    received: after.received,
     next_key: after.next_key,
-    position: after.position,
+    entry_start: after.entry_start,
     header_hash: after.header_hash,
   })
 
   require done <= scanned, identical(run, all[done..scanned])
   require if run.size > 0 {
-    before.position + total_size(run[..run.size - 1]) < before.part.contents.size
+    before.entry_start + total_size(run[..run.size - 1]) < before.part.contents.size
   }
 
-  require after.has_written(before, state, run, finished, piece)
+  require after.has_written(before, state, run, piece)
   require after.next_key == (run.get(finished)?.key else batch.next_key)
 
-  claim after.has_sent(before, state, piece)
+  claim after.has_sent(before, state, piece.bytes)
 
   (owner, first, end) =
     (before.owner, before.part.contents.start(all), before.part.contents.end(all))
