@@ -47,13 +47,6 @@ pub proof fn untouched_account_is_kept(after: State, before: State, owner: Str) 
   }
 }
 
-spec fn State.has_same_export(self, other: State, owner: Str, id: ExportId) -> Bool {
-  identical(@exports.row((owner, id)), other.exports.row((owner, id)))
-    and identical(@sweeps.row((owner, id)), other.sweeps.row((owner, id)))
-    and @has_same_parts(other, owner, id)
-    and @has_same_receipts(other, owner, id)
-}
-
 pub proof fn account_begins_empty(state: State, owner: Str) {
   require state.has_valid_histories(owner)
   claim every key: RecordKey { state.record_at(owner, key, 0) is none }

@@ -1,35 +1,6 @@
 // What stays true of an account's exports, whatever is done to the account. None of this runs.
 part of state
 
-// What every change has to prove, for the account that it's made for.
-pub spec fn State.follows(self, earlier: State, owner: Str) -> Bool {
-  opaque
-  @changes_only(earlier, owner)
-    and if earlier.is_valid(owner) {
-      @is_valid(owner)
-        and (earlier.is_erased(owner) or @counts_its_writes(earlier, owner))
-        and @respects_standing(earlier, owner)
-        and every id: ExportId { @keeps_export(earlier, owner, id) }
-    } else {
-      true
-    }
-}
-
-// The current records and their bodies only change along with the count of writes.
-spec fn State.counts_its_writes(self, earlier: State, owner: Str) -> Bool {
-  revision = earlier.account(owner).revision
-  @account(owner).revision > revision or @keeps_revision(earlier, owner, none, revision)
-}
-
-// What's true of an account in every state that the server can reach.
-pub spec fn State.is_valid(self, owner: Str) -> Bool {
-  @has_valid_records(owner)
-    and @has_valid_standing(owner)
-    and every id: ExportId { @has_valid_export(owner, id) }
-}
-
-pub proof fn new_state_is_valid(owner: Str) { claim State {}.is_valid(owner) }
-
 // An ID is only in use once it's been given out, and only a dropped export is ever swept.
 pub spec fn State.has_valid_export(self, owner: Str, id: ExportId) -> Bool {
   opaque
@@ -45,61 +16,6 @@ pub spec fn State.has_valid_export(self, owner: Str, id: ExportId) -> Bool {
     (none, none) => id <= account.last_export
       or (@has_no_parts_after(owner, id, 0) and @has_true_receipts(owner, id))
     (some(_), some(_)) => false
-  }
-}
-
-// **An export stays as it was,** unless it's dropped.
-pub spec fn State.keeps_export(self, earlier: State, owner: Str, id: ExportId) -> Bool {
-  was = earlier.exports.row((owner, id)) else return true
-  now = @exports.row((owner, id)) else return true
-  now.continues(was) and @keeps_parts(earlier, owner, id) and @keeps_pinned(earlier, owner, was)
-}
-
-// **Only DROP and ERASE end an export.** `keeps_export` says nothing of one that has gone.
-pub spec fn State.drops_nothing(self, earlier: State, owner: Str) -> Bool {
-  every id: ExportId {
-    earlier.exports.row((owner, id)) is none or @exports.row((owner, id)) is not none
-  }
-}
-
-pub spec fn State.keeps_parts(self, earlier: State, owner: Str, id: ExportId) -> Bool {
-  every number: PartNumber {
-    if earlier.parts.row((owner, id, number)) is some(part) {
-      identical(@parts.row((owner, id, number)), some(part))
-    }
-  }
-}
-
-spec fn State.keeps_pinned(self, earlier: State, owner: Str, export: Export) -> Bool {
-  prefix = export.snapshot.prefix
-  @keeps_revision(earlier, owner, prefix, 0)
-    and @keeps_revision(earlier, owner, prefix, export.snapshot.to)
-    and if export.supplement is some(closed) {
-      @keeps_revision(earlier, owner, prefix, closed.to)
-    } else {
-      true
-    }
-}
-
-// Whether every record under the prefix has the same version and body at this revision as it had in
-// `earlier`.
-pub spec fn State.keeps_revision(
-  self,
-  earlier: State,
-  owner: Str,
-  prefix: KeyPrefix?,
-  revision: Revision,
-) -> Bool {
-  opaque
-  every key: RecordKey {
-    if is_under(key, prefix) {
-      @record_at(owner, key, revision) == earlier.record_at(owner, key, revision)
-        and if @record_at(owner, key, revision) is some(version) {
-          @stored_body(owner, version) == earlier.stored_body(owner, version)
-        } else {
-          true
-        }
-    }
   }
 }
 

@@ -60,14 +60,6 @@ pub proof fn change_of_standing_follows(after: State, ready: State, before: Stat
   }
 }
 
-// Whether the export is untouched, or has been dropped.
-pub spec fn State.at_most_drops(self, earlier: State, owner: Str, id: ExportId) -> Bool {
-  @has_same_export(earlier, owner, id)
-    or (earlier.exports.row((owner, id)) is not none
-      and @exports.row((owner, id)) is none
-      and @sweeps.row((owner, id)) is not none)
-}
-
 pub proof fn erasure_follows(after: State, before: State, owner: Str) {
   require after.changes_only(before, owner), after.account(owner).continues(before.account(owner))
   require after.account(owner).revision == before.account(owner).revision

@@ -44,9 +44,3 @@ pub spec fn State.has_true_receipts(self, owner: Str, id: ExportId) -> Bool {
     }
   }
 }
-
-pub spec fn State.has_same_receipts(self, other: State, owner: Str, id: ExportId) -> Bool {
-  every number: PartNumber {
-    identical(@receipts.row((owner, id, number)), other.receipts.row((owner, id, number)))
-  }
-}

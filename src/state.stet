@@ -1,8 +1,10 @@
-// The stored data. This file has its tables, and each part in the first line has the code for one
-// job. state_rules.stet has the rules that every change has to follow, and the rest are for proofs.
+// The stored data. This file has its tables, and the parts in the first line have the code that
+// reads and changes them. state_rules.stet has the rules that every change has to follow. The rest
+// are only for proofs, and account_spec.stet is the place to begin with those.
 part state_accounts, state_bodies, state_records, state_pruning, state_exports, state_scan
 part state_rules
-part state_spec, state_lemmas, export_spec, export_lemmas, leaving_spec, leaving_lemmas
+part account_spec, change_spec, state_spec, export_spec, leaving_spec
+part state_lemmas, export_lemmas, leaving_lemmas
 
 import sha256
 import server/saved_state

@@ -43,23 +43,6 @@ proof fn held_versions_are_past(state: State, owner: Str) {
   }
 }
 
-// Whether the record now holds some of the versions in `past`, and only the others' bodies went.
-spec fn State.keeps_some(self, earlier: State, owner: Str, key: RecordKey, past: History) -> Bool {
-  opaque
-  (every other: RecordKey {
-    other == key or identical(@histories.row((owner, other)), earlier.histories.row((owner, other)))
-  })
-    and (every version: Version {
-      if @holds(owner, key, version) {
-        past.holds(version) and @has_same_chunks(earlier, owner, version.written)
-      }
-    })
-    and every written: Revision {
-      @has_same_chunks(earlier, owner, written)
-        or any own: Version { past.holds(own) and own.written == written }
-    }
-}
-
 // A write takes the account from `before` to `ready` by saving any new body, and on to `after` by
 // saving `past` as the record's history.
 proof fn saving_keeps_bodies(

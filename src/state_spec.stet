@@ -1,43 +1,5 @@
-// The terms in which claims describe the stored data. None of this runs.
+// The terms in which claims describe an account's records, bodies and sections. None of this runs.
 part of state
-
-// ## Accounts
-
-// Whether the account has the same rows in both states, in every table.
-pub spec fn State.has_same_account(self, other: State, owner: Str) -> Bool {
-  @accounts.row(owner) == other.accounts.row(owner)
-    and @has_same_histories(other, owner)
-    and (every written: Revision { @has_same_chunks(other, owner, written) })
-    and (every id: ExportId { @exports.row((owner, id)) == other.exports.row((owner, id)) })
-    and (every id: ExportId { @has_same_parts(other, owner, id) })
-    and (every id: ExportId { @has_same_receipts(other, owner, id) })
-    and (every id: ExportId { @sweeps.row((owner, id)) == other.sweeps.row((owner, id)) })
-}
-
-spec fn State.has_same_histories(self, other: State, owner: Str) -> Bool {
-  every key: RecordKey {
-    identical(@histories.row((owner, key)), other.histories.row((owner, key)))
-  }
-}
-
-spec fn State.has_same_chunks(self, other: State, owner: Str, written: Revision) -> Bool {
-  every index: Int {
-    identical(@bodies.row((owner, written, index)), other.bodies.row((owner, written, index)))
-  }
-}
-
-pub spec fn State.has_same_parts(self, other: State, owner: Str, id: ExportId) -> Bool {
-  every number: PartNumber {
-    identical(@parts.row((owner, id, number)), other.parts.row((owner, id, number)))
-  }
-}
-
-// **Accounts are apart.** Nothing of anyone else's has changed since `earlier`.
-pub spec fn State.changes_only(self, earlier: State, owner: Str) -> Bool {
-  every other: Text {
-    if other != owner { @has_same_account(earlier, other) }
-  }
-}
 
 // ## Records
 
@@ -68,68 +30,8 @@ spec fn State.has_pins_in(self, owner: Str, key: RecordKey, pins: [Revision]) ->
   }
 }
 
-// **Exports don't move.** The record is as it was in `earlier`, at the moment and closing time of
-// each export that covers it. Those are revisions that the account has already reached.
-spec fn State.keeps_exported(self, earlier: State, owner: Str, key: RecordKey) -> Bool {
-  every id: ExportId, revision: Revision {
-    if earlier.is_pinned_by(owner, id, key, revision)
-        and revision <= earlier.account(owner).revision {
-      @record_at(owner, key, revision) == earlier.record_at(owner, key, revision)
-    }
-  }
-}
-
 pub spec fn State.record_now(self, owner: Str, key: RecordKey) -> Version? {
   @record_at(owner, key, @account(owner).revision)
-}
-
-// Whether the record is now what it was in `earlier`.
-pub spec fn State.keeps_current(self, earlier: State, owner: Str, key: RecordKey) -> Bool {
-  @record_now(owner, key) == earlier.record_now(owner, key)
-}
-
-// **A write touches one record.** It leaves the account valid, and leaves alone its other records,
-// its exports and what they read, its receipts, its standing, and every other account.
-pub spec fn State.writes_only(self, earlier: State, owner: Str, key: RecordKey) -> Bool {
-  @changes_only(earlier, owner)
-    and @histories.differs_only_at(earlier.histories, (owner, key))
-    and @drops_nothing(earlier, owner)
-    and @keeps_exported(earlier, owner, key)
-    and identical(@receipts, earlier.receipts)
-    and @account(owner).standing == earlier.account(owner).standing
-    and (not earlier.has_valid_records(owner)
-      or (@has_valid_records(owner)
-        and @keeps_bodies(earlier, owner)
-        and every other: RecordKey { other == key or @keeps_current(earlier, owner, other) }))
-}
-
-// Whether a write has saved the account's next revision and any new body, and only has to save
-// `past` as the record's history.
-spec fn State.has_begun_write(
-  self,
-  earlier: State,
-  owner: Str,
-  key: RecordKey,
-  past: History,
-) -> Bool {
-  (was, now) = (earlier.account(owner), @account(owner))
-  identical(self, State { ..earlier, accounts: @accounts, bodies: @bodies })
-    and @changes_only(earlier, owner)
-    and was.standing is :active
-    and now.revision == was.revision + 1
-    and now == Account { ..was, revision: now.revision, records: now.records, bytes: now.bytes }
-    and (not earlier.has_valid_records(owner) or past.is_valid(now.revision))
-    and (every revision: Revision {
-      if revision <= was.revision {
-        past.at(revision) == earlier.record_at(owner, key, revision)
-          and @has_same_chunks(earlier, owner, revision)
-      }
-    })
-    and every version: Version {
-      if past.holds(version) and not earlier.holds(owner, key, version) {
-        version.written == now.revision and @has_body(owner, version)
-      }
-    }
 }
 
 // ## Bodies
@@ -160,16 +62,6 @@ pub spec fn State.has_body(self, owner: Str, version: Version) -> Bool {
 
 pub spec fn State.holds(self, owner: Str, key: RecordKey, version: Version) -> Bool {
   @histories.row((owner, key)) is some(past) and past.holds(version)
-}
-
-// **Bodies stay.** Each version that's still held has the body that it had in `earlier`.
-pub spec fn State.keeps_bodies(self, earlier: State, owner: Str) -> Bool {
-  opaque
-  every key: RecordKey, version: Version {
-    if @holds(owner, key, version) and earlier.holds(owner, key, version) {
-      @stored_body(owner, version) == earlier.stored_body(owner, version)
-    }
-  }
 }
 
 // ## Sections
