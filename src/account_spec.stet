@@ -23,7 +23,7 @@ pub spec fn State.follows(self, earlier: State, owner: Str) -> Bool {
       @is_valid(owner)
         and (earlier.is_erased(owner) or @counts_its_writes(earlier, owner))
         and @respects_standing(earlier, owner)
-        and every id: ExportId { @keeps_export(earlier, owner, id) }
+        and every id: ExportId { @keeps_whole_export(earlier, owner, id) }
     } else {
       true
     }
@@ -32,5 +32,5 @@ pub spec fn State.follows(self, earlier: State, owner: Str) -> Bool {
 // The current records and their bodies only change along with the count of writes.
 spec fn State.counts_its_writes(self, earlier: State, owner: Str) -> Bool {
   revision = earlier.account(owner).revision
-  @account(owner).revision > revision or @keeps_revision(earlier, owner, none, revision)
+  @account(owner).revision > revision or @keeps_records_at_revision(earlier, owner, none, revision)
 }

@@ -29,6 +29,7 @@ spec fn State.has_same_chunks(self, other: State, owner: Str, written: Revision)
   }
 }
 
+// That's its own row, its sweep, its parts and its receipts.
 spec fn State.has_same_export(self, other: State, owner: Str, id: ExportId) -> Bool {
   identical(@exports.row((owner, id)), other.exports.row((owner, id)))
     and identical(@sweeps.row((owner, id)), other.sweeps.row((owner, id)))
@@ -58,7 +59,7 @@ pub spec fn State.changes_only(self, earlier: State, owner: Str) -> Bool {
 // ## Records that read as they did
 
 // Whether the record is now what it was in `earlier`.
-pub spec fn State.keeps_current(self, earlier: State, owner: Str, key: RecordKey) -> Bool {
+pub spec fn State.keeps_current_record(self, earlier: State, owner: Str, key: RecordKey) -> Bool {
   @record_now(owner, key) == earlier.record_now(owner, key)
 }
 
@@ -74,7 +75,12 @@ pub spec fn State.keeps_bodies(self, earlier: State, owner: Str) -> Bool {
 
 // **Exports don't move.** The record is as it was in `earlier`, at the moment and closing time of
 // each export that covers it. Those are revisions that the account has already reached.
-spec fn State.keeps_exported(self, earlier: State, owner: Str, key: RecordKey) -> Bool {
+spec fn State.keeps_record_for_all_exports(
+  self,
+  earlier: State,
+  owner: Str,
+  key: RecordKey,
+) -> Bool {
   every id: ExportId, revision: Revision {
     if earlier.is_pinned_by(owner, id, key, revision)
         and revision <= earlier.account(owner).revision {
@@ -85,7 +91,7 @@ spec fn State.keeps_exported(self, earlier: State, owner: Str, key: RecordKey) -
 
 // Whether every record under the prefix has the same version and body at this revision as it had in
 // `earlier`.
-pub spec fn State.keeps_revision(
+pub spec fn State.keeps_records_at_revision(
   self,
   earlier: State,
   owner: Str,
@@ -105,12 +111,13 @@ pub spec fn State.keeps_revision(
   }
 }
 
-spec fn State.keeps_pinned(self, earlier: State, owner: Str, export: Export) -> Bool {
+// Whether the records under this export's prefix are kept, at each revision that it reads.
+spec fn State.keeps_records_read_by(self, earlier: State, owner: Str, export: Export) -> Bool {
   prefix = export.snapshot.prefix
-  @keeps_revision(earlier, owner, prefix, 0)
-    and @keeps_revision(earlier, owner, prefix, export.snapshot.to)
+  @keeps_records_at_revision(earlier, owner, prefix, 0)
+    and @keeps_records_at_revision(earlier, owner, prefix, export.snapshot.to)
     and if export.supplement is some(closed) {
-      @keeps_revision(earlier, owner, prefix, closed.to)
+      @keeps_records_at_revision(earlier, owner, prefix, closed.to)
     } else {
       true
     }
@@ -118,11 +125,13 @@ spec fn State.keeps_pinned(self, earlier: State, owner: Str, export: Export) -> 
 
 // ## Exports that stay
 
-// **An export stays as it was,** unless it's dropped.
-pub spec fn State.keeps_export(self, earlier: State, owner: Str, id: ExportId) -> Bool {
+// **An export stays as it was,** unless it's dropped: its row, its parts and the records it reads.
+pub spec fn State.keeps_whole_export(self, earlier: State, owner: Str, id: ExportId) -> Bool {
   was = earlier.exports.row((owner, id)) else return true
   now = @exports.row((owner, id)) else return true
-  now.continues(was) and @keeps_parts(earlier, owner, id) and @keeps_pinned(earlier, owner, was)
+  now.continues(was)
+    and @keeps_parts(earlier, owner, id)
+    and @keeps_records_read_by(earlier, owner, was)
 }
 
 pub spec fn State.keeps_parts(self, earlier: State, owner: Str, id: ExportId) -> Bool {
@@ -133,7 +142,7 @@ pub spec fn State.keeps_parts(self, earlier: State, owner: Str, id: ExportId) ->
   }
 }
 
-// **Only DROP and ERASE end an export.** `keeps_export` says nothing of one that has gone.
+// **Only DROP and ERASE end an export.** `keeps_whole_export` says nothing of one that has gone.
 pub spec fn State.drops_nothing(self, earlier: State, owner: Str) -> Bool {
   every id: ExportId {
     earlier.exports.row((owner, id)) is none or @exports.row((owner, id)) is not none
@@ -156,13 +165,13 @@ pub spec fn State.writes_only(self, earlier: State, owner: Str, key: RecordKey) 
   @changes_only(earlier, owner)
     and @histories.differs_only_at(earlier.histories, (owner, key))
     and @drops_nothing(earlier, owner)
-    and @keeps_exported(earlier, owner, key)
+    and @keeps_record_for_all_exports(earlier, owner, key)
     and identical(@receipts, earlier.receipts)
     and @account(owner).standing == earlier.account(owner).standing
     and (not earlier.has_valid_records(owner)
-      or (@has_valid_records(owner)
-        and @keeps_bodies(earlier, owner)
-        and every other: RecordKey { other == key or @keeps_current(earlier, owner, other) }))
+      or (@has_valid_records(owner) and @keeps_bodies(earlier, owner) and every other: RecordKey {
+        other == key or @keeps_current_record(earlier, owner, other)
+      }))
 }
 
 // Whether a write has saved the account's next revision and any new body, and only has to save
@@ -195,7 +204,13 @@ spec fn State.has_begun_write(
 }
 
 // Whether the record now holds some of the versions in `past`, and only the others' bodies went.
-spec fn State.keeps_some(self, earlier: State, owner: Str, key: RecordKey, past: History) -> Bool {
+spec fn State.only_prunes_history(
+  self,
+  earlier: State,
+  owner: Str,
+  key: RecordKey,
+  past: History,
+) -> Bool {
   opaque
   (every other: RecordKey {
     other == key or identical(@histories.row((owner, other)), earlier.histories.row((owner, other)))

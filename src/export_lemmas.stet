@@ -5,10 +5,10 @@ proof fn untouched_export_stays_valid(after: State, before: State, owner: Str, i
   require before.has_valid_export(owner, id), after.has_same_export(before, owner, id)
   require after.account(owner).continues(before.account(owner))
   require if before.exports.row((owner, id)) is some(export) {
-    after.keeps_pinned(before, owner, export)
+    after.keeps_records_read_by(before, owner, export)
   }
 
-  claim after.has_valid_export(owner, id) and after.keeps_export(before, owner, id)
+  claim after.has_valid_export(owner, id) and after.keeps_whole_export(before, owner, id)
 
   export = before.exports.row((owner, id)) else return
   Export { part_limit, snapshot, supplement, planning, has_pinned_all: _ } = export
@@ -31,17 +31,17 @@ pub proof fn untouched_account_is_kept(after: State, before: State, owner: Str) 
   }
 
   claim every prefix: KeyPrefix?, revision: Revision {
-    after.keeps_revision(before, owner, prefix, revision)
+    after.keeps_records_at_revision(before, owner, prefix, revision)
   }
 
   claim if before.is_valid(owner) {
-    after.is_valid(owner) and every id: ExportId { after.keeps_export(before, owner, id) }
+    after.is_valid(owner) and every id: ExportId { after.keeps_whole_export(before, owner, id) }
   }
 
   same_chunks_give_same_bodies(after, before, owner)
   if not before.is_valid(owner) { return }
   prove every id: ExportId {
-    after.has_valid_export(owner, id) and after.keeps_export(before, owner, id)
+    after.has_valid_export(owner, id) and after.keeps_whole_export(before, owner, id)
   } by {
     untouched_export_stays_valid(after, before, owner, id)
   }
@@ -56,7 +56,7 @@ proof fn change_of_records_follows(after: State, before: State, owner: Str) {
   require if before.has_valid_records(owner)
       and not before.is_erased(owner)
       and after.account(owner).revision == before.account(owner).revision {
-    every key: RecordKey { after.keeps_current(before, owner, key) }
+    every key: RecordKey { after.keeps_current_record(before, owner, key) }
   }
 
   require after.changes_only(before, owner), after.account(owner).continues(before.account(owner))
@@ -68,7 +68,7 @@ proof fn change_of_records_follows(after: State, before: State, owner: Str) {
   require before.account(owner).standing is :active
     or after.account(owner).revision == before.account(owner).revision
   require before.is_erased(owner)
-    or every key: RecordKey { after.keeps_exported(before, owner, key) }
+    or every key: RecordKey { after.keeps_record_for_all_exports(before, owner, key) }
   require if before.has_valid_records(owner) {
     after.has_valid_records(owner) and after.keeps_bodies(before, owner)
   }
@@ -78,7 +78,7 @@ proof fn change_of_records_follows(after: State, before: State, owner: Str) {
   if not before.is_valid(owner) { return }
 
   prove every id: ExportId {
-    after.has_valid_export(owner, id) and after.keeps_export(before, owner, id)
+    after.has_valid_export(owner, id) and after.keeps_whole_export(before, owner, id)
   } by {
     untouched_export_stays_valid(after, before, owner, id)
   }
@@ -92,7 +92,7 @@ proof fn write_follows(after: State, before: State, owner: Str, key: RecordKey) 
     identical(after.receipts, before.receipts),
     identical(after.sweeps, before.sweeps)
   require before.account(owner).standing is :active, after.account(owner).standing is :active
-  require after.keeps_exported(before, owner, key),
+  require after.keeps_record_for_all_exports(before, owner, key),
     after.histories.differs_only_at(before.histories, (owner, key))
   require if before.has_valid_records(owner) {
     after.has_valid_records(owner) and after.keeps_bodies(before, owner)
@@ -123,7 +123,7 @@ pub proof fn change_of_export_follows(after: State, before: State, owner: Str, i
   same_rows_give_same_records(after, before, owner)
   prove every other: ExportId {
     if other != id {
-      after.has_valid_export(owner, other) and after.keeps_export(before, owner, other)
+      after.has_valid_export(owner, other) and after.keeps_whole_export(before, owner, other)
     }
   } by {
     untouched_export_stays_valid(after, before, owner, other)
@@ -138,9 +138,9 @@ pub proof fn two_changes_follow(after: State, between: State, before: State, own
   claim after.follows(before, owner)
 
   prove every prefix: KeyPrefix?, revision: Revision {
-    if after.keeps_revision(between, owner, prefix, revision)
-        and between.keeps_revision(before, owner, prefix, revision) {
-      after.keeps_revision(before, owner, prefix, revision)
+    if after.keeps_records_at_revision(between, owner, prefix, revision)
+        and between.keeps_records_at_revision(before, owner, prefix, revision) {
+      after.keeps_records_at_revision(before, owner, prefix, revision)
     }
   }
 }
@@ -149,8 +149,8 @@ pub proof fn two_changes_follow(after: State, between: State, before: State, own
 
 pub proof fn entries_stay(after: State, before: State, owner: Str, scope: Scope) {
   require identical(after.histories, before.histories)
-    or (after.keeps_revision(before, owner, scope.prefix, scope.from)
-      and after.keeps_revision(before, owner, scope.prefix, scope.to))
+    or (after.keeps_records_at_revision(before, owner, scope.prefix, scope.from)
+      and after.keeps_records_at_revision(before, owner, scope.prefix, scope.to))
   claim identical(after.entries_between(owner, scope), before.entries_between(owner, scope))
 
   // A record's change only depends on the scope's two revisions.
@@ -201,8 +201,8 @@ proof fn section_plan_stays(
   require before.has_section_plan(owner, id, base, section, planning, limit),
     after.keeps_parts(before, owner, id)
   require identical(after.histories, before.histories)
-    or (after.keeps_revision(before, owner, section.prefix, section.from)
-      and after.keeps_revision(before, owner, section.prefix, section.to))
+    or (after.keeps_records_at_revision(before, owner, section.prefix, section.from)
+      and after.keeps_records_at_revision(before, owner, section.prefix, section.to))
   claim after.has_section_plan(owner, id, base, section, planning, limit)
 
   entries_stay(after, before, owner, section.scope())
@@ -212,7 +212,7 @@ proof fn section_plan_stays(
 
 pub proof fn counts_stay(after: State, before: State, owner: Str, export: Export) {
   require identical(after.histories, before.histories)
-    or (after.keeps_pinned(before, owner, export)
+    or (after.keeps_records_read_by(before, owner, export)
       and export.ends_by(before.account(owner).revision))
   claim after.has_true_counts(owner, export) == before.has_true_counts(owner, export)
 

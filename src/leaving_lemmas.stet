@@ -50,8 +50,9 @@ pub proof fn change_of_standing_follows(after: State, ready: State, before: Stat
   same_rows_give_same_records(after, ready, owner)
   same_chunks_give_same_bodies(after, ready, owner)
   prove every prefix: KeyPrefix?, revision: Revision {
-    if identical(ready, before) or ready.keeps_revision(before, owner, prefix, revision) {
-      after.keeps_revision(before, owner, prefix, revision)
+    if identical(ready, before)
+        or ready.keeps_records_at_revision(before, owner, prefix, revision) {
+      after.keeps_records_at_revision(before, owner, prefix, revision)
     }
   }
 

@@ -2,7 +2,7 @@
 part of promises
 
 proof fn entry_bytes_stay(after: State, before: State, owner: Str, scope: Scope) {
-  require after.keeps_revision(before, owner, scope.prefix, scope.to)
+  require after.keeps_records_at_revision(before, owner, scope.prefix, scope.to)
   claim every entry in before.entries_between(owner, scope) {
     after.entry_bytes(owner, entry) == before.entry_bytes(owner, entry)
   }

@@ -19,7 +19,7 @@ import ./state {
 // So every account is valid after any number of changes, whoever they were made for.
 pub proof fn every_account_is_kept(after: State, before: State, actor: Str, owner: Str) {
   require after.follows(before, actor), before.is_valid(owner)
-  claim after.is_valid(owner) and every id: ExportId { after.keeps_export(before, owner, id) }
+  claim after.is_valid(owner) and every id: ExportId { after.keeps_whole_export(before, owner, id) }
 
   if owner != actor { untouched_account_is_kept(after, before, owner) }
 }
@@ -54,7 +54,7 @@ pub proof fn part_never_changes(
   part = before.parts.row((owner, id, number)) else return
   saved_part_is_planned(before, owner, id, number, was, part)
   scope = was.section_of(number).scope()
-  prove after.keeps_export(before, owner, id) and was.ends_by(before.account(owner).revision)
+  prove after.keeps_whole_export(before, owner, id) and was.ends_by(before.account(owner).revision)
   entries_stay(after, before, owner, scope)
   entry_bytes_stay(after, before, owner, scope)
   run_bytes_stay(after, before, owner, before.part_entries(owner, id, number))

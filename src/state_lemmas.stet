@@ -53,7 +53,7 @@ proof fn saving_keeps_bodies(
   key: RecordKey,
   past: History,
 ) {
-  require before.has_valid_records(owner), after.keeps_some(ready, owner, key, past)
+  require before.has_valid_records(owner), after.only_prunes_history(ready, owner, key, past)
   require identical(ready.histories, before.histories)
   require every written: Revision {
     written > before.account(owner).revision or ready.has_same_chunks(before, owner, written)
@@ -77,12 +77,13 @@ proof fn saving_keeps_bodies(
 
 spec fn State.is_pruned_from(self, earlier: State, owner: Str) -> Bool {
   opaque
-  (earlier.is_erased(owner) or every key: RecordKey { @keeps_exported(earlier, owner, key) })
+  (earlier.is_erased(owner)
+      or every key: RecordKey { @keeps_record_for_all_exports(earlier, owner, key) })
     and (not earlier.has_valid_records(owner)
       or (@has_valid_records(owner)
         and @keeps_bodies(earlier, owner)
         and (earlier.is_erased(owner)
-          or every key: RecordKey { @keeps_current(earlier, owner, key) })
+          or every key: RecordKey { @keeps_current_record(earlier, owner, key) })
         and every key: RecordKey, version: Version {
           if @holds(owner, key, version) { earlier.holds(owner, key, version) }
         }))
@@ -104,18 +105,18 @@ proof fn pruning_goes_on(
   require if ready.has_valid_history(owner, key) { past.is_valid(ready.account(owner).revision) }
   require identical(ready.accounts, before.accounts), identical(after.accounts, before.accounts)
   require identical(ready.exports, before.exports),
-    before.is_erased(owner) or after.keeps_exported(ready, owner, key)
+    before.is_erased(owner) or after.keeps_record_for_all_exports(ready, owner, key)
   require after.histories.differs_only_at(ready.histories, (owner, key))
   require if past.is_valid(ready.account(owner).revision) {
-    after.keeps_some(ready, owner, key, past)
-      and (before.is_erased(owner) or after.keeps_current(ready, owner, key))
+    after.only_prunes_history(ready, owner, key, past)
+      and (before.is_erased(owner) or after.keeps_current_record(ready, owner, key))
       and after.has_valid_history(owner, key)
   }
 
   claim after.is_pruned_from(before, owner)
 
   prove before.is_erased(owner)
-    or every other: RecordKey { after.keeps_exported(before, owner, other) }
+    or every other: RecordKey { after.keeps_record_for_all_exports(before, owner, other) }
 
   if before.has_valid_records(owner) { saving_keeps_bodies(after, ready, ready, owner, key, past) }
 }

@@ -52,12 +52,12 @@ pub fn State.prune(
   claim if (old self).has_valid_records(owner) {
     @has_valid_records(owner)
       and @keeps_bodies(old self, owner)
-      and (is_erased or every key: RecordKey { @keeps_current(old self, owner, key) })
+      and (is_erased or every key: RecordKey { @keeps_current_record(old self, owner, key) })
   }
 
   claim identical(self, State { ..old self, histories: @histories, bodies: @bodies })
   claim @changes_only(old self, owner)
-  claim is_erased or every key: RecordKey { @keeps_exported(old self, owner, key) }
+  claim is_erased or every key: RecordKey { @keeps_record_for_all_exports(old self, owner, key) }
   claim @follows(old self, owner) by { change_of_records_follows(self, old self, owner) }
 
   account = @account(owner)

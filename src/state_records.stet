@@ -121,7 +121,7 @@ fn State.finish_write(
   pruned = past.prune(@pins(owner, key), max_pruned_bytes)
   @save_history(owner, key, past, pruned.forgotten)
 
-  prove @keeps_exported(before, owner, key)
+  prove @keeps_record_for_all_exports(before, owner, key)
   prove if before.has_valid_records(owner) {
     @has_valid_bodies(owner) and @keeps_bodies(before, owner)
   } by {
