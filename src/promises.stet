@@ -30,6 +30,8 @@ pub spec fn has_part(state: State, owner: Str, id: ExportId, number: PartNumber)
   state.exports.row((owner, id)) is not none and state.parts.row((owner, id, number)) is not none
 }
 
+// `drop_export` claims to remove only the export that it names, and `sweep_batch` to remove none.
+// So this covers every other export, through a DROP and each batch of its sweep.
 pub proof fn part_never_changes(
   after: State,
   before: State,
@@ -196,6 +198,12 @@ pub proof fn others_make_no_difference(
   run_bytes_stay(a, b, owner, b.part_entries(owner, id, number))
 }
 
+// The change may be any of another account's, including ERASE and the sweeps that follow it.
+pub proof fn others_lose_nothing(after: State, before: State, actor: Str, owner: Str) {
+  require after.follows(before, actor), owner != actor
+  claim after.has_same_account(before, owner)
+}
+
 // ## 8. Nothing is erased that the customer doesn't have
 
 pub proof fn erased_account_was_delivered(
@@ -250,7 +258,7 @@ pub proof fn frozen_records_stay(
   if owner != actor { untouched_account_is_kept(after, before, owner) }
 }
 
-// ## 10. An erased account can't be read, and nobody else loses anything
+// ## 10. An erased account can't be read
 
 // `State.current` and `exporting.list` fail for an erased account, and every other read needs an
 // export.
@@ -258,14 +266,3 @@ pub proof fn erased_account_stays_gone(after: State, before: State, actor: Str, 
   require after.follows(before, actor), before.is_valid(owner), before.is_erased(owner)
   claim after.is_erased(owner) and every id: ExportId { after.exports.row((owner, id)) is none }
 }
-
-// That includes ERASE and the sweeps that follow it.
-pub proof fn others_lose_nothing(after: State, before: State, actor: Str, owner: Str) {
-  require after.follows(before, actor), owner != actor
-  claim after.has_same_account(before, owner)
-}
-
-// ## 12. Dropping one export changes no byte of another
-
-// `drop_export` claims to remove only the export that it names, and `sweep_batch` to remove none.
-// So `part_never_changes` covers every other export, through the drop and each batch of its sweep.
