@@ -24,7 +24,7 @@ pub type Download {
   id: ExportId,
   section: Section,
   part: Part,
-  received: Int,  // How many of the part's bytes the client has, counting those it resumed at.
+  received: Int,  // How many of the part's bytes the client has. At first, it's FETCH's offset.
   next_key: RecordKey?,  // Where to look for the first unfinished entry.
   entry_start: Int = 0,  // Where that entry begins in the part.
   header_hash: Sha256 = Sha256.new(),

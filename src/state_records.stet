@@ -90,11 +90,10 @@ pub fn State.delete(edit self, owner: Str, key: RecordKey) {
   @finish_write(owner, key, past, proof_only(old self))
 }
 
-// Saves the history that a write has added to, without its unneeded versions. They only pass the
-// limit after a DROP, whose sweep has yet to finish with this record and will remove the rest.
+// Saves the history that a write has added to, without its unneeded versions. Those only come to
+// more than `max_pruned_bytes` after a DROP, whose sweep will then remove the rest.
 //
-// `before` is the state from before the write, so that what PUT and DELETE both claim is proved
-// once.
+// `before` is the state from before the write. It lets this prove what PUT and DELETE both claim.
 fn State.finish_write(
   edit self,
   owner: Str,
