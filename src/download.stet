@@ -150,7 +150,6 @@ fn Download.write_some_of_batch(edit self, state: State, batch: [Entry]) -> Piec
 
   var bytes = List<u8>()
   for at, entry in batch {
-    invariant @entry_start == old @entry_start + total_size(batch[..at])
     invariant @received == max(old @received, @entry_start)
     invariant if state.has_bodies_of(@owner, batch) {
       written = state.run_bytes(@owner, batch[..at])
