@@ -3,8 +3,8 @@
 stay gone and its disk space has to come free, while a neighbor is served throughout.
 
 usage: PROGRAM=… PORT=… large_leaving.py [SMALL_RECORDS LARGE_RECORDS BYTES_LEFT], in an empty
-folder. It ends once the store is down to BYTES_LEFT. The store takes a minute to merge its last
-files, so only slow/full_account.sh waits for those.
+folder. It ends once the store is down to BYTES_LEFT. The last few MB only go when the store
+rewrites all its files, which takes a minute or more, so only slow/full_account.sh waits for those.
 """
 import glob
 import os
@@ -14,7 +14,9 @@ import time
 from client import MAX_BODY, Client, ask_all, write_all
 from server import NEIGHBOR_TOKEN, TOKEN, Server
 
-SMALL_RECORDS, LARGE_RECORDS, BYTES_LEFT = map(int, sys.argv[1:] or (200_000, 60, 100 << 20))
+BYTES_AFTER_SWEEP = 100 << 20
+USUAL_ARGUMENTS = (200_000, 60, BYTES_AFTER_SWEEP)
+SMALL_RECORDS, LARGE_RECORDS, BYTES_LEFT = map(int, sys.argv[1:] or USUAL_ARGUMENTS)
 
 
 def pending(client, export):
@@ -32,11 +34,27 @@ def stored_bytes():
 
 
 def serve_neighbor(client):
-    """Returns how long it took."""
     began = time.monotonic()
     client.put("visit", b"again")
     assert client.reply_to("GET kept") + client.input.readline() == b"OK 4\nmine\n"
-    return time.monotonic() - began
+    assert time.monotonic() - began < 10, "the neighbor was kept waiting"
+
+
+def restart_and_wait_for_disk(server, seconds):
+    """Serves the neighbor until the store is down to BYTES_LEFT, or for that long. Returns the
+    smallest size that it had, since a merge adds a file before it removes the old ones."""
+    server.kill_and_restart()
+    assert Client(None).reply_to(f"AUTH {TOKEN}") == b"ERR gone\n"
+    neighbor, deadline = Client(NEIGHBOR_TOKEN), time.monotonic() + seconds
+    smallest = stored_bytes()
+    while smallest > BYTES_LEFT and time.monotonic() < deadline:
+        serve_neighbor(neighbor)
+        time.sleep(0.05)
+        smallest = min(smallest, stored_bytes())
+    server.report(f"got down to {smallest} bytes")
+    serve_neighbor(neighbor)
+    assert Client(None).reply_to(f"AUTH {TOKEN}") == b"ERR gone\n"
+    return smallest
 
 
 with Server(memory="256M") as server:
@@ -72,14 +90,12 @@ with Server(memory="256M") as server:
     client.ask(f"ERASE {export}")
     assert time.monotonic() - began < 5, "ERASE wasn't prompt"
     server.report("erased")
-    server.kill_and_restart()
-    assert Client(None).reply_to(f"AUTH {TOKEN}") == b"ERR gone\n"
-    neighbor, slowest, deadline = Client(NEIGHBOR_TOKEN), 0, time.monotonic() + 300
-    while stored_bytes() > BYTES_LEFT:
-        assert time.monotonic() < deadline, f"{stored_bytes()} bytes are left"
-        slowest = max(slowest, serve_neighbor(neighbor))
-        time.sleep(0.05)
-    server.report(f"freed the disk, and the neighbor waited {slowest:.2f} s at most")
-    assert slowest < 10
-    serve_neighbor(neighbor)
-    assert Client(None).reply_to(f"AUTH {TOKEN}") == b"ERR gone\n"
+
+    left = restart_and_wait_for_disk(server, 300)
+    assert left <= BYTES_AFTER_SWEEP, f"{left} bytes are left after five minutes"
+
+    # The store rewrites all its files a minute after it starts, and then only every eight hours. If
+    # the sweep was still going at that minute, a restart stands in for the wait.
+    if left > BYTES_LEFT:
+        left = restart_and_wait_for_disk(server, 120)
+    assert left <= BYTES_LEFT, f"{left} bytes are left after the store has rewritten its files"
