@@ -204,7 +204,7 @@ fn Download.write_some_of_entry(
 
 // An entry's bytes from `start` on, as far as one chunk of its body goes.
 fn entry_from(state: State, owner: Str, entry: Entry, start: Int) -> List<u8> {
-  require 0 <= start < entry.size()
+  proved require 0 <= start < entry.size()  // A test as it runs would build the header again.
   claim start + result.size <= entry.byte_count()
   claim if state.has_bodies_of(owner, [entry]) {
     whole = state.entry_bytes(owner, entry)

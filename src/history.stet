@@ -130,7 +130,10 @@ pub fn History.prune(edit self, pins: [Revision], max_bytes: Int) -> Pruned {
     }
   }
 
-  first_left = first_not_fitting(@unneeded(pins), max_bytes)
+  unneeded = @unneeded(pins)
+  if unneeded.is_empty() { return Pruned { forgotten: [], has_more: false } }  // The usual case.
+
+  first_left = first_not_fitting(unneeded, max_bytes)
   end = first_left?.written else Int.max_value()
   forgotten = @spans.filter(span => span.can_go(pins, end)).map(span => span.version)
   @spans.retain(span => not span.can_go(pins, end))

@@ -108,7 +108,8 @@ fn State.histories_under(
   }
 
   var found = List<(RecordKey, History)>()
-  for row in @histories.all().under(owner).from((owner, first_key_to_visit(start, prefix))) {
+  first = first_key_to_visit(start, prefix)
+  for row in @histories.all().under(owner).from((owner, first)).limit(count) {
     invariant every later: RecordKey {
       if _rest.rows_left().has((owner, later)) {
         every earlier in found { earlier.0 < later }
@@ -116,7 +117,7 @@ fn State.histories_under(
     }
 
     (_, key) = row.key()
-    if found.size == count or not has_prefix(key, prefix) { break }
+    if not has_prefix(key, prefix) { break }
     found.push((key, row.value()))
   }
 
